@@ -1,0 +1,74 @@
+// The clouds that the player has threaded on the pole, and the ways to change them.
+import ./tower { Cloud }
+
+pub data Step { cloud: Cloud, is_flipped: Bool = false }
+
+// `clouds` has all of the tower's clouds, and `steps` has the threaded ones from the bottom up.
+pub type Stair { pub readonly clouds: List<Cloud>, pub readonly steps: List<Step> }
+  // Only the tower's own clouds are used, and only lopsided ones are flipped.
+  claim every step in @steps { @clouds.has(step.cloud) }
+  claim every step in @steps { step.cloud.is_lopsided or not step.is_flipped }
+  // No cloud is used twice.
+  claim every upper in 0..@steps.size {
+    every lower in 0..upper { @steps[lower].cloud != @steps[upper].cloud }
+  }
+
+pub fn Stair.new(clouds: [Cloud]) -> Stair {
+  claim result.clouds == clouds and result.steps.is_empty()
+
+  Stair { clouds, steps: [] }
+}
+
+// How many steps are below this cloud, or none if it isn't on the pole.
+pub fn Stair.position(self, cloud: Cloud) -> Size? {
+  @steps.find_where(step => step.cloud == cloud)
+}
+
+pub fn Stair.loose(self) -> List<Cloud> { @clouds.filter(cloud => @position(cloud) is none) }
+
+// Threads a loose cloud so that it has `position` steps below it. Anything else is refused.
+pub fn Stair.insert(edit self, position: Int, step: Step) -> ignorable Bool {
+  claim result
+    == (0 <= position <= (old @steps).size
+      and @clouds.has(step.cloud)
+      and (step.cloud.is_lopsided or not step.is_flipped)
+      and every other in old @steps { other.cloud != step.cloud })
+  claim if result {
+    @steps == (old @steps)[..position] + [step] + (old @steps)[position..]
+  }
+
+  claim if not result { @steps == old @steps }
+  claim @clouds == old @clouds
+
+  is_loose = @clouds.has(step.cloud) and @position(step.cloud) is none
+  if not is_loose or position < 0 or position > @steps.size { return false }
+  if step.is_flipped and not step.cloud.is_lopsided { return false }
+  @steps.insert(position, step)
+  true
+}
+
+pub fn Stair.thread(edit self, step: Step) { @insert(@steps.size, step) }
+
+pub fn Stair.take_off(edit self, cloud: Cloud) {
+  claim every step in @steps { step.cloud != cloud }
+  claim @clouds == old @clouds
+
+  position = @position(cloud) else return
+  _ = @steps.remove(position)
+}
+
+// Puts a cloud at this position, wherever it was before. A flipped step stays flipped.
+pub fn Stair.move(edit self, cloud: Cloud, position: Int) {
+  step = @steps.first_where(step => step.cloud == cloud) else Step { cloud }
+  @take_off(cloud)
+  @insert(position.clamp(0, @steps.size), step)
+}
+
+pub fn Stair.flip(edit self, cloud: Cloud) {
+  position = @position(cloud) else return
+  if cloud.is_lopsided {
+    @steps[position].is_flipped = not @steps[position].is_flipped
+  }
+}
+
+pub fn Stair.keep_lowest(edit self, count: Size) { @steps.truncate(count) }
