@@ -1,0 +1,65 @@
+// Where a stair leads. The climber crosses one slice a minute, so her path is a list of spots, and
+// a spot's index is the minute at which she stands on it.
+import ./stair { Step }
+import ./tower { Cloud, Direction }
+
+// `step` counts from 1. The doorstep is step 0, and has no cloud. `height` is that of the top.
+pub data Spot { step: Size, cloud: Cloud?, height: Int, bearing: Int }
+
+pub const doorstep = Spot { step: 0, cloud: none, height: 0, bearing: 0 }
+
+pub fn Spot.direction(self) -> Direction { Direction.at(@bearing) }
+
+pub fn Spot.underside(self) -> Int {
+  cloud = @cloud else return @height
+  @height - cloud.thickness
+}
+
+fn width(step: Step) -> Int { step.cloud.width }
+
+fn thickness(step: Step) -> Int { step.cloud.thickness }
+
+// Which way the stair winds on the last of these steps. Every flip on the way up turns it back.
+spec fn winding_after(steps: [Step]) -> Int {
+  if steps.count(step => step.is_flipped) % 2 == 0 { 1 } else { -1 }
+}
+
+// Whether the path is right about this minute. Each step takes as many minutes as it has slices,
+// rests on all the steps below it, and goes on round from where the one before it ended.
+spec fn follows(steps: [Step], before: Spot, spot: Spot, minute: Int) -> Bool {
+  1 <= spot.step <= steps.size
+    and spot.cloud == some(steps[spot.step - 1].cloud)
+    and steps[..spot.step - 1].sum(width) < minute <= steps[..spot.step].sum(width)
+    and spot.height == steps[..spot.step].sum(thickness)
+    and spot.bearing == before.bearing + winding_after(steps[..spot.step])
+}
+
+spec fn is_right_so_far(steps: [Step], spots: [Spot]) -> Bool {
+  spots.size > 0
+    and spots[0] == doorstep
+    and every minute in 1..spots.size { follows(steps, spots[minute - 1], spots[minute], minute) }
+}
+
+pub fn along(steps: [Step]) -> List<Spot> {
+  claim result.size == 1 + steps.sum(width) and is_right_so_far(steps, result)
+
+  var spots: List<Spot> = [doorstep]
+  var height = 0, bearing = 0, winding = 1
+  for below, step in steps {
+    invariant spots.size == 1 + steps[..below].sum(width) and is_right_so_far(steps, spots)
+    invariant height == steps[..below].sum(thickness) and winding == winding_after(steps[..below])
+    invariant bearing == spots[spots.size - 1].bearing
+
+    if step.is_flipped { winding = -winding }
+    height += step.cloud.thickness
+    for slice in 0..step.cloud.width {
+      invariant spots.size == 1 + steps[..below].sum(width) + slice
+      invariant is_right_so_far(steps, spots) and bearing == spots[spots.size - 1].bearing
+
+      bearing += winding
+      spots.push(Spot { step: below + 1, cloud: step.cloud, height, bearing })
+    }
+  }
+
+  spots
+}
