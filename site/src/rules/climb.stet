@@ -1,0 +1,129 @@
+// The climber walks a path, and either delivers every breakfast or stops at the first fault.
+import ./path { Spot }
+import ./tower { Balcony, Tower }
+
+// If several things are wrong with one spot, the one that's listed first here is reported.
+pub type Fault = missed(Balcony) | melted | low_ceiling(overhead: Spot) | late | too_short(Balcony)
+
+// A climb that's stopped at some minute never gets to stand on that minute's spot.
+pub type Outcome = delivered(minute: Size) | stopped(minute: Size, fault: Fault)
+
+// The rules, as the claims below use them. They share no code with `judge`.
+
+spec fn is_served(balcony: Balcony, walked: [Spot]) -> Bool {
+  any spot in walked {
+    spot.height == balcony.height and spot.bearing.floor_mod(8) == Int(balcony.direction)
+  }
+}
+
+spec fn are_all_served(tower: Tower, walked: [Spot]) -> Bool {
+  every balcony in tower.balconies { is_served(balcony, walked) }
+}
+
+spec fn hangs_too_low(over: Spot, spot: Spot, headroom: Int) -> Bool {
+  cloud = over.cloud else return false
+  over.bearing.floor_mod(8) == spot.bearing.floor_mod(8)
+    and spot.height < over.height < spot.height + headroom + cloud.thickness
+}
+
+spec fn is_gone(spot: Spot, minute: Int) -> Bool {
+  spot.cloud is some(cloud) and minute > cloud.lasts_until
+}
+
+spec fn is_safe(tower: Tower, spots: [Spot], minute: Size) -> Bool {
+  minute < spots.size
+    and minute < tower.noon
+    and not is_gone(spots[minute], minute)
+    and (every over in spots { not hangs_too_low(over, spots[minute], tower.headroom) })
+    and every balcony in tower.balconies {
+      balcony.height >= spots[minute].height or is_served(balcony, spots[..minute])
+    }
+}
+
+spec fn is_true_of(fault: Fault, tower: Tower, spots: [Spot], minute: Size) -> Bool {
+  match fault {
+    :missed(balcony) => minute < spots.size
+      and spots[minute].height > balcony.height
+      and tower.balconies.has(balcony)
+      and not is_served(balcony, spots[..minute])
+    :melted => minute < spots.size and is_gone(spots[minute], minute)
+    :low_ceiling(over) =>
+      minute < spots.size and spots.has(over) and hangs_too_low(over, spots[minute], tower.headroom)
+    :late => minute >= tower.noon
+    :too_short(balcony) =>
+      minute == spots.size and tower.balconies.has(balcony) and not is_served(balcony, spots)
+  }
+}
+
+// The climb could end well at this minute.
+spec fn wins_at(tower: Tower, spots: [Spot], last: Size) -> Bool {
+  last < spots.size
+    and are_all_served(tower, spots[..last + 1])
+    and every minute in 0..=last { is_safe(tower, spots, minute) }
+}
+
+pub fn judge(tower: Tower, spots: [Spot]) -> Outcome {
+  require not spots.is_empty()
+  claim if result is :delivered(last) {
+    wins_at(tower, spots, last) and (last == 0 or not are_all_served(tower, spots[..last]))
+  }
+
+  // A failed climb names a real fault, and nothing was wrong before it.
+  claim if result is :stopped(stop, fault) {
+    stop <= spots.size
+      and is_true_of(fault, tower, spots, stop)
+      and not is_safe(tower, spots, stop)
+      and every minute in 0..stop { is_safe(tower, spots, minute) }
+  }
+
+  // A player who has built a good stair is never told that it fails.
+  claim if result is :stopped(_, _) {
+    every last in 0..spots.size { not wins_at(tower, spots, last) }
+  }
+
+  for minute in 0..spots.size {
+    if fault_at(tower, spots, minute) is some(fault) { return :stopped(minute, fault) }
+    if first_waiting(tower, spots[..minute + 1]) is none { return :delivered(minute) }
+  }
+
+  waiting = first_waiting(tower, spots) else panic("the last spot would have ended the climb")
+  :stopped(spots.size, :too_short(waiting))
+}
+
+fn fault_at(tower: Tower, spots: [Spot], minute: Size) -> Fault? {
+  spot = spots[minute]
+  passed = tower.balconies.first_where(
+    balcony => balcony.height < spot.height and meeting(balcony, spots[..minute]) is none
+  )
+  if passed is some(balcony) { return :missed(balcony) }
+  if spot.cloud is some(cloud) and cloud.lasts_until < minute { return :melted }
+  if low_ceiling(spot, spots, tower.headroom) is some(overhead) { return :low_ceiling(overhead) }
+  if minute >= tower.noon { return :late }
+  none
+}
+
+// Every step of the stair counts, however far along it is, and even if it would have melted.
+fn low_ceiling(spot: Spot, spots: [Spot], headroom: Int) -> Spot? {
+  spots.first_where(
+    over => over.cloud is not none
+      and over.height > spot.height
+      and over.underside() - spot.height < headroom
+      and over.direction() == spot.direction()
+  )
+}
+
+fn first_waiting(tower: Tower, walked: [Spot]) -> Balcony? {
+  tower.balconies.first_where(balcony => meeting(balcony, walked) is none)
+}
+
+// The minute at which the path meets this balcony.
+pub fn meeting(balcony: Balcony, spots: [Spot]) -> Size? {
+  claim (result is not none) == is_served(balcony, spots)
+  claim if result is some(minute) {
+    minute < spots.size
+      and spots[minute].height == balcony.height
+      and spots[minute].bearing.floor_mod(8) == Int(balcony.direction)
+  }
+
+  spots.find_where(spot => spot.height == balcony.height and spot.direction() == balcony.direction)
+}

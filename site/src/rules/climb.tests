@@ -1,0 +1,72 @@
+import ./path
+import ./stair { Step }
+import ./tower { Cloud, Direction, Thickness, Width }
+
+fn step(
+  thickness: Thickness,
+  width: Width,
+  lasts_until: Int = 99,
+  is_flipped: Bool = false,
+) -> Step {
+  Step { cloud: Cloud { tint: :rose, thickness, width, lasts_until }, is_flipped }
+}
+
+fn at(height: Int, direction: Direction) -> Balcony { Balcony { height, direction } }
+
+fn walk(steps: [Step], balconies: [Balcony], headroom: Int = 2, noon: Int = 99) -> Outcome {
+  judge(Tower { clouds: [], balconies, headroom, noon }, path.along(steps))
+}
+
+test "a balcony is met by any slice of a step that's level with it" {
+  expect walk([step(2, 3)], [at(2, :east)]) == :delivered(2)
+  expect walk([step(2, 3)], [at(2, :north_east), at(2, :south_east)]) == :delivered(3)
+}
+
+test "the right height alone misses a balcony, and so does the right direction" {
+  expect walk([step(2, 1), step(1, 1)], [at(2, :east)]) == :stopped(2, :missed(at(2, :east)))
+  expect walk([step(3, 2)], [at(2, :east)]) == :stopped(1, :missed(at(2, :east)))
+}
+
+test "a stair that ends too soon names a balcony that's still waiting" {
+  expect walk([], [at(2, :east)]) == :stopped(1, :too_short(at(2, :east)))
+  expect walk([step(2, 2)], [at(2, :east), at(5, :west)]) == :stopped(3, :too_short(at(5, :west)))
+}
+
+test "a cloud has to last until its last slice has been crossed, and no longer" {
+  expect walk([step(1, 3, lasts_until: 3), step(1, 1)], [at(2, :north)]) == :delivered(4)
+  expect walk([step(1, 3, lasts_until: 2), step(1, 1)], [at(2, :north)]) == :stopped(3, :melted)
+}
+
+test "noon itself is too late" {
+  expect walk([step(2, 2)], [at(2, :east)], noon: 3) == :delivered(2)
+  expect walk([step(2, 2)], [at(2, :east)], noon: 2) == :stopped(2, :late)
+}
+
+test "headroom is measured to the underside of a step, and exactly enough will do" {
+  steps = [step(1, 4), step(2, 4), step(4, 1)]
+  expect walk(steps, [at(7, :south_east)], headroom: 1) == :delivered(9)
+  expect walk(steps, [at(7, :south_east)], headroom: 2) is :stopped(0, :low_ceiling(_))
+  roomy = [step(2, 4), step(2, 4), step(4, 1)]
+  expect walk(roomy, [at(8, :south_east)], headroom: 2) == :delivered(9)
+}
+
+test "a step above the last balcony can still be a low ceiling" {
+  steps = [step(3, 3), step(1, 3), step(1, 3)]
+  expect walk(steps[..1], [at(3, :east)]) == :delivered(2)
+  :stopped(1, :low_ceiling(overhead)) = walk(steps, [at(3, :east)]) else panic("she got by")
+  expect overhead.step == 3
+}
+
+test "a stair can only turn back on a step that's narrow and tall" {
+  back = step(1, 1, is_flipped: true)
+  expect walk([step(1, 1), step(2, 1), back], [at(4, :south_east)]) == :delivered(3)
+  expect walk([step(1, 1), step(1, 1), back], [at(3, :south_east)]) is :stopped(1, :low_ceiling(_))
+  expect walk([step(1, 1), step(2, 2), back], [at(4, :east)]) is :stopped(2, :low_ceiling(_))
+}
+
+test "of two faults the earlier is reported, whatever its kind" {
+  melts_first = [step(1, 2, lasts_until: 1), step(3, 1)]
+  expect walk(melts_first, [at(2, :north)]) == :stopped(2, :melted)
+  misses_first = [step(3, 1), step(1, 2, lasts_until: 1)]
+  expect walk(misses_first, [at(2, :north)]) == :stopped(1, :missed(at(2, :north)))
+}
