@@ -1,0 +1,37 @@
+import ../rules/solver
+import ../rules/stair { Stair }
+
+fn solutions(tower: Tower) -> List<Stair> { solver.solutions(tower, Stair(tower.clouds), 100) }
+
+fn numbered(number: Int) -> Tower { levels[number - 1].tower }
+
+fn flips(stair: Stair) -> Int { stair.steps.count(step => step.is_flipped) }
+
+test "every tower can be solved, and after the first in one or two ways" {
+  counts = levels.map(level => solutions(level.tower).size)
+  expect counts[0] > 0 and counts[1..] == [2, 1, 1, 1, 1, 1, 1, 1, 1, 1, 1]
+}
+
+test "no two clouds of a tower share a name" {
+  for level in levels {
+    expect Set.of(level.tower.clouds.map(cloud => cloud.tint)).size == level.tower.clouds.size
+  }
+}
+
+test "the rule that a tower brings in rules out stairs that would otherwise work" {
+  warm = numbered(3)
+  cool = Tower { ..warm, clouds: warm.clouds.map(cloud => Cloud { ..cloud, lasts_until: 99 }) }
+  expect solutions(cool).size > solutions(warm).size
+  expect solutions(Tower { ..numbered(5), headroom: 2 }).size > solutions(numbered(5)).size
+
+  late = numbered(6)
+  lasting = late.clouds.map(cloud => Cloud { ..cloud, lasts_until: 99 })
+  expect solutions(Tower { ..late, clouds: lasting, noon: 99 }).size > solutions(late).size
+}
+
+test "what the advice says about flips is true" {
+  expect solutions(numbered(4)).all(stair => flips(stair) == 1 and not stair.loose().is_empty())
+  expect solutions(numbered(7)).all(stair => flips(stair) == 1 and not stair.steps[0].is_flipped)
+  expect solutions(numbered(9)).all(stair => flips(stair) == 1)
+  expect solutions(numbered(11)).all(stair => flips(stair) == 2)
+}
