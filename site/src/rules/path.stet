@@ -63,3 +63,22 @@ pub fn along(steps: [Step]) -> List<Spot> {
 
   spots
 }
+
+// One step as a whole: the bearings of its first and last slices, and when the last is crossed.
+pub data Span { cloud: Cloud, top: Int, first: Int, last: Int, passed_at: Int }
+
+pub fn spans(spots: [Spot]) -> List<Span> {
+  var found = List<Span>()
+  for minute, spot in spots {
+    cloud = spot.cloud else continue
+    if spot.step > found.size {
+      found.push(Span { cloud, top: spot.height, first: spot.bearing, last: 0, passed_at: 0 })
+    }
+
+    edit span = found[found.size - 1]
+    span.last = spot.bearing
+    span.passed_at = minute
+  }
+
+  found
+}

@@ -20,3 +20,8 @@ test "a flipped step turns back every step above it, until the next flip" {
   zigzag = [step(1, 2), step(3, 1, is_flipped: true), step(1, 1), step(1, 2, is_flipped: true)]
   expect places(zigzag) == "0S 1SE 1E 4SE 5S 6SE 6E"
 }
+
+test "spans sum up each step" {
+  found = spans(along([step(2, 3), step(1, 2, is_flipped: true)]))
+  expect found.map(it => (it.top, it.first, it.last, it.passed_at)) == [(2, 1, 3, 3), (3, 2, 1, 5)]
+}

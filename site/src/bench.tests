@@ -1,0 +1,64 @@
+import test_tabs { css, open_tab }
+import ./helpers { loose, on_pole, thread }
+
+with test_tabs
+
+test "each step shows its height, where it ends and when it's passed" {
+  tab = open_tab("/")
+  expect on_pole(tab) == "Rose Apricot Butter" and loose(tab) == "Sky Violet"
+  tab.click(css(".loose .make", text: "Sky 2 thick, 3 wide"))
+  expect tab.texts(css(".threaded .place")) == [
+    "height 6, SE at 11:54",
+    "height 4, W at 11:51",
+    "height 3, NE at 11:48",
+    "height 1, SE at 11:46",
+  ]
+}
+
+test "taking a step off shifts every step above it" {
+  tab = open_tab("/")
+  tab.click("Take off Rose")
+  expect tab.texts(css(".threaded .place")) == ["height 3, NW at 11:50", "height 2, E at 11:47"]
+  expect loose(tab) == "Rose Sky Violet"
+}
+
+test "a step can be moved along the pole, on to it and off it" {
+  tab = open_tab("/")
+  tab.press_in("Move Rose", "space")
+  tab.press("up")
+  tab.press("space")
+  expect on_pole(tab) == "Apricot Rose Butter"
+  tab.drag("Move Sky", css(".threaded"))
+  expect on_pole(tab) == "Apricot Rose Butter Sky"
+  tab.drag("Move Rose", "Move Violet")
+  expect on_pole(tab) == "Apricot Butter Sky" and loose(tab) == "Rose Violet"
+}
+
+test "a move that's called off changes nothing" {
+  tab = open_tab("/")
+  tab.press_in("Move Rose", "space")
+  tab.press("up")
+  tab.press("escape")
+  expect on_pole(tab) == "Rose Apricot Butter" and tab.is_disabled("Undo")
+}
+
+test "tapping a loose cloud to put a step down beside it doesn't thread that cloud" {
+  tab = open_tab("/")
+  tab.click("Move Rose")
+  tab.click(css(".loose .make", text: "Sky 2 thick, 3 wide"))
+  expect on_pole(tab) == "Apricot Butter"
+}
+
+test "each change is one step to undo, even clearing the pole" {
+  tab = open_tab("/")
+  thread(tab, "Violet")
+  tab.click("Clear")
+  expect on_pole(tab) == "" and tab.is_visible("Choose a cloud to thread it on.")
+  tab.click("Undo")
+  expect on_pole(tab) == "Rose Apricot Butter Violet"
+  tab.click("Undo")
+  expect on_pole(tab) == "Rose Apricot Butter" and tab.is_disabled("Undo")
+  tab.click("Redo")
+  thread(tab, "Sky")
+  expect tab.is_disabled("Redo") and tab.is_visible("Every cloud is on the pole.")
+}
