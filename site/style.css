@@ -4,7 +4,7 @@
 
 :root {
   --radius: 12px;
-  --font-sans: ui-rounded, "SF Pro Rounded", "Nunito", "Segoe UI", system-ui, sans-serif;
+  --font-sans: ui-rounded, "SF Pro Rounded", "Segoe UI", Roboto, Arial, sans-serif;
   --font-heading: "Iowan Old Style", "Palatino Linotype", Palatino, Georgia, serif;
   --ink: #27305a;
   --soft-ink: #565f8a;
@@ -63,7 +63,7 @@
 }
 
 .brief { grid-area: brief; max-width: 36rem }
-.brief h2 { margin: 0; font-size: 1.7rem }
+.brief h2 { margin: 0; font-family: var(--font-heading); font-size: 1.7rem }
 .brief p { margin: 0.2rem 0 0; color: var(--ink); font-size: 0.95rem; line-height: 1.4 }
 
 .panel {
@@ -87,4 +87,5 @@
 
 .panel h3 small { color: var(--soft-ink); font: 0.75rem var(--font-sans) }
 
+.plan { grid-area: chart }
 .workshop { grid-area: workshop }

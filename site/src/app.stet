@@ -1,5 +1,6 @@
 import widgets/tooltips
 import ./bench
+import ./chart
 import ./game
 
 view Page() {
@@ -10,6 +11,7 @@ view Page() {
         <h2>{game.level.title}</h2>
         <p>{game.level.advice}</p>
       </hgroup>
+      <div class="panel plan"><chart.Chart/></div>
       <div class="panel workshop">
         <bench.Bench/>
         <bench.Tools/>

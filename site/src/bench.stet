@@ -49,7 +49,14 @@ pub view Bench() {
 
 // The whole row can be clicked. Its button is there for the keyboard.
 view LooseCloud(cloud: Cloud) {
-  <div class="cloud tint-{cloud.tint.name}" on.click={game.thread(cloud)}>
+  <div
+    class="cloud tint-{cloud.tint.name}"
+    on.click={game.thread(cloud)}
+    on.pointerenter={if not event.touch { game.consider(cloud) }}
+    on.pointerleave={game.consider(none)}
+    on.focusin={game.consider(cloud)}
+    on.focusout={game.consider(none)}
+  >
     <Shape cloud={cloud}/>
     <Facts cloud={cloud}>
       if cloud.is_lopsided { "lopsided, so it can flip" }

@@ -9,9 +9,22 @@ pub var level = handmade.levels[0]
 pub var stair = first_stair(handmade.levels[0])
 pub var history = undo.History<Stair>.new()
 
+// The loose cloud that the player is pointing at.
+var considered: Cloud? = none
+
 pub live tower = @level.tower
 pub live spots = path.along(@stair.steps)
 pub live spans = path.spans(@spots)
+
+// Where that cloud would go if it were threaded next.
+pub live ghost =
+  @considered.map(cloud => path.spans(path.along(@stair.steps + [Step { cloud }]))[@spans.size])
+
+// The pictures leave room for every cloud at once, so they keep their scale as the stair grows.
+pub live sky_height = max(
+  @tower.clouds.sum(cloud => Int(cloud.thickness)),
+  (@tower.balconies.map(balcony => balcony.height).max() else 0) + @tower.headroom,
+)
 
 fn first_stair(opened: Level) -> Stair {
   var begun = Stair(opened.tower.clouds)
@@ -25,7 +38,12 @@ fn change(make_change: fn(edit Stair)) {
   if changed == @stair { return }
   @history.record(@stair)
   @stair = changed
+  after_change()
 }
+
+fn after_change() { @considered = none }
+
+pub fn consider(cloud: Cloud?) { @considered = cloud }
 
 pub fn thread(cloud: Cloud) { change(it => it.thread(Step { cloud })) }
 
@@ -37,6 +55,10 @@ pub fn flip(cloud: Cloud) { change(it => it.flip(cloud)) }
 
 pub fn clear() { change(it => it.keep_lowest(0)) }
 
-pub fn undo() { @history.undo(edit @stair) }
+pub fn undo() {
+  if @history.undo(edit @stair) { after_change() }
+}
 
-pub fn redo() { @history.redo(edit @stair) }
+pub fn redo() {
+  if @history.redo(edit @stair) { after_change() }
+}

@@ -6,3 +6,8 @@ pub fn clock(tower: Tower, minute: Int) -> Text {
   since_midnight = 12 * 60 - tower.noon + minute
   "{since_midnight / 60}:{(since_midnight % 60).zero_pad(2)}"
 }
+
+// Just the end of that time, as in ":47".
+pub fn minute_hand(tower: Tower, minute: Int) -> Text {
+  ":{(minute - tower.noon).floor_mod(60).zero_pad(2)}"
+}

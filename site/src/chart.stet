@@ -1,0 +1,98 @@
+// The tower unrolled, with a column for each direction. It's the picture to count squares on.
+import ./game
+import ./guests { Face }
+import ./rules/climb
+import ./rules/path { Span }
+import ./rules/tower { Balcony, Direction, slices }
+import ./words
+
+const column_width = 32.0
+const chart_width = column_width * F64(slices)
+const chart_height = 540.0
+
+live row_height = chart_height / F64(game.sky_height)
+
+fn left_of(direction: Direction) -> F64 { F64(Int(direction)) * column_width }
+
+fn y_of(height: Int) -> F64 { chart_height - F64(height) * @row_height }
+
+pub view Chart() {
+  <h3>"Unrolled " <small>"the edges join up"</small></h3>
+  <svg
+    class="chart"
+    viewBox="-22 -8 {chart_width + 24.0} {chart_height + 34.0}"
+    role="img"
+    aria-label="The stair and the balconies, by height and direction"
+  >
+    <Grid/>
+    for span in game.spans key span.cloud.tint { <Block span={span}/> }
+    if game.ghost is some(span) { <g class="ghost-step"><Block span={span}/></g> }
+    for balcony in game.tower.balconies key balcony.height { <Marker balcony={balcony}/> }
+  </svg>
+  <ul class="orders" aria-label="Balconies">
+    for balcony in game.tower.balconies.reversed() key balcony.height { <Order balcony={balcony}/> }
+  </ul>
+}
+
+view Grid() {
+  for direction in Direction.all {
+    <rect class="column" x={left_of(direction)} width={column_width} height={chart_height}/>
+    <text class="axis" x={left_of(direction) + column_width / 2.0} y={chart_height + 20.0}>
+      {direction.letters}
+    </text>
+  }
+  for height in 0..=game.sky_height {
+    is_wanted = game.tower.balconies.any(balcony => balcony.height == height)
+    <path class="rule" class.wanted={is_wanted} d="M0 {y_of(height)} H{chart_width}"/>
+    <text class="axis" class.wanted={is_wanted} x="-12" y={y_of(height) + 4.0}>"{height}"</text>
+  }
+  <rect class="doorstep" y={chart_height} width={column_width} height="6" rx="2"/>
+}
+
+// Each slice is marked with the minute at which the climber stands on it.
+view Block(span: Span) {
+  <g class="block tint-{span.cloud.tint.name}">
+    for slice in 0..span.cloud.width {
+      direction = Direction.at(span.first + slice * (span.last - span.first).clamp(-1, 1))
+      minute = span.passed_at - span.cloud.width + 1 + slice
+      <g class="slice" style.translate="{left_of(direction)}px {y_of(span.top)}px">
+        <rect
+          x="0.6"
+          y="0.6"
+          width={column_width - 1.2}
+          height={F64(span.cloud.thickness) * @row_height - 1.2}
+          rx="6"
+        />
+        <text x={column_width / 2.0} y="13.5">{words.minute_hand(game.tower, minute)}</text>
+      </g>
+    }
+  </g>
+}
+
+view Marker(balcony: Balcony) {
+  live is_met = climb.meeting(balcony, game.spots) is not none
+
+  <g
+    class="marker"
+    class.met={@is_met}
+    transform="translate({left_of(balcony.direction) + column_width / 2.0} {y_of(balcony.height)})"
+  >
+    <g transform="translate(0 -11.5) scale(1.15)">
+      <Face guest={guests.living_on(game.tower, balcony)} is_happy={@is_met}/>
+    </g>
+    <rect x="-16" y="-2.5" width="32" height="5" rx="2.5"/>
+  </g>
+}
+
+view Order(balcony: Balcony) {
+  live guest = guests.living_on(game.tower, balcony)
+  live is_met = climb.meeting(balcony, game.spots) is not none
+
+  <li class.met={@is_met}>
+    <svg viewBox="-13 -17 26 27" aria-hidden="true"><Face guest={@guest} is_happy={@is_met}/></svg>
+    <span><b>{@guest.label}</b> " height {balcony.height}, {balcony.direction.letters}"</span>
+    <span class="state">
+      if @is_met { " lined up" }
+    </span>
+  </li>
+}

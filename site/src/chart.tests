@@ -1,0 +1,42 @@
+import test_tabs { BrowserTab, css, open_tab }
+import ./helpers { thread }
+
+with test_tabs
+
+// Reads a slice's column and height back from where it's drawn, in the first tower's nine rows.
+fn drawn_at(tab: BrowserTab, slice: Str) -> Text {
+  style = tab.attribute(css(slice), "style") else panic("the slice has no style")
+  numbers =
+    style.replace("px", " ").replace(";", " ").words().list().filter_map(it => it.to_float())
+  column = (numbers[0] / 32.0).round().to_int_clamped()
+  height = ((540.0 - numbers[1]) / 540.0 * 9.0).round().to_int_clamped()
+  "{height} {tab.texts(css("text.axis"))[column]}"
+}
+
+test "a step is drawn at its height and directions, and wraps round the chart's edge" {
+  tab = open_tab("/")
+  thread(tab, "Sky")
+  drawn = List.filled_by(3, i => drawn_at(tab, ".chart .tint-sky .slice:nth-child({i + 1})"))
+  expect drawn == ["6 SW", "6 S", "6 SE"]
+  expect tab.texts(css(".chart .tint-sky text")) == [":52", ":53", ":54"]
+  expect tab.attribute(css(".chart .tint-sky .slice:first-child rect"), "height") == "118.8"
+}
+
+test "a balcony is lined up only while both its height and its direction are met" {
+  tab = open_tab("/")
+  expect tab.texts(css(".orders li")) == ["Rabbit height 7, SE", "Cat height 4, W lined up"]
+  expect tab.attribute(css(".marker.met"), "transform") == "translate(208 300)"
+  thread(tab, "Sky Violet")
+  expect tab.count(css(".marker.met")) == 1
+  tab.click("Take off Sky")
+  thread(tab, "Sky")
+  expect tab.count(css(".marker.met")) == 2 and tab.count(css(".orders .met")) == 2
+}
+
+test "pointing at a loose cloud shows where it would go" {
+  tab = open_tab("/")
+  tab.hover("Thread Violet")
+  expect drawn_at(tab, ".ghost-step .slice:last-child") == "5 S"
+  tab.hover(css("h1"))
+  expect tab.count(css(".ghost-step")) == 0
+}
