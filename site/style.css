@@ -87,5 +87,6 @@
 
 .panel h3 small { color: var(--soft-ink); font: 0.75rem var(--font-sans) }
 
+.stage { grid-area: scene; position: relative }
 .plan { grid-area: chart }
 .workshop { grid-area: workshop }

@@ -2,6 +2,7 @@ import widgets/tooltips
 import ./bench
 import ./chart
 import ./game
+import ./scene/scene
 
 view Page() {
   <div class="game light">
@@ -11,6 +12,7 @@ view Page() {
         <h2>{game.level.title}</h2>
         <p>{game.level.advice}</p>
       </hgroup>
+      <div class="stage"><scene.Scene/></div>
       <div class="panel plan"><chart.Chart/></div>
       <div class="panel workshop">
         <bench.Bench/>

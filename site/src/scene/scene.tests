@@ -1,0 +1,55 @@
+import test_tabs { BrowserTab, css, open_tab, wait }
+
+with test_tabs
+
+// The middle of a part of the scene, in pixels to the right of the pole's foot and above it.
+fn offset(tab: BrowserTab, selector: Str) -> (F64, F64) {
+  (part, ground) = (tab.bounding_box(css(selector)), tab.bounding_box(css(".grass")))
+  (
+    part.x + part.width / 2.0 - ground.x - ground.width / 2.0,
+    ground.y + ground.height / 2.0 - part.y - part.height / 2.0,
+  )
+}
+
+test "every slice of the stair is drawn, with a layer for each unit of thickness" {
+  tab = open_tab("/")
+  expect tab.count(css(".cloud-slice")) == 6
+  expect tab.count(css(".cloud-slice.tint-apricot .layer")) == 4
+  tab.click("Take off Apricot")
+  wait(1s)
+  expect tab.count(css(".cloud-slice")) == 4
+  expect tab.texts(css(".terrace .tag")).sorted() == ["4 W", "7 SE"]
+}
+
+test "a step comes to rest where the rules put it, even if it's moved again on the way" {
+  tab = open_tab("/")
+  rose = ".cloud-slice.tint-rose .top"
+  at_first = tab.attribute(css(rose), "d")
+  tab.click("Take off Rose")
+  tab.click("Thread Rose")
+  wait(1s)
+
+  // Rose is now at height 4 in the west, which is to the left, beside the cat.
+  (x, y) = offset(tab, rose)
+  (cat_x, cat_y) = offset(tab, ".terrace.cat .deck")
+  expect cat_x < x < 0.0 and (y - cat_y).abs() < 20.0
+  tab.click("Undo")
+  tab.click("Undo")
+  wait(1s)
+  expect tab.attribute(css(rose), "d") == at_first
+}
+
+test "the view turns while it's dragged, and by its buttons" {
+  tab = open_tab("/")
+  cat = ".terrace.cat .deck"
+  expect offset(tab, cat).0 < -100.0
+  tab.point_at(css(".tower"), -150.0, -100.0)
+  tab.pointer_down()
+  tab.point_at(css(".tower"), 150.0, -100.0)
+  tab.pointer_up()
+  tab.point_at(css(".tower"), -150.0, -100.0)
+  expect offset(tab, cat).0 > 100.0
+  for _ in 0..4 { tab.click("Turn the view left") }
+  wait(1s)
+  expect offset(tab, cat).0 < -100.0
+}
