@@ -40,6 +40,8 @@ section { position: relative; outline: none }
 .loose .cloud { cursor: pointer }
 .loose :global(.sortable-row:hover) { background: #fff8ec }
 
+.bench :global(.sortable-row):has(.culprit) { background: #fff1f2; box-shadow: 0 0 0 2px var(--bad) }
+
 .shape { flex: none; width: 2.3rem; height: 2.3rem }
 .shape rect { fill: var(--tint); stroke: var(--tint-edge); stroke-width: 0.09 }
 

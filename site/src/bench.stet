@@ -1,6 +1,7 @@
 // The two lists that a stair is built with: the loose clouds, and below them the pole.
 import icons { Icon }
 import extra/sortable
+import ./ascent
 import ./game
 import ./rules/stair { Step }
 import ./rules/tower { Cloud, Direction, Tint }
@@ -75,7 +76,7 @@ view ThreadedStep(step: Step) {
   live name = step.cloud.tint.label
   live span = game.spans.first_where(it => it.cloud == step.cloud)
 
-  <div class="cloud tint-{step.cloud.tint.name}">
+  <div class="cloud tint-{step.cloud.tint.name}" class.culprit={ascent.culprit == step.cloud}>
     <Shape cloud={step.cloud}/>
     <Facts cloud={step.cloud}>
       if @span is some(span) {
@@ -133,7 +134,7 @@ view Shape(cloud: Cloud) {
   </svg>
 }
 
-pub view Tools() {
+pub view Tools(children: view()) {
   <div class="tools">
     <button
       class="icon ghost"
@@ -156,5 +157,6 @@ pub view Tools() {
     <button class="ghost" disabled={game.stair.steps.is_empty()} on.click={game.clear()}>
       "Clear"
     </button>
+    children()
   </div>
 }

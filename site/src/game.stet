@@ -1,5 +1,6 @@
 // The tower that's open, and the stair that the player is building round it.
 import extra/undo
+import ./ascent
 import ./rules/path
 import ./rules/stair { Stair, Step }
 import ./rules/tower { Cloud }
@@ -41,7 +42,10 @@ fn change(make_change: fn(edit Stair)) {
   after_change()
 }
 
-fn after_change() { @considered = none }
+fn after_change() {
+  @considered = none
+  ascent.reset()
+}
 
 pub fn consider(cloud: Cloud?) { @considered = cloud }
 

@@ -8,3 +8,11 @@ pub fn loose(tab: BrowserTab) -> Text { tab.texts(css(".loose b")).join(" ") }
 pub fn thread(tab: BrowserTab, names: Str) {
   for name in names.split(' ') { tab.click("Thread {name}") }
 }
+
+pub fn climb_at_once(tab: BrowserTab) {
+  tab.click("Send Pip up")
+  tab.click("Skip ahead")
+}
+
+// The title and the sentence of the note under the tower.
+pub fn note(tab: BrowserTab) -> Text { tab.texts(css(".note h3, .note p")).join(" / ") }

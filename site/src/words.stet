@@ -1,5 +1,8 @@
 // Puts the rules' numbers and verdicts into words.
-import ./rules/tower { Tower }
+import ./guests
+import ./rules/climb { Outcome }
+import ./rules/path { Spot }
+import ./rules/tower { Balcony, Tower }
 
 // The time on the kitchen clock, this many minutes after the climber sets out.
 pub fn clock(tower: Tower, minute: Int) -> Text {
@@ -10,4 +13,66 @@ pub fn clock(tower: Tower, minute: Int) -> Text {
 // Just the end of that time, as in ":47".
 pub fn minute_hand(tower: Tower, minute: Int) -> Text {
   ":{(minute - tower.noon).floor_mod(60).zero_pad(2)}"
+}
+
+pub data Report { title: Text, detail: Text }
+
+pub fn report(tower: Tower, spots: [Spot], outcome: Outcome) -> Report {
+  match outcome {
+    :delivered(last) => Report {
+      title: "Breakfast is served!",
+      detail: "The last plate arrived at {clock(tower, last)}, "
+        + "{(tower.noon - last).with_noun("minute", "minutes")} before noon.",
+    }
+    :stopped(stop, :missed(balcony)) => Report {
+      title: "{guests.living_on(tower, balcony).label}'s balcony is missed",
+      detail: why_missed(balcony, spots[stop - 1], spots[stop]),
+    }
+    :stopped(stop, :melted) => Report {
+      title: "{name(spots[stop])} has melted",
+      detail: why_melted(tower, spots[stop], stop),
+    }
+    :stopped(stop, :low_ceiling(overhead)) => Report {
+      title: "The ceiling is too low",
+      detail: why_too_low(tower, spots[stop], overhead),
+    }
+    :stopped(stop, :late) => Report {
+      title: "Noon has struck",
+      detail: "Pip only gets to {place(spots[stop])} at {clock(tower, stop)}, which is too late.",
+    }
+    :stopped(stop, :too_short(balcony)) => Report {
+      title: "The stair runs out",
+      detail: "It ends at {place(spots[stop - 1])}. {guests.living_on(tower, balcony).label} "
+        + "is still waiting at height {balcony.height}, {balcony.direction.label}.",
+    }
+  }
+}
+
+fn name(spot: Spot) -> Str {
+  cloud = spot.cloud else return "the doorstep"
+  cloud.tint.label
+}
+
+fn place(spot: Spot) -> Text { "height {spot.height}, {spot.direction().label}" }
+
+fn why_missed(balcony: Balcony, below: Spot, above: Spot) -> Text {
+  if below.height == balcony.height {
+    "{name(below)} is level with it at height {balcony.height}, "
+      + "but doesn't pass {balcony.direction.label}."
+  } else {
+    "It's at height {balcony.height}, "
+      + "but {name(above)} goes straight from {below.height} to {above.height}."
+  }
+}
+
+fn why_melted(tower: Tower, spot: Spot, minute: Int) -> Text {
+  cloud = spot.cloud else panic("the doorstep doesn't melt")
+  "It lasts till {clock(tower, cloud.lasts_until)}, but Pip needs it at {clock(tower, minute)}."
+}
+
+fn why_too_low(tower: Tower, spot: Spot, overhead: Spot) -> Text {
+  gap = overhead.underside() - spot.height
+  position = if gap == 0 { "lies right on top of" } else { "is only {gap} above" }
+  "In the {spot.direction().label}, {name(overhead)} {position} {name(spot)}. "
+    + "Pip needs a gap of {tower.headroom}."
 }

@@ -1,0 +1,100 @@
+// Plays a climb out in time. The rules have already decided how it ends.
+import ./game
+import ./rules/climb { Outcome }
+import ./rules/tower { Balcony, Cloud }
+
+const ms_per_minute = 480.0
+const serving_time = 600ms
+
+pub type Phase = building | climbing | finished
+
+pub var phase = Phase.building
+
+// How long it is since Pip set out, by the tower's clock.
+pub var minutes = 0.0
+
+live outcome = climb.judge(game.tower, game.spots)
+pub live verdict: Outcome? = if @phase == :finished { @outcome } else { none }
+pub live minute = @minutes.floor().to_int_clamped()
+
+// The last spot that Pip gets to stand on.
+pub live furthest = match @outcome {
+  :delivered(last) => last
+  :stopped(stop, _) => max(stop - 1, 0)
+}
+
+// The clock runs on to the minute of the fault, so that a cloud is seen to melt or noon to strike.
+live final_minute = match @outcome {
+  :stopped(stop, :melted) | :stopped(stop, :late) => stop
+  else => @furthest
+}
+
+pub live reached = min(@minute, @furthest)
+
+// Where a failed climb went wrong: the balcony that went without, or the spot that wasn't safe.
+pub live trouble: Balcony? = match @verdict {
+  some(:stopped(_, :missed(balcony))) | some(:stopped(_, :too_short(balcony))) => balcony
+  some(:stopped(stop, _)) => Balcony {
+    height: game.spots[stop].height,
+    direction: game.spots[stop].direction(),
+  }
+  else => none
+}
+
+// The cloud that Pip couldn't go on to, or that was in her way.
+pub live culprit: Cloud? = match @verdict {
+  some(:stopped(_, :low_ceiling(overhead))) => overhead.cloud
+  some(:stopped(stop, _)) => game.spots.get(stop)?.cloud
+  else => none
+}
+
+pub fn is_served(balcony: Balcony) -> Bool {
+  climb.meeting(balcony, game.spots) is some(met) and met <= @reached
+}
+
+pub fn is_gone(cloud: Cloud) -> Bool { cloud.lasts_until < @minute }
+
+pub fn reset() {
+  walk.stop()
+  @phase = :building
+  @minutes = 0.0
+}
+
+pub fn start() {
+  reset()
+  if Window.matches_media("(prefers-reduced-motion: reduce)") { finish() } else { walk() }
+}
+
+pub fn skip() {
+  walk.stop()
+  finish()
+}
+
+fn finish() {
+  @minutes = F64(@final_minute)
+  @phase = :finished
+}
+
+action walk() {
+  restart if running
+
+  @phase = :climbing
+  for next in 1..=@final_minute {
+    await walk_to(F64(next))
+    is_serving = game.tower.balconies.any(balcony => climb.meeting(balcony, game.spots) == next)
+    if is_serving and next <= @furthest { await sleep(serving_time) }
+  }
+
+  finish()
+}
+
+fn walk_to(goal: F64) {
+  var last_frame = await Window.next_frame()
+  while @minutes < goal {
+    now = await Window.next_frame()
+
+    // A hidden tab gets no frames, so a long gap counts as a short one.
+    @minutes = min(@minutes + min(now - last_frame, 100.0) / ms_per_minute, goal)
+    last_frame = now
+  }
+}

@@ -1,0 +1,46 @@
+.conditions { display: flex; flex-wrap: wrap; gap: 0.4rem; margin: 0.55rem 0 0; padding: 0 }
+
+.conditions li {
+  display: flex;
+  align-items: center;
+  gap: 0.35rem;
+  margin: 0;
+  padding: 0.2rem 0.7rem 0.2rem 0.5rem;
+  border-radius: 1rem;
+  background: rgb(255 255 255 / 0.62);
+  font-size: 0.85rem;
+  font-variant-numeric: tabular-nums;
+}
+
+.notice { position: absolute; inset: auto 0 0; display: grid; justify-items: center; pointer-events: none }
+
+.note {
+  display: flex;
+  align-items: center;
+  justify-content: space-between;
+  gap: 0.5rem 1rem;
+  width: min(100%, 40rem);
+  padding: 0.75rem 1rem;
+  border-radius: 18px;
+  background: white;
+  box-shadow: 0 0 0 2px var(--accent-color), 0 10px 30px rgb(60 70 140 / 0.25);
+  pointer-events: auto;
+  animation: rise 0.3s ease-out;
+}
+
+.won { --accent-color: var(--good) }
+.lost { --accent-color: var(--bad) }
+
+.note h3 { margin: 0; color: var(--accent-color); font: 700 1.2rem var(--font-heading) }
+.note p { margin: 0.1rem 0 0; font-size: 0.92rem; line-height: 1.35 }
+.note button { flex: none }
+
+.send { min-width: 8rem; margin-left: auto; font-weight: 700 }
+
+@keyframes rise {
+  from { opacity: 0; translate: 0 0.75rem }
+}
+
+@media (prefers-reduced-motion: reduce) {
+  .note { animation: none }
+}

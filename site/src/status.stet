@@ -1,0 +1,45 @@
+// What the page says about the morning: the clock, and how the climb ended.
+import icons { Icon }
+import ./ascent
+import ./game
+import ./words
+
+pub view Conditions() {
+  live left = game.tower.noon - ascent.minute
+
+  <ul class="conditions">
+    <li class="clock">
+      <Icon name={icons.clock}/>
+      <b>{words.clock(game.tower, ascent.minute)}</b>
+      if @left > 0 { " {@left.with_noun("minute", "minutes")} to noon" } else { " noon" }
+    </li>
+    <li class="headroom">
+      <Icon name={icons.arrow_up_to_line}/>
+      <span>"Pip needs a gap of " <b>"{game.tower.headroom}"</b></span>
+    </li>
+  </ul>
+}
+
+pub view Verdict() {
+  <div class="notice" role="status">
+    if ascent.verdict is some(outcome) {
+      report = words.report(game.tower, game.spots, outcome)
+      <div class="note" class.won={outcome is :delivered(_)} class.lost={outcome is :stopped(_, _)}>
+        <div><h3>{report.title}</h3><p>{report.detail}</p></div>
+      </div>
+    }
+  </div>
+}
+
+pub view SendButton() {
+  live is_climbing = ascent.phase == :climbing
+
+  // The second half of a double click would skip the climb that the first half began.
+  fn press(click_count: Int) {
+    if not @is_climbing { ascent.start() } else if click_count != 2 { ascent.skip() }
+  }
+
+  <button class="primary send" on.click={press(event.click_count)}>
+    if @is_climbing { "Skip ahead" } else { "Send Pip up" }
+  </button>
+}
