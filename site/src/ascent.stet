@@ -1,5 +1,6 @@
 // Plays a climb out in time. The rules have already decided how it ends.
 import ./game
+import ./motion
 import ./rules/climb { Outcome }
 import ./rules/tower { Balcony, Cloud }
 
@@ -30,6 +31,19 @@ live final_minute = match @outcome {
 }
 
 pub live reached = min(@minute, @furthest)
+
+pub data Position { bearing: F64, height: F64 }
+
+// Pip hops from one spot to the next, and higher if it's a step up.
+pub live position = {
+  (from, to) = (game.spots[@reached], game.spots[min(@reached + 1, @furthest)])
+  share = if from == to { 0.0 } else { @minutes - F64(@reached) }
+  rise = F64(to.height - from.height)
+  Position {
+    bearing: F64(from.bearing) + F64(to.bearing - from.bearing) * share,
+    height: F64(from.height) + rise * share + (0.8 + rise) * share * (1.0 - share),
+  }
+}
 
 // Where a failed climb went wrong: the balcony that went without, or the spot that wasn't safe.
 pub live trouble: Balcony? = match @verdict {
@@ -62,7 +76,7 @@ pub fn reset() {
 
 pub fn start() {
   reset()
-  if Window.matches_media("(prefers-reduced-motion: reduce)") { finish() } else { walk() }
+  if motion.is_reduced() { finish() } else { walk() }
 }
 
 pub fn skip() {

@@ -12,7 +12,12 @@ test "Pip takes her time, and the verdict comes when she's done" {
   tab.click("Send Pip up")
   wait(1700ms)
   expect clock(tab) == "11:48 12 minutes to noon" and note(tab) == ""
-  wait(5s)
+  expect tab.count(css(".terrace.served")) == 0
+  wait(1600ms)
+  expect tab.texts(css(".orders .state")) == ["lined up", "served"]
+  expect tab.texts(css(".terrace.served .tag")) == ["4 W"]
+  wait(3400ms)
+  expect tab.count(css(".terrace.served")) == 2 and tab.count(css(".pointer")) == 0
   expect clock(tab) == "11:54 6 minutes to noon"
   expect note(tab)
     == "Breakfast is served! / The last plate arrived at 11:54, 6 minutes before noon."
@@ -25,6 +30,10 @@ test "a failed climb marks the step that's to blame, until the stair is changed"
   climb_at_once(tab)
   expect note(tab).starts_with("Cat's balcony is missed")
   expect tab.texts(css(".culprit b")) == ["Sky"] and clock(tab).starts_with("11:50")
+
+  // The ring is on the cat's balcony, in the seventh column and four of nine rows up.
+  expect tab.attribute(css(".trouble"), "transform") == "translate(192 300)"
+  expect tab.count(css(".pointer")) == 1
   tab.click("Undo")
   expect note(tab) == "" and tab.count(css(".culprit")) == 0 and clock(tab).starts_with("11:45")
 }

@@ -10,9 +10,14 @@ text { text-anchor: middle }
 .axis.wanted { fill: #8d4f06; font-size: 13px; font-weight: 700 }
 .doorstep { fill: #6fae62 }
 
-.slice { transition: translate 0.35s ease }
+.slice, .climber { transition: translate 0.35s ease }
 .slice rect { fill: var(--tint); stroke: var(--tint-edge); stroke-width: 1 }
 .slice text { fill: var(--ink); font-size: 10.5px }
+
+.gone .slice rect { fill-opacity: 0.15; stroke-dasharray: 4 3 }
+
+.climber > rect { fill: rgb(255 255 255 / 0.55); stroke: white }
+.trouble { fill: rgb(200 40 63 / 0.16); stroke: var(--bad); stroke-width: 2.5 }
 
 .ghost-step { opacity: 0.75 }
 .ghost-step .slice rect { fill: var(--tint-light); stroke-dasharray: 4 3 }
@@ -26,5 +31,5 @@ text { text-anchor: middle }
 .state { margin-left: auto; color: var(--good); font-weight: 600 }
 
 @media (prefers-reduced-motion: reduce) {
-  .slice { transition: none }
+  .slice, .climber { transition: none }
 }

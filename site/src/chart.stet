@@ -1,6 +1,8 @@
 // The tower unrolled, with a column for each direction. It's the picture to count squares on.
+import ./ascent
 import ./game
 import ./guests { Face }
+import ./pip { Pip }
 import ./rules/climb
 import ./rules/path { Span }
 import ./rules/tower { Balcony, Direction, slices }
@@ -27,7 +29,9 @@ pub view Chart() {
     <Grid/>
     for span in game.spans key span.cloud.tint { <Block span={span}/> }
     if game.ghost is some(span) { <g class="ghost-step"><Block span={span}/></g> }
+    <Climber/>
     for balcony in game.tower.balconies key balcony.height { <Marker balcony={balcony}/> }
+    if ascent.trouble is some(place) { <Trouble place={place}/> }
   </svg>
   <ul class="orders" aria-label="Balconies">
     for balcony in game.tower.balconies.reversed() key balcony.height { <Order balcony={balcony}/> }
@@ -51,7 +55,7 @@ view Grid() {
 
 // Each slice is marked with the minute at which the climber stands on it.
 view Block(span: Span) {
-  <g class="block tint-{span.cloud.tint.name}">
+  <g class="block tint-{span.cloud.tint.name}" class.gone={ascent.is_gone(span.cloud)}>
     for slice in 0..span.cloud.width {
       direction = Direction.at(span.first + slice * (span.last - span.first).clamp(-1, 1))
       minute = span.passed_at - span.cloud.width + 1 + slice
@@ -65,6 +69,32 @@ view Block(span: Span) {
         />
         <text x={column_width / 2.0} y="13.5">{words.minute_hand(game.tower, minute)}</text>
       </g>
+    }
+  </g>
+}
+
+// The pale box round Pip is the headroom that she needs.
+view Climber() {
+  live spot = game.spots[ascent.reached]
+  live room = F64(game.tower.headroom) * @row_height
+
+  <g class="climber" style.translate="{left_of(@spot.direction())}px {y_of(@spot.height)}px">
+    <rect x="1" y={-@room} width={column_width - 2.0} height={@room} rx="6"/>
+    <g transform="translate({column_width / 2.0} 0) scale({min(@row_height / pip.unit, 0.9)})">
+      <Pip headroom={game.tower.headroom} is_worried={ascent.trouble is not none}/>
+    </g>
+  </g>
+}
+
+// A low ceiling is shown by the room that Pip would need there, and any other fault by a ring.
+view Trouble(place: Balcony) {
+  live room = F64(game.tower.headroom) * @row_height
+
+  <g class="trouble" transform="translate({left_of(place.direction)} {y_of(place.height)})">
+    if ascent.verdict is some(:stopped(_, :low_ceiling(_))) {
+      <rect y={-@room} width={column_width} height={@room} rx="6"/>
+    } else {
+      <circle cx={column_width / 2.0} cy="-4" r="24"/>
     }
   </g>
 }
@@ -92,7 +122,7 @@ view Order(balcony: Balcony) {
     <svg viewBox="-13 -17 26 27" aria-hidden="true"><Face guest={@guest} is_happy={@is_met}/></svg>
     <span><b>{@guest.label}</b> " height {balcony.height}, {balcony.direction.letters}"</span>
     <span class="state">
-      if @is_met { " lined up" }
+      if ascent.is_served(balcony) { " served" } else if @is_met { " lined up" }
     </span>
   </li>
 }

@@ -39,8 +39,8 @@ fn top_outline(camera: Camera, pose: Pose, index: Int) -> Text {
     + puff_centers(camera, pose, index, top - 0.05).map(center => center.oval(16.0, 9.0)).join(" ")
 }
 
-pub view CloudSlice(camera: Camera, pose: Pose, index: Int) {
-  <g class="cloud-slice tint-{pose.cloud.tint.name}">
+pub view CloudSlice(camera: Camera, pose: Pose, index: Int, is_gone: Bool) {
+  <g class="cloud-slice tint-{pose.cloud.tint.name}" class.gone={is_gone}>
     for layer in 0..pose.cloud.thickness {
       <path class="layer" d={layer_outline(camera, pose, index, layer)}/>
     }

@@ -35,11 +35,24 @@ text { text-anchor: middle; font-weight: 700 }
 .tag rect { fill: rgb(255 255 255 / 0.92) }
 .tag text { fill: var(--ink); font-size: 14px }
 
+.served .tag rect { fill: var(--good) }
+.served .tag text { fill: white }
+
+.plate { fill: white; stroke: #4a3b55 }
+.toast { fill: #e0a04a }
+.yolk { fill: var(--gold) }
+.heart { fill: #f0567a; stroke: white; stroke-width: 1.5 }
+.breakfast, .heart { animation: pop 0.5s cubic-bezier(0.3, 1.8, 0.5, 1) }
+
+@keyframes pop {
+  from { scale: 0 }
+}
+
 @keyframes steam {
   from { opacity: 0.9 }
   to { opacity: 0; translate: 6px -22px }
 }
 
 @media (prefers-reduced-motion: reduce) {
-  .steam { animation: none }
+  .steam, .breakfast, .heart { animation: none }
 }

@@ -10,6 +10,7 @@ const deck_outer = 228.0
 const deck_reach = 0.26
 const rail_posts = 6
 
+pub const seat_radius = 198.0
 pub const kitchen_bearing = -0.5
 
 pub view Island(camera: Camera) {
@@ -91,17 +92,17 @@ fn railing(camera: Camera, bearing: F64, height: F64) -> Text {
   posts + rail
 }
 
-pub view Terrace(camera: Camera, balcony: Balcony, guest: Guest, is_happy: Bool) {
+pub view Terrace(camera: Camera, balcony: Balcony, guest: Guest, is_served: Bool) {
   live bearing = F64(Int(balcony.direction))
   live height = F64(balcony.height)
-  live seat = camera.point(@bearing, 198.0, @height)
+  live seat = camera.point(@bearing, seat_radius, @height)
   live is_in_front = camera.nearness(@bearing) > 0.0
 
   fn deck(level: F64) -> Text {
     camera.wedge(@bearing - deck_reach, @bearing + deck_reach, deck_inner, deck_outer, level)
   }
 
-  <g class="terrace {guest.name}">
+  <g class="terrace {guest.name}" class.served={is_served}>
     <path class="deck-edge" d={deck(@height - 0.2)}/>
     <path class="deck" d={deck(@height)}/>
     if not @is_in_front {
@@ -114,8 +115,9 @@ pub view Terrace(camera: Camera, balcony: Balcony, guest: Guest, is_happy: Bool)
         d="M-15 -58 Q17 -92 49 -58 q-8 -6 -16 0 q-8 -6 -16 0 q-8 -6 -16 0 q-8 -6 -16 0"
       />
       <path class="jumper" d="M-12 2 Q-13 -20 0 -20 Q13 -20 12 2 Z"/>
-      <g transform="translate(0 -28) scale(1.45)"><Face guest={guest} is_happy={is_happy}/></g>
+      <g transform="translate(0 -28) scale(1.45)"><Face guest={guest} is_happy={is_served}/></g>
     </g>
+    if is_served { <g transform="translate({@seat.pair()})"><Breakfast/></g> }
     if @is_in_front {
       <path class="railing" d={railing(camera, @bearing, @height)}/>
     }
@@ -124,4 +126,13 @@ pub view Terrace(camera: Camera, balcony: Balcony, guest: Guest, is_happy: Bool)
       <text y="5">"{balcony.height} {balcony.direction.letters}"</text>
     </g>
   </g>
+}
+
+view Breakfast() {
+  <g class="breakfast">
+    <ellipse class="plate" cy="-5" rx="17" ry="6"/>
+    <ellipse class="toast" cx="-5" cy="-7" rx="8" ry="3.6"/>
+    <circle class="yolk" cx="7" cy="-7" r="3.2"/>
+  </g>
+  <path class="heart" d="M-26 -44 l-8 -9 a4.8 4.8 0 0 1 8 -5 a4.8 4.8 0 0 1 8 5 Z"/>
 }
