@@ -4,20 +4,24 @@ import ./chart
 import ./game
 import ./scene/scene
 import ./status
+import ./tower_links { TowerLinks }
 
 view Page() {
   <div class="game light">
-    <header class="masthead"><h1>"Spiral Stair of Clouds"</h1></header>
+    <header class="masthead">
+      <h1>"Spiral Stair of Clouds"</h1>
+      <TowerLinks/>
+    </header>
     <main>
       <div class="brief">
-        <h2>{game.level.title}</h2>
+        <h2>"{game.number}. {game.level.title}"</h2>
         <p>{game.level.advice}</p>
         <status.Conditions/>
       </div>
       <div class="stage"><scene.Scene/><status.Verdict/></div>
       <div class="panel plan"><chart.Chart/></div>
       <div class="panel workshop">
-        <bench.Bench/>
+        <bench.Bench key={game.number}/>
         <bench.Tools><status.SendButton/></bench.Tools>
       </div>
     </main>

@@ -1,6 +1,7 @@
 // Plays a climb out in time. The rules have already decided how it ends.
 import ./game
 import ./motion
+import ./progress
 import ./rules/climb { Outcome }
 import ./rules/tower { Balcony, Cloud }
 
@@ -87,6 +88,7 @@ pub fn skip() {
 fn finish() {
   @minutes = F64(@final_minute)
   @phase = :finished
+  if @outcome is :delivered(_) { progress.mark_solved(game.number) }
 }
 
 action walk() {

@@ -6,7 +6,9 @@ with test_tabs
 fn clock(tab: BrowserTab) -> Text { tab.texts(css(".clock")).join("") }
 
 test "Pip takes her time, and the verdict comes when she's done" {
+  set_time_limit(120s)
   tab = open_tab("/")
+  tab.set_frame_rate(25)
   thread(tab, "Violet Sky")
   expect clock(tab) == "11:45 15 minutes to noon" and tab.is_visible("Pip needs a gap of 2")
   tab.click("Send Pip up")
@@ -60,4 +62,34 @@ test "someone who wants less motion gets the verdict at once" {
   tab.set_reduced_motion(true)
   tab.click("Send Pip up")
   expect note(tab).starts_with("The stair runs out")
+}
+
+test "the clock runs on to the minute at which a cloud is gone" {
+  tab = open_tab("/?tower=3")
+  expect tab.texts(css(".melts")) == ["lasts till 11:54", "lasts till 11:48"]
+  thread(tab, "Butter Apricot")
+  climb_at_once(tab)
+  expect note(tab).starts_with("Apricot has melted") and clock(tab).starts_with("11:49")
+  expect tab.count(css(".cloud-slice.gone")) == 4
+    and tab.count(css(".block.gone.tint-apricot")) == 1
+  expect tab.count(css(".balloon")) == 1
+}
+
+test "a low ceiling blames the step overhead, and is marked on the step below" {
+  tab = open_tab("/?tower=7")
+  thread(tab, "Apricot Rose")
+  tab.click("Flip Rose")
+  expect tab.texts(css(".threaded .place")) == ["height 5, S at 11:50", "height 2, NE at 11:47"]
+  expect tab.attribute("Flip Rose", "aria-pressed") == "true"
+  climb_at_once(tab)
+  expect tab.texts(css(".culprit b")) == ["Rose"] and tab.count(css(".trouble rect")) == 1
+  expect (tab.attribute(css(".trouble"), "transform") else "").starts_with("translate(32 441.8")
+}
+
+test "a balcony that's reached at noon isn't served" {
+  tab = open_tab("/?tower=6")
+  thread(tab, "Rose Butter Mint")
+  climb_at_once(tab)
+  expect note(tab).starts_with("Noon has struck") and clock(tab) == "12:00 noon"
+  expect tab.count(css(".terrace.served")) == 0
 }

@@ -1,19 +1,24 @@
 // The tower that's open, and the stair that the player is building round it.
+import router
 import extra/undo
 import ./ascent
+import ./progress
 import ./rules/path
 import ./rules/stair { Stair, Step }
 import ./rules/tower { Cloud }
-import ./towers/handmade { Level }
+import ./towers/catalog { Number }
 
-pub var level = handmade.levels[0]
-pub var stair = first_stair(handmade.levels[0])
+live in_address = tower_in_address()
+
+pub var number: Number = @in_address else progress.last_opened()
+pub live level = catalog.level(@number)
+pub live tower = @level.tower
+pub var stair = opening_stair()
 pub var history = undo.History<Stair>.new()
 
 // The loose cloud that the player is pointing at.
 var considered: Cloud? = none
 
-pub live tower = @level.tower
 pub live spots = path.along(@stair.steps)
 pub live spans = path.spans(@spots)
 
@@ -27,9 +32,35 @@ pub live sky_height = max(
   (@tower.balconies.map(balcony => balcony.height).max() else 0) + @tower.headroom,
 )
 
-fn first_stair(opened: Level) -> Stair {
-  var begun = Stair(opened.tower.clouds)
-  for cloud in opened.tower.clouds[..opened.head_start] { begun.thread(Step { cloud }) }
+fn tower_in_address() -> Number? {
+  text = try router.query("tower")
+  Number.of(try text.to_int())
+}
+
+// The address always names the open tower, so that it can be shared and Back works.
+task follow_address {
+  restart on @in_address
+
+  wanted = @in_address else {
+    router.replace("?tower={@number}")
+    return
+  }
+
+  if wanted != @number { open(wanted) }
+  progress.mark_opened(wanted)
+}
+
+fn open(wanted: Number) {
+  @number = wanted
+  @stair = opening_stair()
+  @history.clear()
+  start_afresh()
+}
+
+fn opening_stair() -> Stair {
+  if progress.stair(@number, @tower.clouds) is some(saved) { return saved }
+  var begun = Stair(@tower.clouds)
+  for cloud in @tower.clouds[..@level.head_start] { begun.thread(Step { cloud }) }
   begun
 }
 
@@ -43,6 +74,12 @@ fn change(make_change: fn(edit Stair)) {
 }
 
 fn after_change() {
+  progress.save_stair(@number, @stair.steps)
+  start_afresh()
+}
+
+// Drops whatever was only true of the stair as it stood.
+fn start_afresh() {
   @considered = none
   ascent.reset()
 }

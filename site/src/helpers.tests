@@ -9,9 +9,10 @@ pub fn thread(tab: BrowserTab, names: Str) {
   for name in names.split(' ') { tab.click("Thread {name}") }
 }
 
+// A climb that fails at its first slice has nothing to skip.
 pub fn climb_at_once(tab: BrowserTab) {
   tab.click("Send Pip up")
-  tab.click("Skip ahead")
+  if tab.is_visible("Skip ahead") { tab.click("Skip ahead") }
 }
 
 // The title and the sentence of the note under the tower.

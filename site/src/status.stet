@@ -2,6 +2,7 @@
 import icons { Icon }
 import ./ascent
 import ./game
+import ./towers/catalog { Number }
 import ./words
 
 pub view Conditions() {
@@ -26,6 +27,9 @@ pub view Verdict() {
       report = words.report(game.tower, game.spots, outcome)
       <div class="note" class.won={outcome is :delivered(_)} class.lost={outcome is :stopped(_, _)}>
         <div><h3>{report.title}</h3><p>{report.detail}</p></div>
+        if outcome is :delivered(_) and Number.of(game.number + 1) is some(next) {
+          <a class="button primary" href="?tower={next}">"Next tower"</a>
+        }
       </div>
     }
   </div>

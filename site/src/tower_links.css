@@ -1,0 +1,23 @@
+.towers { display: flex; gap: 0.3rem; min-width: 0; padding: 5px; overflow-x: auto; scrollbar-width: none }
+
+a {
+  position: relative;
+  display: flex;
+  flex: none;
+  align-items: center;
+  justify-content: center;
+  gap: 0.2rem;
+  min-width: 2rem;
+  height: 2rem;
+  padding: 0 0.4rem;
+  border-radius: 1rem;
+  background: rgb(255 255 255 / 0.55);
+  color: var(--ink);
+  font-size: 0.85rem;
+  font-weight: 600;
+  text-decoration: none;
+}
+
+a:hover { background: white }
+a.solved { background: var(--gold) }
+a[aria-current] { box-shadow: 0 0 0 2.5px var(--ink) }
