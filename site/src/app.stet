@@ -18,7 +18,7 @@ view Page() {
         <p>{game.level.advice}</p>
         <status.Conditions/>
       </div>
-      <div class="stage"><scene.Scene/><status.Verdict/></div>
+      <div class="stage"><scene.Scene/><status.Notice/></div>
       <div class="panel plan"><chart.Chart/></div>
       <div class="panel workshop">
         <bench.Bench key={game.number}/>

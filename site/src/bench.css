@@ -69,4 +69,5 @@ section { position: relative; outline: none }
   pointer-events: none;
 }
 
-.tools { display: flex; gap: 0.15rem }
+.tools { display: flex }
+.tools .ghost:not(.icon) { padding-inline: 0.6rem }

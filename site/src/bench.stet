@@ -157,6 +157,7 @@ pub view Tools(children: view()) {
     <button class="ghost" disabled={game.stair.steps.is_empty()} on.click={game.clear()}>
       "Clear"
     </button>
+    <button class="ghost" on.click={game.ask_for_hint()}>"Hint"</button>
     children()
   </div>
 }

@@ -4,6 +4,7 @@ import extra/undo
 import ./ascent
 import ./progress
 import ./rules/path
+import ./rules/solver { Hint }
 import ./rules/stair { Stair, Step }
 import ./rules/tower { Cloud }
 import ./towers/catalog { Number }
@@ -15,6 +16,8 @@ pub live level = catalog.level(@number)
 pub live tower = @level.tower
 pub var stair = opening_stair()
 pub var history = undo.History<Stair>.new()
+
+pub var hint: Hint? = none
 
 // The loose cloud that the player is pointing at.
 var considered: Cloud? = none
@@ -80,6 +83,7 @@ fn after_change() {
 
 // Drops whatever was only true of the stair as it stood.
 fn start_afresh() {
+  @hint = none
   @considered = none
   ascent.reset()
 }
@@ -102,4 +106,14 @@ pub fn undo() {
 
 pub fn redo() {
   if @history.redo(edit @stair) { after_change() }
+}
+
+pub fn ask_for_hint() {
+  ascent.reset()
+  @hint = solver.hint(@tower, @stair)
+}
+
+pub fn follow_hint() {
+  given = @hint else return
+  change(it => given.follow(edit it))
 }

@@ -29,11 +29,12 @@
 }
 
 .won { --accent-color: var(--good) }
+.hinted { --accent-color: #9a5c08 }
 .lost { --accent-color: var(--bad) }
 
 .note h3 { margin: 0; color: var(--accent-color); font: 700 1.2rem var(--font-heading) }
 .note p { margin: 0.1rem 0 0; font-size: 0.92rem; line-height: 1.35 }
-.note .button { flex: none }
+.note :is(button, .button) { flex: none }
 
 .send { min-width: 8rem; margin-left: auto; font-weight: 700 }
 

@@ -1,4 +1,4 @@
-// What the page says about the morning: the clock, and how the climb ended.
+// What the page says about the morning: the clock, how the climb ended, and any hint.
 import icons { Icon }
 import ./ascent
 import ./game
@@ -21,7 +21,7 @@ pub view Conditions() {
   </ul>
 }
 
-pub view Verdict() {
+pub view Notice() {
   <div class="notice" role="status">
     if ascent.verdict is some(outcome) {
       report = words.report(game.tower, game.spots, outcome)
@@ -29,6 +29,13 @@ pub view Verdict() {
         <div><h3>{report.title}</h3><p>{report.detail}</p></div>
         if outcome is :delivered(_) and Number.of(game.number + 1) is some(next) {
           <a class="button primary" href="?tower={next}">"Next tower"</a>
+        }
+      </div>
+    } else if ascent.phase == :building and game.hint is some(hint) {
+      <div class="note hinted">
+        <div><h3>"Hint"</h3><p>{words.hint(hint)}</p></div>
+        if hint != :ready {
+          <button on.click={game.follow_hint()}>"Do it for me"</button>
         }
       </div>
     }

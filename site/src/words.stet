@@ -2,6 +2,7 @@
 import ./guests
 import ./rules/climb { Outcome }
 import ./rules/path { Spot }
+import ./rules/solver { Hint }
 import ./rules/tower { Balcony, Tower }
 
 // The time on the kitchen clock, this many minutes after the climber sets out.
@@ -75,4 +76,15 @@ fn why_too_low(tower: Tower, spot: Spot, overhead: Spot) -> Text {
   position = if gap == 0 { "lies right on top of" } else { "is only {gap} above" }
   "In the {spot.direction().label}, {name(overhead)} {position} {name(spot)}. "
     + "Pip needs a gap of {tower.headroom}."
+}
+
+pub fn hint(given: Hint) -> Text {
+  match given {
+    :ready => "This stair will do. Send Pip up!"
+    :thread(step) if step.is_flipped => "Thread {step.cloud.tint.label} next, and flip it."
+    :thread(step) => "Thread {step.cloud.tint.label} next."
+    :flip(cloud) => "{cloud.tint.label} is in a good place, but needs flipping."
+    :take_off(cloud) =>
+      "The stair goes wrong at {cloud.tint.label}. Take off everything from there up."
+  }
 }

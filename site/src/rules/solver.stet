@@ -4,7 +4,7 @@ import ./path
 import ./stair { Stair, Step }
 import ./tower { Cloud, Tower }
 
-// `take_off` names the lowest step that has to go.
+// `take_off` names the lowest step that has to go, and the ones above it go too.
 pub type Hint = ready | thread(Step) | flip(Cloud) | take_off(Cloud)
 
 // Up to `limit` stairs that go on from this one, and end on the step that serves the last balcony.
@@ -53,5 +53,14 @@ fn first_difference(built: read Step?, wanted: read Step?) -> Hint {
     (none, some(step)) => :thread(step)
     (some(step), some(other)) if step.cloud == other.cloud => :flip(step.cloud)
     (some(step), _) => :take_off(step.cloud)
+  }
+}
+
+pub fn Hint.follow(self, edit stair: Stair) {
+  match self {
+    :ready => return
+    :thread(step) => stair.thread(step)
+    :flip(cloud) => stair.flip(cloud)
+    :take_off(cloud) => if stair.position(cloud) is some(below) { stair.keep_lowest(below) }
   }
 }

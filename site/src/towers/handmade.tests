@@ -1,5 +1,7 @@
+import ../rules/climb
+import ../rules/path
 import ../rules/solver
-import ../rules/stair { Stair }
+import ../rules/stair { Stair, Step }
 
 fn solutions(tower: Tower) -> List<Stair> { solver.solutions(tower, Stair(tower.clouds), 100) }
 
@@ -34,4 +36,22 @@ test "what the advice says about flips is true" {
   expect solutions(numbered(7)).all(stair => flips(stair) == 1 and not stair.steps[0].is_flipped)
   expect solutions(numbered(9)).all(stair => flips(stair) == 1)
   expect solutions(numbered(11)).all(stair => flips(stair) == 2)
+}
+
+test "following the hints mends any stair" (index: u8, picks: List<(u8, Bool)>) {
+  set_time_limit(120s)
+  tower = levels[Int(index) % levels.size].tower
+  var stair = Stair(tower.clouds)
+  for (pick, is_flipped) in picks {
+    cloud = tower.clouds[Int(pick) % tower.clouds.size]
+    stair.thread(Step { cloud, is_flipped: is_flipped and cloud.is_lopsided })
+  }
+
+  for _ in 0..2 * tower.clouds.size {
+    hint = solver.hint(tower, stair) else panic("there's no hint")
+    if hint == :ready { break }
+    hint.follow(edit stair)
+  }
+
+  expect climb.judge(tower, path.along(stair.steps)) is :delivered(_)
 }

@@ -1,0 +1,38 @@
+import test_tabs { open_tab }
+import ./helpers { climb_at_once, note, on_pole, thread }
+
+with test_tabs
+
+test "a hint says what to do, and can do it" {
+  tab = open_tab("/")
+  thread(tab, "Sky Violet")
+  climb_at_once(tab)
+  tab.click("Hint")
+  expect note(tab) == "Hint / The stair goes wrong at Sky. Take off everything from there up."
+  tab.click("Do it for me")
+  expect on_pole(tab) == "Rose Apricot Butter" and note(tab) == ""
+  tab.click("Hint")
+  expect note(tab) == "Hint / Thread Violet next."
+  thread(tab, "Violet Sky")
+  tab.click("Hint")
+  expect note(tab) == "Hint / This stair will do. Send Pip up!"
+    and not tab.is_visible("Do it for me")
+}
+
+test "a hint knows about flips" {
+  tab = open_tab("/?tower=4")
+  tab.click("Hint")
+  expect note(tab) == "Hint / Thread Rose next, and flip it."
+  thread(tab, "Rose")
+  tab.click("Hint")
+  expect note(tab) == "Hint / Rose is in a good place, but needs flipping."
+  tab.click("Do it for me")
+  expect tab.attribute("Flip Rose", "aria-pressed") == "true"
+}
+
+test "a hint doesn't follow the player to another tower" {
+  tab = open_tab("/")
+  tab.click("Hint")
+  tab.click("Tower 2")
+  expect note(tab) == ""
+}
