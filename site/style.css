@@ -37,7 +37,7 @@
   height: 100dvh;
   min-height: 40rem;
   color: var(--ink);
-  background: linear-gradient(#8fc3f2, #c9dcf7 55%, #ffe3d0);
+  isolation: isolate;
 }
 
 .masthead {
@@ -54,7 +54,7 @@
   grid-template:
     "brief chart workshop" auto
     "scene chart workshop" minmax(0, 1fr)
-    / minmax(0, 1fr) clamp(15rem, 22vw, 21rem) clamp(21rem, 27vw, 24rem);
+    / minmax(0, 1fr) clamp(15rem, 22vw, 21rem) clamp(23rem, 28vw, 25rem);
   gap: 0 0.75rem;
   width: 100%;
   max-width: 100rem;
@@ -87,6 +87,32 @@
 
 .panel h3 small { color: var(--soft-ink); font: 0.75rem var(--font-sans) }
 
+.pictures { display: contents }
 .stage { grid-area: scene; position: relative }
 .plan { grid-area: chart }
 .workshop { grid-area: workshop }
+
+/* On a narrow screen the page scrolls, and the two pictures stay in view above the lists. */
+@media (max-width: 66rem) {
+  .game { display: block; height: auto; min-height: 100dvh }
+  .masthead { flex-wrap: wrap; gap: 0 0.25rem; padding: 0.4rem 0.75rem }
+  .game > main { display: flex; flex-direction: column; gap: 0.4rem; padding: 0 }
+  .brief { padding: 0 0.75rem }
+  .brief h2 { font-size: 1.35rem }
+  .brief p { font-size: 0.88rem }
+
+  .pictures {
+    position: sticky;
+    top: 0;
+    z-index: 2;
+    display: grid;
+    grid-template: "scene chart" 43svh / minmax(0, 1fr) minmax(0, 23svh);
+    padding: 0.25rem;
+    background: #b3d3f5;
+  }
+
+  .plan { padding: 0.25rem; border-radius: 14px }
+  .plan h3 { display: none }
+  .game:has(.note) .bench { margin-bottom: 6rem }
+  .workshop { padding: 0.75rem 0.75rem 0; border-radius: 20px 20px 0 0 }
+}

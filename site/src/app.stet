@@ -3,11 +3,13 @@ import ./bench
 import ./chart
 import ./game
 import ./scene/scene
+import ./sky { Sky }
 import ./status
 import ./tower_links { TowerLinks }
 
 view Page() {
   <div class="game light">
+    <Sky/>
     <header class="masthead">
       <h1>"Spiral Stair of Clouds"</h1>
       <TowerLinks/>
@@ -18,8 +20,10 @@ view Page() {
         <p>{game.level.advice}</p>
         <status.Conditions/>
       </div>
-      <div class="stage"><scene.Scene/><status.Notice/></div>
-      <div class="panel plan"><chart.Chart/></div>
+      <div class="pictures">
+        <div class="stage"><scene.Scene/><status.Notice/></div>
+        <div class="panel plan"><chart.Chart/></div>
+      </div>
       <div class="panel workshop">
         <bench.Bench key={game.number}/>
         <bench.Tools><status.SendButton/></bench.Tools>

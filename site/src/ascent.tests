@@ -14,12 +14,12 @@ test "Pip takes her time, and the verdict comes when she's done" {
   tab.click("Send Pip up")
   wait(1700ms)
   expect clock(tab) == "11:48 12 minutes to noon" and note(tab) == ""
-  expect tab.count(css(".terrace.served")) == 0
+  expect tab.count(css(".breakfast")) == 0
   wait(1600ms)
   expect tab.texts(css(".orders .state")) == ["lined up", "served"]
-  expect tab.texts(css(".terrace.served .tag")) == ["4 W"]
+  expect tab.texts(css(".tag.served")) == ["4 W"]
   wait(3400ms)
-  expect tab.count(css(".terrace.served")) == 2 and tab.count(css(".pointer")) == 0
+  expect tab.count(css(".breakfast")) == 2 and tab.count(css(".pointer")) == 0
   expect clock(tab) == "11:54 6 minutes to noon"
   expect note(tab)
     == "Breakfast is served! / The last plate arrived at 11:54, 6 minutes before noon."
@@ -66,7 +66,7 @@ test "someone who wants less motion gets the verdict at once" {
 
 test "the clock runs on to the minute at which a cloud is gone" {
   tab = open_tab("/?tower=3")
-  expect tab.texts(css(".melts")) == ["lasts till 11:54", "lasts till 11:48"]
+  expect tab.texts(css(".melts")) == ["till 11:54", "till 11:48"]
   thread(tab, "Butter Apricot")
   climb_at_once(tab)
   expect note(tab).starts_with("Apricot has melted") and clock(tab).starts_with("11:49")
@@ -79,7 +79,7 @@ test "a low ceiling blames the step overhead, and is marked on the step below" {
   tab = open_tab("/?tower=7")
   thread(tab, "Apricot Rose")
   tab.click("Flip Rose")
-  expect tab.texts(css(".threaded .place")) == ["height 5, S at 11:50", "height 2, NE at 11:47"]
+  expect tab.texts(css(".threaded .place")) == ["5 S at 11:50", "2 NE at 11:47"]
   expect tab.attribute("Flip Rose", "aria-pressed") == "true"
   climb_at_once(tab)
   expect tab.texts(css(".culprit b")) == ["Rose"] and tab.count(css(".trouble rect")) == 1
@@ -91,5 +91,5 @@ test "a balcony that's reached at noon isn't served" {
   thread(tab, "Rose Butter Mint")
   climb_at_once(tab)
   expect note(tab).starts_with("Noon has struck") and clock(tab) == "12:00 noon"
-  expect tab.count(css(".terrace.served")) == 0
+  expect tab.count(css(".breakfast")) == 0
 }

@@ -45,12 +45,13 @@ section { position: relative; outline: none }
 .shape { flex: none; width: 2.3rem; height: 2.3rem }
 .shape rect { fill: var(--tint); stroke: var(--tint-edge); stroke-width: 0.09 }
 
-.facts { flex: 1; min-width: 0; white-space: nowrap }
+.facts { flex: 1; min-width: 0 }
+.facts :is(p, span) { white-space: nowrap }
 .facts p { margin: 0; color: var(--soft-ink); font-size: 0.78rem; line-height: 1.35 }
 .facts b { margin-right: 0.15rem; color: var(--ink); font-size: 0.9rem }
-.detail { display: flex; gap: 0.4rem }
+.detail { display: flex; gap: 0.35rem }
 .place:empty { display: none }
-.melts { color: #a2470c; font-weight: 600 }
+.melts { display: flex; align-items: center; gap: 1px; color: #a2470c; font-weight: 600 }
 
 .flip[aria-pressed="true"] { border-color: var(--ink); background: var(--ink); color: white }
 
@@ -71,3 +72,16 @@ section { position: relative; outline: none }
 
 .tools { display: flex }
 .tools .ghost:not(.icon) { padding-inline: 0.6rem }
+
+@media (max-width: 66rem) {
+  .bench { flex: none; overflow: visible }
+
+  .tools {
+    position: sticky;
+    bottom: 0;
+    margin: 0 -0.75rem;
+    padding: 0.5rem 0.75rem;
+    background: white;
+    box-shadow: 0 -4px 14px rgb(60 70 140 / 0.12);
+  }
+}

@@ -39,7 +39,7 @@ pub view Bench() {
       if @lists[loose_list].is_empty() { <p class="none">"Every cloud is on the pole."</p> }
     </section>
     <section class="threaded" tabindex="-1">
-      <h3>"On the pole " <small>"top step first"</small></h3>
+      <h3>"On the pole " <small>"where each step ends, and when"</small></h3>
       <sortable.Column board={@board} index={pole_list} label="On the pole">
         view row(step) { <ThreadedStep step={step}/> }
       </sortable.Column>
@@ -60,7 +60,7 @@ view LooseCloud(cloud: Cloud) {
   >
     <Shape cloud={cloud}/>
     <Facts cloud={cloud}>
-      if cloud.is_lopsided { "lopsided, so it can flip" }
+      if cloud.is_lopsided { "lopsided, can flip" }
     </Facts>
     <button
       class="icon small thread"
@@ -80,7 +80,7 @@ view ThreadedStep(step: Step) {
     <Shape cloud={step.cloud}/>
     <Facts cloud={step.cloud}>
       if @span is some(span) {
-        "height {span.top}, {Direction.at(span.last).letters} "
+        "{span.top} {Direction.at(span.last).letters} "
         "at {words.clock(game.tower, span.passed_at)}"
       }
     </Facts>
@@ -115,7 +115,10 @@ view Facts(cloud: Cloud, children: view()) {
     <p class="detail">
       <span class="place">children()</span>
       if cloud.lasts_until < game.tower.noon {
-        <span class="melts">"lasts till {words.clock(game.tower, cloud.lasts_until)}"</span>
+        <span class="melts" data-tip="It melts after this minute">
+          <Icon name={icons.droplet}/>
+          "till {words.clock(game.tower, cloud.lasts_until)}"
+        </span>
       }
     </p>
   </div>

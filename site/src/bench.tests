@@ -8,17 +8,17 @@ test "each step shows its height, where it ends and when it's passed" {
   expect on_pole(tab) == "Rose Apricot Butter" and loose(tab) == "Sky Violet"
   tab.click(css(".loose .make", text: "Sky 2 thick, 3 wide"))
   expect tab.texts(css(".threaded .place")) == [
-    "height 6, SE at 11:54",
-    "height 4, W at 11:51",
-    "height 3, NE at 11:48",
-    "height 1, SE at 11:46",
+    "6 SE at 11:54",
+    "4 W at 11:51",
+    "3 NE at 11:48",
+    "1 SE at 11:46",
   ]
 }
 
 test "taking a step off shifts every step above it" {
   tab = open_tab("/")
   tab.click("Take off Rose")
-  expect tab.texts(css(".threaded .place")) == ["height 3, NW at 11:50", "height 2, E at 11:47"]
+  expect tab.texts(css(".threaded .place")) == ["3 NW at 11:50", "2 E at 11:47"]
   expect loose(tab) == "Rose Sky Violet"
 }
 

@@ -10,9 +10,9 @@ text { text-anchor: middle }
 .axis.wanted { fill: #8d4f06; font-size: 13px; font-weight: 700 }
 .doorstep { fill: #6fae62 }
 
-.slice, .climber { transition: translate 0.35s ease }
+.slice, .climber, .guest { transition: translate 0.35s ease }
 .slice rect { fill: var(--tint); stroke: var(--tint-edge); stroke-width: 1 }
-.slice text { fill: var(--ink); font-size: 10.5px }
+.slice text { fill: var(--ink); font-size: 11.5px }
 
 .gone .slice rect { fill-opacity: 0.15; stroke-dasharray: 4 3 }
 
@@ -22,6 +22,7 @@ text { text-anchor: middle }
 .ghost-step { opacity: 0.75 }
 .ghost-step .slice rect { fill: var(--tint-light); stroke-dasharray: 4 3 }
 
+.making-room { translate: -20px }
 .marker > rect { fill: #b9772a; stroke: white; stroke-width: 1 }
 .marker.met > rect { fill: var(--good) }
 
@@ -31,5 +32,13 @@ text { text-anchor: middle }
 .state { margin-left: auto; color: var(--good); font-weight: 600 }
 
 @media (prefers-reduced-motion: reduce) {
-  .slice, .climber { transition: none }
+  .slice, .climber, .guest { transition: none }
+}
+
+/* The chart is small here, so its lettering is larger, and the list is left to screen readers. */
+@media (max-width: 66rem) {
+  .axis { font-size: 15px }
+  .axis.wanted { font-size: 17px }
+  .slice text { font-size: 15px }
+  .orders { position: absolute; clip-path: inset(50%); width: 1px; height: 1px; overflow: hidden }
 }

@@ -29,8 +29,8 @@ pub view Chart() {
     <Grid/>
     for span in game.spans key span.cloud.tint { <Block span={span}/> }
     if game.ghost is some(span) { <g class="ghost-step"><Block span={span}/></g> }
-    <Climber/>
     for balcony in game.tower.balconies key balcony.height { <Marker balcony={balcony}/> }
+    <Climber/>
     if ascent.trouble is some(place) { <Trouble place={place}/> }
   </svg>
   <ul class="orders" aria-label="Balconies">
@@ -67,7 +67,7 @@ view Block(span: Span) {
           height={F64(span.cloud.thickness) * @row_height - 1.2}
           rx="6"
         />
-        <text x={column_width / 2.0} y="13.5">{words.minute_hand(game.tower, minute)}</text>
+        <text x={column_width / 2.0} y="15">{words.minute_hand(game.tower, minute)}</text>
       </g>
     }
   </g>
@@ -101,13 +101,14 @@ view Trouble(place: Balcony) {
 
 view Marker(balcony: Balcony) {
   live is_met = climb.meeting(balcony, game.spots) is not none
+  live has_visitor = climb.meeting(balcony, game.spots) == ascent.reached
 
   <g
     class="marker"
     class.met={@is_met}
     transform="translate({left_of(balcony.direction) + column_width / 2.0} {y_of(balcony.height)})"
   >
-    <g transform="translate(0 -11.5) scale(1.15)">
+    <g class="guest" class.making-room={@has_visitor} transform="translate(0 -11.5) scale(1.15)">
       <Face guest={guests.living_on(game.tower, balcony)} is_happy={@is_met}/>
     </g>
     <rect x="-16" y="-2.5" width="32" height="5" rx="2.5"/>

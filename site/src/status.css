@@ -45,3 +45,8 @@
 @media (prefers-reduced-motion: reduce) {
   .note { animation: none }
 }
+
+@media (max-width: 66rem) {
+  .conditions li { font-size: 0.78rem }
+  .notice { position: fixed; inset: auto 0.6rem 4.4rem }
+}

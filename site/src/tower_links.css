@@ -21,3 +21,7 @@ a {
 a:hover { background: white }
 a.solved { background: var(--gold) }
 a[aria-current] { box-shadow: 0 0 0 2.5px var(--ink) }
+
+@media (max-width: 44rem) {
+  .towers { order: 1; width: 100% }
+}

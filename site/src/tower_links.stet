@@ -14,6 +14,14 @@ fn first_unsolved_endless() -> Int {
 }
 
 pub view TowerLinks() {
+  // On a phone the row is wider than the screen.
+  task show_current {
+    restart on game.number
+
+    await next_draw()
+    Window.scroll_into_view("tower-{game.number}")
+  }
+
   <nav class="towers" aria-label="Towers">
     for number in 1..=handmade_count { <Link number={number}/> }
     <Link number={@endless}/>
@@ -24,6 +32,7 @@ view Link(number: Int) {
   live is_solved = progress.is_solved(number)
 
   <a
+    id="tower-{number}"
     href="?tower={number}"
     class.solved={@is_solved}
     aria-label="Tower {number}{if @is_solved { ", solved" } else { "" }}"

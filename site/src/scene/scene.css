@@ -26,3 +26,7 @@
 @media (prefers-reduced-motion: reduce) {
   .pin { animation: none }
 }
+
+@media (max-width: 66rem) {
+  .turners { display: none }
+}

@@ -15,8 +15,8 @@ const walking_radius = 112.0
 const settling_ms = 550.0
 const slices_per_pixel = 0.012
 
-// The camera looks at things a little from the side, so that a balcony doesn't hide them.
-const askew = 0.6
+// The camera trails Pip by this many slices, so that a balcony doesn't hide her.
+const slack = 0.7
 
 type Thing = pole | kitchen | climber | slice(Pose, index: Int) | terrace(Balcony)
 data Piece { key name: Text, thing: Thing, nearness: F64, height: F64 }
@@ -52,7 +52,8 @@ task follow {
   var last_frame = await Window.next_frame()
   loop {
     subject = ascent.trouble.map(place => F64(Int(place.direction))) else ascent.position.bearing
-    turn = @lens.turn_toward(subject - askew)
+    away = @lens.turn_toward(subject)
+    turn = away - away.clamp(-slack, slack)
     if @is_dragging or (ascent.phase == :finished and turn.abs() < 0.01) { return }
     now = await Window.next_frame()
     @lens.facing += if motion.is_reduced() {
@@ -120,11 +121,14 @@ action turn_by(turn: F64) {
 }
 
 pub view Scene() {
-  live top = @pole_height * rise + 50.0
+  live top = @pole_height * rise + 40.0
+
+  // A tall tower is drawn smaller, so it needs more room below for a note not to cover its foot.
+  live bottom = 85.0 + @top * 0.15
 
   <svg
     class="tower"
-    viewBox="-265 {-@top} 530 {@top + 140.0}"
+    viewBox="-265 {-@top} 530 {@top + @bottom}"
     role="img"
     aria-label="The stair, winding round its pole"
     on.pointerdown={@is_dragging = event.button == 0}
@@ -135,6 +139,9 @@ pub view Scene() {
     <scenery.SkyTower balconies={game.tower.balconies} height={@pole_height}/>
     <scenery.Island camera={@lens}/>
     for piece in pieces() { <Drawing thing={piece.thing}/> }
+    for balcony in game.tower.balconies key balcony.height {
+      <scenery.Tag camera={@lens} balcony={balcony} is_served={ascent.is_served(balcony)}/>
+    }
     if ascent.trouble is some(place) { <Pointer place={place}/> }
   </svg>
   <div class="turners">

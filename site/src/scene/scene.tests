@@ -18,7 +18,7 @@ test "every slice of the stair is drawn, with a layer for each unit of thickness
   tab.click("Take off Apricot")
   wait(1s)
   expect tab.count(css(".cloud-slice")) == 4
-  expect tab.texts(css(".terrace .tag")).sorted() == ["4 W", "7 SE"]
+  expect tab.texts(css(".tag")).sorted() == ["4 W", "7 SE"]
 }
 
 test "a step comes to rest where the rules put it, even if it's moved again on the way" {

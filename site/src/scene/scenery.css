@@ -6,7 +6,7 @@ text { text-anchor: middle; font-weight: 700 }
 .grass { fill: #a5d884 }
 .lawn { fill: #b7e296 }
 .doorstep { fill: #f6e7c8 }
-.compass { fill: #38692f; font-size: 15px }
+.compass { fill: #38692f; font-size: 17px }
 
 .shadow { fill: rgb(40 80 40 / 0.2) }
 .wall { fill: #fff6e6 }
@@ -33,10 +33,10 @@ text { text-anchor: middle; font-weight: 700 }
 .parasol, .jumper { fill: var(--cloth); stroke: #4a3b55; stroke-width: 1.2; stroke-linejoin: round }
 
 .tag rect { fill: rgb(255 255 255 / 0.92) }
-.tag text { fill: var(--ink); font-size: 14px }
+.tag text { fill: var(--ink); font-size: 17px }
 
-.served .tag rect { fill: var(--good) }
-.served .tag text { fill: white }
+.served rect { fill: var(--good) }
+.served text { fill: white }
 
 .plate { fill: white; stroke: #4a3b55 }
 .toast { fill: #e0a04a }

@@ -102,7 +102,7 @@ pub view Terrace(camera: Camera, balcony: Balcony, guest: Guest, is_served: Bool
     camera.wedge(@bearing - deck_reach, @bearing + deck_reach, deck_inner, deck_outer, level)
   }
 
-  <g class="terrace {guest.name}" class.served={is_served}>
+  <g class="terrace {guest.name}">
     <path class="deck-edge" d={deck(@height - 0.2)}/>
     <path class="deck" d={deck(@height)}/>
     if not @is_in_front {
@@ -121,10 +121,16 @@ pub view Terrace(camera: Camera, balcony: Balcony, guest: Guest, is_served: Bool
     if @is_in_front {
       <path class="railing" d={railing(camera, @bearing, @height)}/>
     }
-    <g class="tag" transform="translate({@seat.x} {@seat.y + 31.0})">
-      <rect x="-28" y="-11" width="56" height="22" rx="11"/>
-      <text y="5">"{balcony.height} {balcony.direction.letters}"</text>
-    </g>
+  </g>
+}
+
+// A balcony's height and direction. It's drawn over the stair, so a hidden balcony isn't forgotten.
+pub view Tag(camera: Camera, balcony: Balcony, is_served: Bool) {
+  live seat = camera.point(F64(Int(balcony.direction)), seat_radius, F64(balcony.height))
+
+  <g class="tag" class.served={is_served} transform="translate({@seat.x} {@seat.y + 33.0})">
+    <rect x="-32" y="-12" width="64" height="24" rx="12"/>
+    <text y="6">"{balcony.height} {balcony.direction.letters}"</text>
   </g>
 }
 
