@@ -2,17 +2,19 @@ import widgets/tooltips
 import ./bench
 import ./chart
 import ./game
+import ./help { Help }
 import ./scene/scene
 import ./sky { Sky }
 import ./status
 import ./tower_links { TowerLinks }
 
 view Page() {
-  <div class="game light">
+  <div class="game light" on.keydown={help.press(event)}>
     <Sky/>
     <header class="masthead">
       <h1>"Spiral Stair of Clouds"</h1>
       <TowerLinks/>
+      <Help/>
     </header>
     <main>
       <div class="brief">

@@ -76,6 +76,8 @@ pub fn reset() {
 }
 
 pub fn start() {
+  // A step that's still being held hasn't moved yet, so Pip climbs the stair as it stands.
+  game.propose(none)
   reset()
   if motion.is_reduced() { finish() } else { walk() }
 }

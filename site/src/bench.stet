@@ -3,7 +3,7 @@ import icons { Icon }
 import extra/sortable
 import ./ascent
 import ./game
-import ./rules/stair { Step }
+import ./rules/stair { Stair, Step }
 import ./rules/tower { Cloud, Direction, Tint }
 import ./words
 
@@ -11,14 +11,16 @@ const loose_list = 0
 const pole_list = 1
 
 // The pole's list runs from the top step down, as the stair does on the screen.
-fn drop(move: sortable.Move<Tint>) {
-  cloud = game.tower.clouds.first_where(it => it.tint == move.id) else return
+fn stair_after(move: sortable.Move<Tint>) -> Stair {
+  var moved = game.stair
+  cloud = moved.clouds.first_where(it => it.tint == move.id) else return moved
   if move.to.list == loose_list {
-    game.take_off(cloud)
+    moved.take_off(cloud)
   } else {
-    others = game.stair.steps.count(step => step.cloud != cloud)
-    game.move(cloud, others - move.to.index)
+    moved.move(cloud, moved.steps.count(step => step.cloud != cloud) - move.to.index)
   }
+
+  moved
 }
 
 pub view Bench() {
@@ -27,8 +29,14 @@ pub view Bench() {
     @lists,
     step => step.cloud.tint,
     step => step.cloud.tint.label,
-    on.move: drop(value),
+    on.move: game.rebuild(stair_after(value)),
   )
+
+  task preview_move {
+    restart on @board.planned
+
+    game.propose(@board.planned.map(stair_after))
+  }
 
   <div class="bench">
     <section class="loose" tabindex="-1">

@@ -34,11 +34,13 @@ test "a step can be moved along the pole, on to it and off it" {
   expect on_pole(tab) == "Apricot Butter Sky" and loose(tab) == "Rose Violet"
 }
 
-test "a move that's called off changes nothing" {
+test "a move is shown while it's being made, and changes nothing if it's called off" {
   tab = open_tab("/")
   tab.press_in("Move Rose", "space")
   tab.press("up")
+  expect tab.texts(css(".chart .tint-rose text")) == [":48"]
   tab.press("escape")
+  expect tab.texts(css(".chart .tint-rose text")) == [":46"]
   expect on_pole(tab) == "Rose Apricot Butter" and tab.is_disabled("Undo")
 }
 

@@ -3,7 +3,7 @@ import router
 import extra/undo
 import ./ascent
 import ./progress
-import ./rules/path
+import ./rules/path { Span }
 import ./rules/solver { Hint }
 import ./rules/stair { Stair, Step }
 import ./rules/tower { Cloud }
@@ -22,12 +22,18 @@ pub var hint: Hint? = none
 // The loose cloud that the player is pointing at.
 var considered: Cloud? = none
 
-pub live spots = path.along(@stair.steps)
+// While a step is being dragged, the pictures show the stair that dropping it would make.
+var proposal: Stair? = none
+
+pub live spots = path.along((@proposal else @stair).steps)
 pub live spans = path.spans(@spots)
 
 // Where that cloud would go if it were threaded next.
-pub live ghost =
-  @considered.map(cloud => path.spans(path.along(@stair.steps + [Step { cloud }]))[@spans.size])
+pub live ghost: Span? = if @proposal is none and @considered is some(cloud) {
+  path.spans(path.along(@stair.steps + [Step { cloud }]))[@stair.steps.size]
+} else {
+  none
+}
 
 // The pictures leave room for every cloud at once, so they keep their scale as the stair grows.
 pub live sky_height = max(
@@ -70,6 +76,10 @@ fn opening_stair() -> Stair {
 fn change(make_change: fn(edit Stair)) {
   var changed = @stair
   make_change(edit changed)
+  rebuild(changed)
+}
+
+pub fn rebuild(take changed: Stair) {
   if changed == @stair { return }
   @history.record(@stair)
   @stair = changed
@@ -84,15 +94,19 @@ fn after_change() {
 // Drops whatever was only true of the stair as it stood.
 fn start_afresh() {
   @hint = none
+  @proposal = none
   @considered = none
   ascent.reset()
+}
+
+pub fn propose(proposed: Stair?) {
+  @proposal = if proposed == @stair { none } else { proposed }
+  if @proposal is not none { ascent.reset() }
 }
 
 pub fn consider(cloud: Cloud?) { @considered = cloud }
 
 pub fn thread(cloud: Cloud) { change(it => it.thread(Step { cloud })) }
-
-pub fn move(cloud: Cloud, position: Int) { change(it => it.move(cloud, position)) }
 
 pub fn take_off(cloud: Cloud) { change(it => it.take_off(cloud)) }
 

@@ -1,0 +1,40 @@
+import test_tabs { open_tab, role }
+import ./helpers { note, on_pole, thread }
+
+with test_tabs
+
+test "the rules open and close, and the game's keys wait meanwhile" {
+  tab = open_tab("/")
+  tab.click("How to play")
+  expect tab.is_visible(role(:dialog, "How to play"))
+  tab.press("h")
+  tab.click("Back to the tower")
+  expect not tab.is_visible(role(:dialog, "How to play")) and note(tab) == ""
+  tab.press("?")
+  expect tab.is_visible(role(:dialog, "How to play"))
+}
+
+test "the keys climb, hint, undo and redo" {
+  tab = open_tab("/")
+  thread(tab, "Violet")
+  tab.press("ctrl+z")
+  expect on_pole(tab) == "Rose Apricot Butter"
+  tab.press("ctrl+shift+z")
+  tab.press("h")
+  expect note(tab) == "Hint / Thread Sky next."
+  tab.press("c")
+  tab.press("c")
+  expect note(tab).starts_with("The stair runs out")
+}
+
+test "a winning move that hasn't been put down doesn't win" {
+  tab = open_tab("/")
+  tab.set_reduced_motion(true)
+  thread(tab, "Sky Violet")
+  tab.press_in("Move Sky", "space")
+  tab.press("up")
+  tab.press("c")
+  expect note(tab).starts_with("The stair runs out")
+  tab.press("space")
+  expect note(tab) == "" and on_pole(tab) == "Rose Apricot Butter Violet Sky"
+}
