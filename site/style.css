@@ -47,6 +47,8 @@
   padding: 0.6rem 1.25rem;
 }
 
+.masthead > button { flex: none }
+.masthead > button[aria-pressed]:not(:hover) { background: none; color: inherit }
 .masthead h1 { margin: 0 auto 0 0; font-size: 1.3rem; font-style: italic }
 
 .game > main {
@@ -96,6 +98,7 @@
 @media (max-width: 66rem) {
   .game { display: block; height: auto; min-height: 100dvh }
   .masthead { flex-wrap: wrap; gap: 0 0.25rem; padding: 0.4rem 0.75rem }
+  .masthead h1 { font-size: 1.15rem }
   .game > main { display: flex; flex-direction: column; gap: 0.4rem; padding: 0 }
   .brief { padding: 0 0.75rem }
   .brief h2 { font-size: 1.35rem }

@@ -1,6 +1,7 @@
 import widgets/tooltips
 import ./bench
 import ./chart
+import ./chimes { SoundSwitch }
 import ./game
 import ./help { Help }
 import ./scene/scene
@@ -14,6 +15,7 @@ view Page() {
     <header class="masthead">
       <h1>"Spiral Stair of Clouds"</h1>
       <TowerLinks/>
+      <SoundSwitch/>
       <Help/>
     </header>
     <main>

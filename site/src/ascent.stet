@@ -1,4 +1,5 @@
 // Plays a climb out in time. The rules have already decided how it ends.
+import ./chimes
 import ./game
 import ./motion
 import ./progress
@@ -90,7 +91,12 @@ pub fn skip() {
 fn finish() {
   @minutes = F64(@final_minute)
   @phase = :finished
-  if @outcome is :delivered(_) { progress.mark_solved(game.number) }
+  if @outcome is :delivered(_) {
+    progress.mark_solved(game.number)
+    chimes.won()
+  } else {
+    chimes.lost()
+  }
 }
 
 action walk() {
@@ -99,8 +105,12 @@ action walk() {
   @phase = :climbing
   for next in 1..=@final_minute {
     await walk_to(F64(next))
-    is_serving = game.tower.balconies.any(balcony => climb.meeting(balcony, game.spots) == next)
-    if is_serving and next <= @furthest { await sleep(serving_time) }
+    if next > @furthest { break }
+    chimes.footstep(game.spots[next].height)
+    if game.tower.balconies.any(balcony => climb.meeting(balcony, game.spots) == next) {
+      chimes.served()
+      await sleep(serving_time)
+    }
   }
 
   finish()

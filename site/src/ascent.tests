@@ -20,6 +20,7 @@ test "Pip takes her time, and the verdict comes when she's done" {
   expect tab.texts(css(".tag.served")) == ["4 W"]
   wait(3400ms)
   expect tab.count(css(".breakfast")) == 2 and tab.count(css(".pointer")) == 0
+  expect tab.count(css(".confetti")) == 1
   expect clock(tab) == "11:54 6 minutes to noon"
   expect note(tab)
     == "Breakfast is served! / The last plate arrived at 11:54, 6 minutes before noon."
@@ -35,7 +36,7 @@ test "a failed climb marks the step that's to blame, until the stair is changed"
 
   // The ring is on the cat's balcony, in the seventh column and four of nine rows up.
   expect tab.attribute(css(".trouble"), "transform") == "translate(192 300)"
-  expect tab.count(css(".pointer")) == 1
+  expect tab.count(css(".pointer")) == 1 and tab.count(css(".confetti")) == 0
   tab.click("Undo")
   expect note(tab) == "" and tab.count(css(".culprit")) == 0 and clock(tab).starts_with("11:45")
 }

@@ -8,6 +8,7 @@ import ../pip { Pip }
 import ../rules/tower { Balcony, slices }
 import ./camera { Camera, rise }
 import ./cloud_slice { CloudSlice }
+import ./confetti { Confetti }
 import ./poses { Pose }
 import ./scenery
 
@@ -143,6 +144,7 @@ pub view Scene() {
       <scenery.Tag camera={@lens} balcony={balcony} is_served={ascent.is_served(balcony)}/>
     }
     if ascent.trouble is some(place) { <Pointer place={place}/> }
+    if ascent.verdict is some(:delivered(_)) { <Confetti y={-@pole_height * rise}/> }
   </svg>
   <div class="turners">
     <button
