@@ -4,7 +4,7 @@ import ./game
 import ./motion
 import ./progress
 import ./rules/climb { Outcome }
-import ./rules/tower { Balcony, Cloud }
+import ./rules/tower { Balcony, Cloud, Direction }
 
 const ms_per_minute = 480.0
 const serving_time = 600ms
@@ -47,10 +47,15 @@ pub live position = {
   }
 }
 
+pub data Place { height: Int, direction: Direction }
+
 // Where a failed climb went wrong: the balcony that went without, or the spot that wasn't safe.
-pub live trouble: Balcony? = match @verdict {
-  some(:stopped(_, :missed(balcony))) | some(:stopped(_, :too_short(balcony))) => balcony
-  some(:stopped(stop, _)) => Balcony {
+pub live trouble: Place? = match @verdict {
+  some(:stopped(_, :missed(balcony))) | some(:stopped(_, :too_short(balcony))) => Place {
+    height: balcony.height,
+    direction: balcony.direction,
+  }
+  some(:stopped(stop, _)) => Place {
     height: game.spots[stop].height,
     direction: game.spots[stop].direction(),
   }

@@ -87,7 +87,7 @@ view Climber() {
 }
 
 // A low ceiling is shown by the room that Pip would need there, and any other fault by a ring.
-view Trouble(place: Balcony) {
+view Trouble(place: ascent.Place) {
   live room = F64(game.tower.headroom) * @row_height
 
   <g class="trouble" transform="translate({left_of(place.direction)} {y_of(place.height)})">

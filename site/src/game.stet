@@ -28,7 +28,7 @@ var proposal: Stair? = none
 pub live spots = path.along((@proposal else @stair).steps)
 pub live spans = path.spans(@spots)
 
-// Where that cloud would go if it were threaded next.
+// Where the cloud that's pointed at would go if it were threaded next.
 pub live ghost: Span? = if @proposal is none and @considered is some(cloud) {
   path.spans(path.along(@stair.steps + [Step { cloud }]))[@stair.steps.size]
 } else {

@@ -53,3 +53,23 @@ test "the view turns while it's dragged, and by its buttons" {
   wait(1s)
   expect offset(tab, cat).0 < -100.0
 }
+
+test "Pip ends up in front, at the balcony that she served last" {
+  tab = open_tab("/")
+  tab.set_reduced_motion(true)
+  for control in ["Thread Violet", "Thread Sky", "Send Pip up"] { tab.click(control) }
+  wait(1s)
+  (x, y) = offset(tab, ".tower .pip")
+  (deck_x, deck_y) = offset(tab, ".terrace.rabbit .deck")
+  expect 0.0 < x < deck_x and 30.0 < y - deck_y < 80.0
+}
+
+test "a new tower is seen from its door" {
+  tab = open_tab("/")
+  at_first = tab.attribute(css(".tower .climber"), "transform")
+  tab.click("Turn the view left")
+  wait(1s)
+  expect tab.attribute(css(".tower .climber"), "transform") != at_first
+  tab.click("Tower 2")
+  expect tab.attribute(css(".tower .climber"), "transform") == at_first
+}

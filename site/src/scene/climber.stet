@@ -1,0 +1,38 @@
+// Pip on the stair, and the pointer to where her climb went wrong.
+import ../ascent { Place }
+import ../game
+import ../pip { Pip }
+import ./camera { Camera }
+import ./scenery
+
+const walking_radius = 112.0
+
+pub view Climber(camera: Camera) {
+  live feet = camera.point(ascent.position.bearing, walking_radius, ascent.position.height)
+  live underfoot = game.spots[ascent.reached].cloud
+
+  <g class="climber" transform="translate({@feet.pair()})">
+    <Pip
+      headroom={game.tower.headroom}
+      is_worried={ascent.trouble is not none}
+      has_balloon={
+        ascent.phase == :finished and @underfoot is some(cloud) and ascent.is_gone(cloud)
+      }
+    />
+  </g>
+}
+
+// This is drawn over everything, so it's never hidden.
+pub view Pointer(camera: Camera, place: Place) {
+  live is_balcony = ascent.verdict is some(:stopped(_, :missed(_) | :too_short(_)))
+  live radius = if @is_balcony { scenery.seat_radius } else { walking_radius }
+  live tip = camera.point(F64(Int(place.direction)), @radius, F64(place.height))
+
+  <g class="pointer" transform="translate({@tip.pair()})">
+    if @is_balcony { <ellipse cy="-20" rx="62" ry="66"/> } else { <ellipse rx="30" ry="11"/> }
+    <g class="pin" transform="translate(0 {if @is_balcony { -86 } else { 0 }})">
+      <path d="M0 -2 L-13 -25 A15 15 0 1 1 13 -25 Z"/>
+      <text y="-25">"!"</text>
+    </g>
+  </g>
+}
