@@ -1,5 +1,5 @@
-import test_tabs { css, open_tab }
-import ./helpers { thread }
+import test_tabs { css, open_blank_tab, open_tab }
+import ./helpers { note, thread }
 
 with test_tabs
 
@@ -15,4 +15,58 @@ test "the fullest tower fits a phone, a tablet and a laptop" {
     send = tab.bounding_box("Send Pip up")
     expect send.x + send.width <= F64(width) and send.y + send.height <= F64(height)
   }
+}
+
+// From the bottom up. A mark flips the step.
+const walkthrough: List<Text> = [
+  "Violet Sky",
+  "Butter Violet Sky Apricot Rose",
+  "Apricot Butter Sky Rose Violet",
+  "Rose! Sky Violet Butter",
+  "Butter Apricot Violet Sky Rose",
+  "Violet! Mint Rose Apricot",
+  "Butter Sky Rose! Apricot Violet",
+  "Butter Lime Mint Rose Sky Violet",
+  "Violet Mint Rose Lime Apricot! Butter",
+  "Rose! Apricot Butter Iris Violet Lime Sky",
+  "Mint Rose Violet! Iris Butter Lime! Apricot",
+  "Violet Cocoa Iris Mint Sky Apricot! Rose Pearl Lime",
+]
+
+test "the whole game can be played through, and on into the endless towers" {
+  set_time_limit(120s)
+  tab = open_tab("/")
+  tab.set_reduced_motion(true)
+  for stair in walkthrough {
+    for step in stair.split(' ') {
+      (name, mark) = step.cut('!')
+      thread(tab, name)
+      if mark is not none { tab.click("Flip {name}") }
+    }
+
+    tab.click("Send Pip up")
+    tab.click("Next tower")
+  }
+
+  expect tab.count(css("a.solved")) == 12 and tab.address() == "/?tower=13"
+}
+
+test "a finger can thread, flip and climb" {
+  tab = open_blank_tab()
+  tab.add_touch_screen()
+  tab.resize(390, 800)
+  tab.set_reduced_motion(true)
+  tab.visit("/?tower=4")
+  for control in ["Thread Rose", "Flip Rose", "Send Pip up"] { tab.tap(control) }
+  expect note(tab)
+    == "The stair runs out / It ends at height 3, south-west. "
+      + "Cat is still waiting at height 7, north-west."
+  expect tab.count(css(".ghost-step")) == 0
+}
+
+test "no run of clicks and keys breaks the page" {
+  set_time_limit(180s)
+  tab = open_tab("/?tower=9")
+  tab.set_frame_rate(4)
+  tab.run_random_steps(150)
 }

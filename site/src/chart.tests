@@ -1,5 +1,5 @@
 import test_tabs { BrowserTab, css, open_tab }
-import ./helpers { thread }
+import ./helpers { climb_at_once, thread }
 
 with test_tabs
 
@@ -39,4 +39,23 @@ test "pointing at a loose cloud shows where it would go" {
   expect drawn_at(tab, ".ghost-step .slice:last-child") == "5 S"
   tab.hover(css("h1"))
   expect tab.count(css(".ghost-step")) == 0
+}
+
+test "Pip is drawn on the last spot that she got to, in a box as tall as the gap she needs" {
+  tab = open_tab("/")
+  expect drawn_at(tab, ".chart .climber") == "0 S"
+  expect tab.attribute(css(".chart .climber > rect"), "height") == "120"
+  tab.click("Take off Rose")
+  thread(tab, "Sky")
+  climb_at_once(tab)
+  expect drawn_at(tab, ".chart .climber") == "3 NW"
+}
+
+test "a flipped step's minutes run from right to left" {
+  tab = open_tab("/?tower=6")
+  thread(tab, "Violet")
+  tab.click("Flip Violet")
+  expect tab.texts(css(".chart .tint-violet text")) == [":53", ":54"]
+  expect drawn_at(tab, ".chart .tint-violet .slice:first-child").ends_with(" SW")
+  expect drawn_at(tab, ".chart .tint-violet .slice:last-child").ends_with(" W")
 }

@@ -17,8 +17,8 @@ fn at(height: Int, direction: Direction) -> Balcony { Balcony { height, directio
 pub const levels: List<Level> = [
   Level {
     title: "First Light",
-    advice: "A balcony is met when a step is level with it and passes its direction. Three "
-      + "steps are on the pole already. Add the last two, and send Pip up.",
+    advice: "Pip has breakfast to deliver. Her stair has to pass each balcony at just the right "
+      + "height and direction. Thread the last two clouds on to the pole, and send her up.",
     head_start: 3,
     tower: Tower {
       clouds: [
