@@ -8,7 +8,7 @@ pub type Fault = missed(Balcony) | melted | low_ceiling(overhead: Spot) | late |
 // A climb that's stopped at some minute never gets to stand on that minute's spot.
 pub type Outcome = delivered(minute: Size) | stopped(minute: Size, fault: Fault)
 
-// The rules, as the claims below use them. They share no code with `judge`.
+// The rules, as the claims below use them. They're kept apart from the code that they check.
 
 spec fn is_served(balcony: Balcony, walked: [Spot]) -> Bool {
   any spot in walked {

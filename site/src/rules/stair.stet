@@ -51,6 +51,11 @@ pub fn Stair.thread(edit self, step: Step) { @insert(@steps.size, step) }
 
 pub fn Stair.take_off(edit self, cloud: Cloud) {
   claim every step in @steps { step.cloud != cloud }
+  claim every at, step in old @steps {
+    if step.cloud == cloud { @steps == (old @steps)[..at] + (old @steps)[at + 1..] }
+  }
+
+  claim if every step in old @steps { step.cloud != cloud } { @steps == old @steps }
   claim @clouds == old @clouds
 
   position = @position(cloud) else return
@@ -65,6 +70,12 @@ pub fn Stair.move(edit self, cloud: Cloud, position: Int) {
 }
 
 pub fn Stair.flip(edit self, cloud: Cloud) {
+  claim @steps.size == (old @steps).size
+  claim every at, step in old @steps {
+    turns_over = step.cloud == cloud and cloud.is_lopsided
+    @steps[at] == Step { cloud: step.cloud, is_flipped: step.is_flipped != turns_over }
+  }
+
   position = @position(cloud) else return
   if cloud.is_lopsided {
     @steps[position].is_flipped = not @steps[position].is_flipped
