@@ -70,3 +70,13 @@ test "of two faults the earlier is reported, whatever its kind" {
   misses_first = [step(3, 1), step(1, 2, lasts_until: 1)]
   expect walk(misses_first, [at(2, :north)]) == :stopped(1, :missed(at(2, :north)))
 }
+
+test "on one slice, a missed balcony comes before melting, then a ceiling, then noon" {
+  rest: List<Step> = [step(1, 4), step(1, 2), step(1, 3)]
+  (melting, lasting) = ([step(2, 1, lasts_until: 0)] + rest, [step(2, 1)] + rest)
+  (low, high) = ([at(1, :east)], [at(9, :east)])
+  expect walk(melting, low, headroom: 3, noon: 1) is :stopped(1, :missed(_))
+  expect walk(melting, high, headroom: 3, noon: 1) == :stopped(1, :melted)
+  expect walk(lasting, high, headroom: 3, noon: 1) is :stopped(1, :low_ceiling(_))
+  expect walk(lasting, high, headroom: 2, noon: 1) == :stopped(1, :late)
+}
