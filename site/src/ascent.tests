@@ -1,4 +1,4 @@
-import test_tabs { BrowserTab, css, open_tab, wait }
+import test_tabs { BrowserTab, becomes_true, css, open_tab, wait }
 import ./helpers { climb_at_once, note, thread }
 
 with test_tabs
@@ -93,4 +93,19 @@ test "a balcony that's reached at noon isn't served" {
   climb_at_once(tab)
   expect note(tab).starts_with("Noon has struck") and clock(tab) == "12:00 noon"
   expect tab.count(css(".breakfast")) == 0
+}
+
+test "a cloud is still there in its last minute" {
+  tab = open_tab("/?tower=3")
+  thread(tab, "Apricot Sky")
+  climb_at_once(tab)
+  expect clock(tab).starts_with("11:48") and tab.count(css(".gone")) == 0
+}
+
+test "breakfast arrives with Pip, and not a minute before" {
+  tab = open_tab("/")
+  tab.set_frame_rate(10)
+  tab.click("Send Pip up")
+  expect becomes_true(10s, () => tab.count(css(".breakfast")) == 1)
+  expect clock(tab).starts_with("11:51")
 }

@@ -73,3 +73,13 @@ test "a new tower is seen from its door" {
   tab.click("Tower 2")
   expect tab.attribute(css(".tower .climber"), "transform") == at_first
 }
+
+test "the pointer goes round the balcony that's still waiting" {
+  tab = open_tab("/")
+  tab.set_reduced_motion(true)
+  tab.click("Send Pip up")
+  wait(1s)
+  (x, y) = offset(tab, ".pointer ellipse")
+  (guest_x, guest_y) = offset(tab, ".terrace.rabbit .face")
+  expect (x - guest_x).abs() < 5.0 and (y - guest_y).abs() < 30.0
+}
