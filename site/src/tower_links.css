@@ -1,4 +1,12 @@
-.towers { display: flex; gap: 0.3rem; min-width: 0; padding: 5px; overflow-x: auto; scrollbar-width: none }
+.towers {
+  display: flex;
+  gap: 0.3rem;
+  min-width: 0;
+  padding: 5px;
+  overflow-x: auto;
+  scroll-padding-inline: 1.5rem;
+  scrollbar-width: none;
+}
 
 a {
   position: relative;

@@ -129,7 +129,7 @@ pub view Tag(camera: Camera, balcony: Balcony, is_served: Bool) {
   live seat = camera.point(F64(Int(balcony.direction)), seat_radius, F64(balcony.height))
 
   <g class="tag" class.served={is_served} transform="translate({@seat.x} {@seat.y + 33.0})">
-    <rect x="-32" y="-12" width="64" height="24" rx="12"/>
+    <rect x="-35" y="-12" width="70" height="24" rx="12"/>
     <text y="6">"{balcony.height} {balcony.direction.letters}"</text>
   </g>
 }
