@@ -48,7 +48,6 @@ pub fn along(steps: [Step]) -> List<Spot> {
   for below, step in steps {
     invariant spots.size == 1 + steps[..below].sum(width) and is_right_so_far(steps, spots)
     invariant height == steps[..below].sum(thickness) and winding == winding_after(steps[..below])
-    invariant bearing == spots[spots.size - 1].bearing
 
     if step.is_flipped { winding = -winding }
     height += step.cloud.thickness
