@@ -27,6 +27,11 @@ test "a missed balcony says whether the height or the direction was wrong" {
     == "Cat's balcony is missed / Sky is level with it at height 4, but doesn't pass west."
 }
 
+test "a step that rises past two balconies misses the lower one first" {
+  expect told(10, "rose butter lime mint apricot")
+    == "Cat's balcony is missed / Mint is level with it at height 9, but doesn't pass south-east."
+}
+
 test "a melted cloud says when it went and when it was needed" {
   expect told(3, "butter apricot")
     == "Apricot has melted / It lasts till 11:48, but Pip needs it at 11:49."

@@ -44,15 +44,22 @@ spec fn is_true_of(fault: Fault, tower: Tower, spots: [Spot], minute: Size) -> B
   match fault {
     :missed(balcony) => minute < spots.size
       and spots[minute].height > balcony.height
-      and tower.balconies.has(balcony)
-      and not is_served(balcony, spots[..minute])
+      and is_next_to_serve(balcony, tower, spots[..minute])
     :melted => minute < spots.size and is_gone(spots[minute], minute)
     :low_ceiling(over) =>
       minute < spots.size and spots.has(over) and hangs_too_low(over, spots[minute], tower.headroom)
     :late => minute >= tower.noon
-    :too_short(balcony) =>
-      minute == spots.size and tower.balconies.has(balcony) and not is_served(balcony, spots)
+    :too_short(balcony) => minute == spots.size and is_next_to_serve(balcony, tower, spots)
   }
+}
+
+// Every balcony below this one has had its breakfast, so this is the first that goes without.
+spec fn is_next_to_serve(balcony: Balcony, tower: Tower, walked: [Spot]) -> Bool {
+  tower.balconies.has(balcony)
+    and not is_served(balcony, walked)
+    and every other in tower.balconies {
+      other.height >= balcony.height or is_served(other, walked)
+    }
 }
 
 // The climb could end well at this minute.

@@ -18,8 +18,9 @@ fn walk(steps: [Step], balconies: [Balcony], headroom: Int = 2, noon: Int = 99) 
 }
 
 test "a balcony is met by any slice of a step that's level with it" {
+  expect walk([step(2, 3)], [at(2, :south_east)]) == :delivered(1)
   expect walk([step(2, 3)], [at(2, :east)]) == :delivered(2)
-  expect walk([step(2, 3)], [at(2, :north_east), at(2, :south_east)]) == :delivered(3)
+  expect walk([step(2, 3)], [at(2, :north_east)]) == :delivered(3)
 }
 
 test "the right height alone misses a balcony, and so does the right direction" {
@@ -30,6 +31,12 @@ test "the right height alone misses a balcony, and so does the right direction" 
 test "a stair that ends too soon names a balcony that's still waiting" {
   expect walk([], [at(2, :east)]) == :stopped(1, :too_short(at(2, :east)))
   expect walk([step(2, 2)], [at(2, :east), at(5, :west)]) == :stopped(3, :too_short(at(5, :west)))
+}
+
+test "of several balconies that go without, the lowest is named" {
+  both = [at(2, :west), at(3, :west)]
+  expect walk([step(4, 1)], both) == :stopped(1, :missed(at(2, :west)))
+  expect walk([step(1, 1)], both) == :stopped(2, :too_short(at(2, :west)))
 }
 
 test "a cloud has to last until its last slice has been crossed, and no longer" {

@@ -49,7 +49,38 @@ pub data Cloud {
   is_lopsided: Bool = false,
 }
 
-pub data Balcony { height: Int, direction: Direction }
+// A balcony is always above the doorstep, so a climb can't miss one before it has begun.
+pub data Balcony { height: Int where it >= 1, direction: Direction }
+
+// The page tells balconies apart by their heights, and lists them and names their guests in order.
+pub type Balconies = List<Balcony> where go_up(it)
+
+// The page and the saved stairs tell clouds apart by their tints.
+pub type Clouds = List<Cloud> where have_own_tints(it)
 
 // `headroom` is the climber's height, with her tray. `noon` is in minutes from when she sets out.
-pub data Tower { clouds: List<Cloud>, balconies: List<Balcony>, headroom: Int, noon: Int }
+pub data Tower { clouds: Clouds, balconies: Balconies, headroom: Int, noon: Int }
+
+pub fn go_up(balconies: [Balcony]) -> Bool {
+  claim result == every upper in 0..balconies.size {
+    every lower in 0..upper { balconies[lower].height < balconies[upper].height }
+  }
+
+  for upper, balcony in balconies {
+    if balconies[..upper].any(lower => lower.height >= balcony.height) { return false }
+  }
+
+  true
+}
+
+pub fn have_own_tints(clouds: [Cloud]) -> Bool {
+  claim result == every later in 0..clouds.size {
+    every earlier in 0..later { clouds[earlier].tint != clouds[later].tint }
+  }
+
+  for later, cloud in clouds {
+    if clouds[..later].any(earlier => earlier.tint == cloud.tint) { return false }
+  }
+
+  true
+}
