@@ -46,6 +46,12 @@ test "a low ceiling names both steps and the gap" {
       + "Pip needs a gap of 2."
 }
 
+test "of two steps that hang too low, the nearer is named" {
+  expect told(11, "mint lime! violet!")
+    == "The ceiling is too low / In the south-east, Lime lies right on top of Mint. "
+      + "Pip needs a gap of 2."
+}
+
 test "noon says where Pip had got to" {
   expect told(6, "rose butter mint")
     == "Noon has struck / Pip only gets to height 6, south at 12:00, which is too late."

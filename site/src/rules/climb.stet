@@ -30,26 +30,42 @@ spec fn is_gone(spot: Spot, minute: Int) -> Bool {
   spot.cloud is some(cloud) and minute > cloud.lasts_until
 }
 
+spec fn has_missed_none(tower: Tower, spot: Spot, walked: [Spot]) -> Bool {
+  every balcony in tower.balconies { balcony.height >= spot.height or is_served(balcony, walked) }
+}
+
+spec fn has_headroom(tower: Tower, spot: Spot, spots: [Spot]) -> Bool {
+  every over in spots { not hangs_too_low(over, spot, tower.headroom) }
+}
+
 spec fn is_safe(tower: Tower, spots: [Spot], minute: Size) -> Bool {
   minute < spots.size
     and minute < tower.noon
     and not is_gone(spots[minute], minute)
-    and (every over in spots { not hangs_too_low(over, spots[minute], tower.headroom) })
-    and every balcony in tower.balconies {
-      balcony.height >= spots[minute].height or is_served(balcony, spots[..minute])
-    }
+    and has_headroom(tower, spots[minute], spots)
+    and has_missed_none(tower, spots[minute], spots[..minute])
 }
 
+// The fault is really there, and none that's listed before it in Fault is.
 spec fn is_true_of(fault: Fault, tower: Tower, spots: [Spot], minute: Size) -> Bool {
+  spot = spots.get(minute)
+    else return minute == spots.size
+      and fault is :too_short(balcony)
+      and is_next_to_serve(balcony, tower, spots)
+
+  walked = spots[..minute]
   match fault {
-    :missed(balcony) => minute < spots.size
-      and spots[minute].height > balcony.height
-      and is_next_to_serve(balcony, tower, spots[..minute])
-    :melted => minute < spots.size and is_gone(spots[minute], minute)
-    :low_ceiling(over) =>
-      minute < spots.size and spots.has(over) and hangs_too_low(over, spots[minute], tower.headroom)
+    :missed(balcony) => spot.height > balcony.height and is_next_to_serve(balcony, tower, walked)
+    :melted => is_gone(spot, minute) and has_missed_none(tower, spot, walked)
+    :low_ceiling(over) => spots.has(over)
+      and hangs_too_low(over, spot, tower.headroom)
+      and not is_gone(spot, minute)
+      and has_missed_none(tower, spot, walked)
     :late => minute >= tower.noon
-    :too_short(balcony) => minute == spots.size and is_next_to_serve(balcony, tower, spots)
+      and has_headroom(tower, spot, spots)
+      and not is_gone(spot, minute)
+      and has_missed_none(tower, spot, walked)
+    :too_short(_) => false
   }
 }
 
@@ -81,6 +97,13 @@ pub fn judge(tower: Tower, spots: [Spot]) -> Outcome {
       and is_true_of(fault, tower, spots, stop)
       and not is_safe(tower, spots, stop)
       and every minute in 0..stop { is_safe(tower, spots, minute) }
+  }
+
+  // Of several steps that hang too low, the nearest is named. Every stair's path rises.
+  claim if path.rises(spots) and result is :stopped(stop, :low_ceiling(over)) {
+    every other in spots {
+      if hangs_too_low(other, spots[stop], tower.headroom) { over.height <= other.height }
+    }
   }
 
   // A player who has built a good stair is never told that it fails.
@@ -123,11 +146,12 @@ fn first_waiting(tower: Tower, walked: [Spot]) -> Balcony? {
   tower.balconies.first_where(balcony => meeting(balcony, walked) is none)
 }
 
-// The minute at which the path meets this balcony.
+// The first minute at which the path meets this balcony.
 pub fn meeting(balcony: Balcony, spots: [Spot]) -> Size? {
   claim (result is not none) == is_served(balcony, spots)
   claim if result is some(minute) {
     minute < spots.size
+      and not is_served(balcony, spots[..minute])
       and spots[minute].height == balcony.height
       and spots[minute].bearing.floor_mod(8) == Int(balcony.direction)
   }

@@ -36,24 +36,49 @@ spec fn follows(steps: [Step], before: Spot, spot: Spot, minute: Int) -> Bool {
 
 spec fn is_right_so_far(steps: [Step], spots: [Spot]) -> Bool {
   spots.size > 0
-    and spots[0] == doorstep
+    and spots[0] == Spot { step: 0, cloud: none, height: 0, bearing: 0 }
     and every minute in 1..spots.size { follows(steps, spots[minute - 1], spots[minute], minute) }
+}
+
+// The slices of a step are level, and each step lies wholly above the ones before it.
+pub spec fn rises(spots: [Spot]) -> Bool {
+  every later in 0..spots.size {
+    every earlier in 0..later {
+      (low, high) = (spots[earlier], spots[later])
+      if low.step == high.step {
+        low.height == high.height and low.cloud == high.cloud
+      } else {
+        low.step < high.step
+          and high.cloud is some(cloud)
+          and low.height <= high.height - cloud.thickness
+      }
+    }
+  }
 }
 
 pub fn along(steps: [Step]) -> List<Spot> {
   claim result.size == 1 + steps.sum(width) and is_right_so_far(steps, result)
+  claim rises(result)
 
   var spots: List<Spot> = [doorstep]
   var height = 0, bearing = 0, winding = 1
   for below, step in steps {
     invariant spots.size == 1 + steps[..below].sum(width) and is_right_so_far(steps, spots)
     invariant height == steps[..below].sum(thickness) and winding == winding_after(steps[..below])
+    invariant rises(spots) and every spot in spots { spot.step <= below and spot.height <= height }
 
     if step.is_flipped { winding = -winding }
     height += step.cloud.thickness
     for slice in 0..step.cloud.width {
       invariant spots.size == 1 + steps[..below].sum(width) + slice
       invariant is_right_so_far(steps, spots) and bearing == spots[spots.size - 1].bearing
+      invariant rises(spots) and every spot in spots {
+        if spot.step <= below {
+          spot.height <= height - step.cloud.thickness
+        } else {
+          spot.step == below + 1 and spot.height == height and spot.cloud == some(step.cloud)
+        }
+      }
 
       bearing += winding
       spots.push(Spot { step: below + 1, cloud: step.cloud, height, bearing })
