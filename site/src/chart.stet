@@ -57,8 +57,8 @@ view Grid() {
 view Block(span: Span) {
   <g class="block tint-{span.cloud.tint.name}" class.gone={ascent.is_gone(span.cloud)}>
     for slice in 0..span.cloud.width {
-      direction = Direction.at(span.first + slice * (span.last - span.first).clamp(-1, 1))
-      minute = span.passed_at - span.cloud.width + 1 + slice
+      direction = Direction.at(span.bearing_of(slice))
+      minute = span.minute_of(slice)
       <g class="slice" style.translate="{left_of(direction)}px {y_of(span.top)}px">
         <rect
           x="0.6"

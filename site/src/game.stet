@@ -25,12 +25,13 @@ var considered: Cloud? = none
 // While a step is being dragged, the pictures show the stair that dropping it would make.
 var proposal: Stair? = none
 
-pub live spots = path.along((@proposal else @stair).steps)
-pub live spans = path.spans(@spots)
+live shown = @proposal else @stair
+pub live spots = path.along(@shown.steps)
+pub live spans = path.spans(@shown.steps)
 
 // Where the cloud that's pointed at would go if it were threaded next.
 pub live ghost: Span? = if @proposal is none and @considered is some(cloud) {
-  path.spans(path.along(@stair.steps + [Step { cloud }]))[@stair.steps.size]
+  path.spans(@stair.steps + [Step { cloud }])[@stair.steps.size]
 } else {
   none
 }

@@ -59,6 +59,7 @@ pub spec fn rises(spots: [Spot]) -> Bool {
 pub fn along(steps: [Step]) -> List<Spot> {
   claim result.size == 1 + steps.sum(width) and is_right_so_far(steps, result)
   claim rises(result)
+  claim never panics
 
   var spots: List<Spot> = [doorstep]
   var height = 0, bearing = 0, winding = 1
@@ -91,18 +92,61 @@ pub fn along(steps: [Step]) -> List<Spot> {
 // One step as a whole: the bearings of its first and last slices, and when the last is crossed.
 pub data Span { cloud: Cloud, top: Int, first: Int, last: Int, passed_at: Int }
 
-pub fn spans(spots: [Spot]) -> List<Span> {
-  var found = List<Span>()
-  for minute, spot in spots {
-    cloud = spot.cloud else continue
-    if spot.step > found.size {
-      found.push(Span { cloud, top: spot.height, first: spot.bearing, last: 0, passed_at: 0 })
+// A step's slices count from 0, in the order that the climber crosses them.
+pub fn Span.bearing_of(self, slice: Int) -> Int { @first + slice * (@last - @first).clamp(-1, 1) }
+
+pub fn Span.minute_of(self, slice: Int) -> Int { @passed_at - @cloud.width + 1 + slice }
+
+// Each slice that's drawn for this step is the spot where the climber stands at that minute.
+spec fn is_drawn_on(span: Span, step: Size, spots: [Spot]) -> Bool {
+  span.cloud.width <= span.passed_at < spots.size
+    and span.last == spots[span.passed_at].bearing
+    and every slice in 0..span.cloud.width {
+      spots.get(span.minute_of(slice))
+        == Spot { step, cloud: span.cloud, height: span.top, bearing: span.bearing_of(slice) }
+    }
+}
+
+// What the list, the chart and the picture are drawn from.
+pub fn spans(steps: [Step]) -> List<Span> {
+  claim never panics
+  claim result.size == steps.size
+  claim every below, span in result {
+    span.cloud == steps[below].cloud
+      and span.passed_at == steps[..below + 1].sum(width)
+      and is_drawn_on(span, below + 1, along(steps))
+  }
+
+  spots = along(steps)
+  var found = List<Span>(), passed_at = 0
+  for below, step in steps {
+    invariant found.size == below and passed_at == steps[..below].sum(width)
+    invariant every lower, span in found {
+      span.cloud == steps[lower].cloud
+        and span.passed_at == steps[..lower + 1].sum(width)
+        and is_drawn_on(span, lower + 1, spots)
     }
 
-    edit span = found[found.size - 1]
-    span.last = spot.bearing
-    span.passed_at = minute
+    proof slices_of_step(steps, spots, below)
+    first = spots[passed_at + 1]
+    passed_at += step.cloud.width
+    last = spots[passed_at]
+    found.push(Span {
+      cloud: step.cloud,
+      top: last.height,
+      first: first.bearing,
+      last: last.bearing,
+      passed_at,
+    })
   }
 
   found
+}
+
+proof fn slices_of_step(steps: [Step], spots: [Spot], below: Size) {
+  require below < steps.size, spots.size == 1 + steps.sum(width), is_right_so_far(steps, spots)
+  claim steps[..below + 1].sum(width) < spots.size
+  claim every minute in steps[..below].sum(width) + 1..=steps[..below + 1].sum(width) {
+    spots[minute].step == below + 1
+  }
 }

@@ -22,6 +22,16 @@ test "a flipped step turns back every step above it, until the next flip" {
 }
 
 test "spans sum up each step" {
-  found = spans(along([step(2, 3), step(1, 2, is_flipped: true)]))
+  found = spans([step(2, 3), step(1, 2, is_flipped: true)])
   expect found.map(it => (it.top, it.first, it.last, it.passed_at)) == [(2, 1, 3, 3), (3, 2, 1, 5)]
+  expect spans([]).is_empty()
+}
+
+test "a span's slices are in the order that they're crossed, whichever way it winds" {
+  found = spans([step(1, 1), step(2, 3, is_flipped: true)])
+  slices = found.flat_map(span => {
+    List.filled_by(span.cloud.width, slice => (span.minute_of(slice), span.bearing_of(slice)))
+  })
+
+  expect slices == [(1, 1), (2, 0), (3, -1), (4, -2)]
 }
