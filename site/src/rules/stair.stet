@@ -12,6 +12,8 @@ pub type Stair { pub readonly clouds: List<Cloud>, pub readonly steps: List<Step
   claim every upper in 0..@steps.size {
     every lower in 0..upper { @steps[lower].cloud != @steps[upper].cloud }
   }
+  // No change adds a cloud to the tower, or loses one.
+  claim every method { @clouds == old @clouds }
 
 pub fn Stair.new(clouds: [Cloud]) -> Stair {
   claim result.clouds == clouds and result.steps.is_empty()
@@ -21,24 +23,36 @@ pub fn Stair.new(clouds: [Cloud]) -> Stair {
 
 // How many steps are below this cloud, or none if it isn't on the pole.
 pub fn Stair.position(self, cloud: Cloud) -> Size? {
+  claim match result {
+    some(below) => below < @steps.size and @steps[below].cloud == cloud
+    none => every step in @steps { step.cloud != cloud }
+  }
+
   @steps.find_where(step => step.cloud == cloud)
 }
 
-pub fn Stair.loose(self) -> List<Cloud> { @clouds.filter(cloud => @position(cloud) is none) }
+// Each cloud is either loose or on the pole, and never both.
+pub fn Stair.loose(self) -> List<Cloud> {
+  claim result == @clouds.filter(cloud => not @steps.any(step => step.cloud == cloud))
+
+  @clouds.filter(cloud => @position(cloud) is none)
+}
+
+// The step is made from one of the loose clouds, and is only flipped if that's lopsided.
+pub spec fn Stair.can_take(self, step: Step) -> Bool {
+  @clouds.has(step.cloud)
+    and (step.cloud.is_lopsided or not step.is_flipped)
+    and every other in @steps { other.cloud != step.cloud }
+}
 
 // Threads a loose cloud so that it has `position` steps below it. Anything else is refused.
 pub fn Stair.insert(edit self, position: Int, step: Step) -> ignorable Bool {
-  claim result
-    == (0 <= position <= (old @steps).size
-      and @clouds.has(step.cloud)
-      and (step.cloud.is_lopsided or not step.is_flipped)
-      and every other in old @steps { other.cloud != step.cloud })
+  claim result == (0 <= position <= (old @steps).size and (old self).can_take(step))
   claim if result {
     @steps == (old @steps)[..position] + [step] + (old @steps)[position..]
   }
 
   claim if not result { @steps == old @steps }
-  claim @clouds == old @clouds
 
   is_loose = @clouds.has(step.cloud) and @position(step.cloud) is none
   if not is_loose or position < 0 or position > @steps.size { return false }
@@ -47,7 +61,11 @@ pub fn Stair.insert(edit self, position: Int, step: Step) -> ignorable Bool {
   true
 }
 
-pub fn Stair.thread(edit self, step: Step) { @insert(@steps.size, step) }
+pub fn Stair.thread(edit self, step: Step) {
+  claim @steps == if (old self).can_take(step) { old @steps + [step] } else { old @steps }
+
+  @insert(@steps.size, step)
+}
 
 pub fn Stair.take_off(edit self, cloud: Cloud) {
   claim every step in @steps { step.cloud != cloud }
@@ -56,7 +74,6 @@ pub fn Stair.take_off(edit self, cloud: Cloud) {
   }
 
   claim if every step in old @steps { step.cloud != cloud } { @steps == old @steps }
-  claim @clouds == old @clouds
 
   position = @position(cloud) else return
   _ = @steps.remove(position)
@@ -64,6 +81,18 @@ pub fn Stair.take_off(edit self, cloud: Cloud) {
 
 // Puts a cloud at this position, wherever it was before. A flipped step stays flipped.
 pub fn Stair.move(edit self, cloud: Cloud, position: Int) {
+  spec others = (old @steps).filter(step => step.cloud != cloud)
+  spec was_flipped = (old @steps).has(Step { cloud, is_flipped: true })
+  spec below = max(0, min(position, others.size))
+  claim if @clouds.has(cloud) {
+    @steps == others[..below] + [Step { cloud, is_flipped: was_flipped }] + others[below..]
+  } else {
+    @steps == old @steps
+  }
+
+  // A drag never knocks a step off the pole.
+  claim every step in old @steps { @steps.has(step) }
+
   step = @steps.first_where(step => step.cloud == cloud) else Step { cloud }
   @take_off(cloud)
   @insert(position.clamp(0, @steps.size), step)
@@ -82,4 +111,8 @@ pub fn Stair.flip(edit self, cloud: Cloud) {
   }
 }
 
-pub fn Stair.keep_lowest(edit self, count: Size) { @steps.truncate(count) }
+pub fn Stair.keep_lowest(edit self, count: Size) {
+  claim @steps == (old @steps)[..min(count, (old @steps).size)]
+
+  @steps.truncate(count)
+}

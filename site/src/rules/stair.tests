@@ -27,6 +27,15 @@ test "a cloud can't be threaded twice, and nor can another tower's" {
   expect stair.describe() == "rose"
 }
 
+test "a move that's out of range goes to the nearer end, and a stranger's cloud isn't moved" {
+  var stair = Stair([rose, lime])
+  stair.move(rose, 5)
+  stair.move(lime, -1)
+  stair.move(iris, 0)
+  stair.keep_lowest(9)
+  expect stair.describe() == "lime rose"
+}
+
 test "only a lopsided cloud flips" {
   var stair = full_stair()
   stair.flip(rose)
