@@ -85,8 +85,13 @@ spec fn wins_at(tower: Tower, spots: [Spot], last: Size) -> Bool {
     and every minute in 0..=last { is_safe(tower, spots, minute) }
 }
 
+pub spec fn wins(tower: Tower, spots: [Spot]) -> Bool {
+  any last in 0..spots.size { wins_at(tower, spots, last) }
+}
+
 pub fn judge(tower: Tower, spots: [Spot]) -> Outcome {
   require not spots.is_empty()
+  claim never panics
   claim if result is :delivered(last) {
     wins_at(tower, spots, last) and (last == 0 or not are_all_served(tower, spots[..last]))
   }
@@ -107,17 +112,25 @@ pub fn judge(tower: Tower, spots: [Spot]) -> Outcome {
   }
 
   // A player who has built a good stair is never told that it fails.
-  claim if result is :stopped(_, _) {
-    every last in 0..spots.size { not wins_at(tower, spots, last) }
-  }
+  claim (result is :delivered(_)) == wins(tower, spots)
 
   for minute in 0..spots.size {
+    invariant minute == 0 or not are_all_served(tower, spots[..minute])
+
     if fault_at(tower, spots, minute) is some(fault) { return :stopped(minute, fault) }
     if first_waiting(tower, spots[..minute + 1]) is none { return :delivered(minute) }
   }
 
   waiting = first_waiting(tower, spots) else panic("the last spot would have ended the climb")
   :stopped(spots.size, :too_short(waiting))
+}
+
+// Only a path that was too short can be mended by making it longer.
+pub proof fn longer_fails_too(tower: Tower, spots: [Spot], longer: [Spot]) {
+  require 0 < spots.size <= longer.size, longer[..spots.size] == spots
+  claim if judge(tower, spots) is :stopped(_, fault) and fault is not :too_short(_) {
+    not wins(tower, longer)
+  }
 }
 
 fn fault_at(tower: Tower, spots: [Spot], minute: Size) -> Fault? {

@@ -3,8 +3,10 @@
 import ./stair { Step }
 import ./tower { Cloud, Direction }
 
+part lemmas/path
+
 // `step` counts from 1. The doorstep is step 0, and has no cloud. `height` is that of the top.
-pub data Spot { step: Size, cloud: Cloud?, height: Int, bearing: Int }
+pub data Spot { step: Size, cloud: Cloud?, height: Int where it >= 0, bearing: Int }
 
 pub const doorstep = Spot { step: 0, cloud: none, height: 0, bearing: 0 }
 
@@ -89,6 +91,17 @@ pub fn along(steps: [Step]) -> List<Spot> {
   spots
 }
 
+// More steps on top leave the path along the lower ones as it was.
+pub proof fn taller_goes_on(lower: [Step], taller: [Step]) {
+  require lower.size <= taller.size, taller[..lower.size] == lower
+  claim along(lower).size <= along(taller).size
+  claim every minute, spot in along(lower) { along(taller)[minute] == spot }
+
+  prove every minute, spot in along(lower) { along(taller)[minute] == spot } by {
+    agree_at(lower, taller, along(lower), along(taller), minute)
+  }
+}
+
 // One step as a whole: the bearings of its first and last slices, and when the last is crossed.
 pub data Span { cloud: Cloud, top: Int, first: Int, last: Int, passed_at: Int }
 
@@ -141,12 +154,4 @@ pub fn spans(steps: [Step]) -> List<Span> {
   }
 
   found
-}
-
-proof fn slices_of_step(steps: [Step], spots: [Spot], below: Size) {
-  require below < steps.size, spots.size == 1 + steps.sum(width), is_right_so_far(steps, spots)
-  claim steps[..below + 1].sum(width) < spots.size
-  claim every minute in steps[..below].sum(width) + 1..=steps[..below + 1].sum(width) {
-    spots[minute].step == below + 1
-  }
 }

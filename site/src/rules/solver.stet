@@ -7,28 +7,122 @@ import ./tower { Cloud, Tower }
 // `take_off` names the lowest step that has to go, and the ones above it go too.
 pub type Hint = ready | thread(Step) | flip(Cloud) | take_off(Cloud)
 
+spec fn works(tower: Tower, steps: [Step]) -> Bool { climb.wins(tower, path.along(steps)) }
+
+spec fn begins_with(steps: [Step], lowest: [Step]) -> Bool {
+  lowest.size <= steps.size and steps[..lowest.size] == lowest
+}
+
+// The stair is made from the same clouds as `base`, begins with its steps, and works.
+spec fn solves(tower: Tower, stair: Stair, base: Stair) -> Bool {
+  stair.clouds == base.clouds and begins_with(stair.steps, base.steps) and works(tower, stair.steps)
+}
+
+// Some stair that's made from the same clouds begins with these steps, and works.
+spec fn can_keep(tower: Tower, stair: Stair, lowest: [Step]) -> Bool {
+  any other: Stair {
+    other.clouds == stair.clouds and begins_with(other.steps, lowest) and works(tower, other.steps)
+  }
+}
+
+// A step is only flipped or taken off if no solution keeps it, and what's left can be built on.
+spec fn leads_on(given: Hint, tower: Tower, stair: Stair) -> Bool {
+  steps = stair.steps
+  match given {
+    :ready => works(tower, steps)
+    :thread(step) => stair.can_take(step) and can_keep(tower, stair, steps + [step])
+    :flip(cloud) => any below, step in steps {
+      flipped = Step { cloud, is_flipped: not step.is_flipped }
+      step.cloud == cloud
+        and cloud.is_lopsided
+        and not can_keep(tower, stair, steps[..below + 1])
+        and can_keep(tower, stair, steps[..below] + [flipped])
+    }
+    :take_off(cloud) => any below, step in steps {
+      step.cloud == cloud
+        and not can_keep(tower, stair, steps[..below + 1])
+        and can_keep(tower, stair, steps[..below])
+    }
+  }
+}
+
+// This is why the search may give up on a stair as soon as it has any other fault.
+pub proof fn only_a_short_stair_can_be_mended(tower: Tower, steps: [Step], taller: [Step]) {
+  require begins_with(taller, steps)
+  claim if climb.judge(tower, path.along(steps)) is :stopped(_, fault)
+      and fault is not :too_short(_) {
+    not works(tower, taller)
+  }
+
+  path.taller_goes_on(steps, taller)
+  climb.longer_fails_too(tower, path.along(steps), path.along(taller))
+}
+
 // Up to `limit` stairs that go on from this one, and end on the step that serves the last balcony.
 pub fn solutions(tower: Tower, stair: Stair, limit: Size) -> List<Stair> {
+  claim result.size <= limit and every solution in result { solves(tower, solution, stair) }
+  claim if result.is_empty() and limit > 0 {
+    every other: Stair { not solves(tower, other, stair) }
+  }
+
+  claim if limit > 0 and works(tower, stair.steps) { result == [stair] }
+
   var found = List<Stair>()
   search(tower, stair, limit, edit found)
   found
 }
 
+// Adds solutions to `found`. If it has room for one and adds none, there are none.
 fn search(tower: Tower, stair: Stair, limit: Size, edit found: List<Stair>) {
+  claim terminates
+  decreases stair.clouds.size - stair.steps.size
+  claim (old found).size <= found.size <= max(limit, (old found).size)
+  claim found[..(old found).size] == old found
+  claim every at in (old found).size..found.size { solves(tower, found[at], stair) }
+  claim if found.size == (old found).size < limit {
+    every other: Stair { not solves(tower, other, stair) }
+  }
+
+  claim if (old found).size < limit and works(tower, stair.steps) { found == old found + [stair] }
+
   if found.size >= limit { return }
   match climb.judge(tower, path.along(stair.steps)) {
     :delivered(_) => found.push(stair)
-    :stopped(_, :too_short(_)) => for step in next_steps(stair) {
-      var taller = stair
-      taller.thread(step)
-      search(tower, taller, limit, edit found)
+    :stopped(_, :too_short(_)) => {
+      steps = next_steps(stair)
+      for tried, step in steps {
+        invariant (old found).size <= found.size <= limit and found[..(old found).size] == old found
+        invariant every at in (old found).size..found.size { solves(tower, found[at], stair) }
+        invariant if found.size == (old found).size {
+          every other: Stair {
+            if solves(tower, other, stair) and other.steps.size > stair.steps.size {
+              not steps[..tried].has(other.steps[stair.steps.size])
+            }
+          }
+        }
+
+        var taller = stair
+        taller.thread(step)
+
+        // A stair can't have more steps than there are clouds, so the search ends.
+        proof pigeonhole(taller.steps, it => it.cloud, taller.clouds)
+        search(tower, taller, limit, edit found)
+      }
     }
     // More steps on top can't mend any other fault.
-    :stopped(_, _) => return
+    :stopped(_, _) => {
+      prove every other: Stair { not solves(tower, other, stair) } by {
+        if begins_with(other.steps, stair.steps) {
+          only_a_short_stair_can_be_mended(tower, stair.steps, other.steps)
+        }
+      }
+    }
   }
 }
 
 fn next_steps(stair: Stair) -> List<Step> {
+  claim every step: Step { result.has(step) == stair.can_take(step) }
+
   loose = stair.loose()
   flipped = loose.filter(cloud => cloud.is_lopsided).map(cloud => Step { cloud, is_flipped: true })
   loose.map(cloud => Step { cloud }) + flipped
@@ -37,7 +131,16 @@ fn next_steps(stair: Stair) -> List<Step> {
 // The next move toward a solution that keeps as much of the player's stair as any does. It's none
 // only if the tower can't be solved.
 pub fn hint(tower: Tower, stair: Stair) -> Hint? {
-  for kept in reverse 0..=stair.steps.size {
+  claim never panics except ["deep recursion"]
+  claim terminates
+  claim (result is none) == not can_keep(tower, stair, [])
+  claim (result == Hint.ready) == works(tower, stair.steps)
+  claim if result is some(given) { leads_on(given, tower, stair) }
+
+  for kept in reverse 0..stair.steps.size + 1 {
+    invariant if kept <= stair.steps.size { not can_keep(tower, stair, stair.steps[..kept]) }
+    invariant kept > stair.steps.size or not works(tower, stair.steps)
+
     var base = stair
     base.keep_lowest(kept)
     solution = solutions(tower, base, 1).pop() else continue
@@ -57,6 +160,21 @@ fn first_difference(built: read Step?, wanted: read Step?) -> Hint {
 }
 
 pub fn Hint.follow(self, edit stair: Stair) {
+  spec before = old stair
+  claim match self {
+    :ready => stair.steps == before.steps
+    :thread(step) => if before.can_take(step) { stair.steps == before.steps + [step] }
+    :flip(cloud) => every below, step in before.steps {
+      turns_over = step.cloud == cloud and cloud.is_lopsided
+      stair.steps.size == before.steps.size
+        and stair.steps[below]
+          == Step { cloud: step.cloud, is_flipped: step.is_flipped != turns_over }
+    }
+    :take_off(cloud) => every below, step in before.steps {
+      if step.cloud == cloud { stair.steps == before.steps[..below] }
+    }
+  }
+
   match self {
     :ready => return
     :thread(step) => stair.thread(step)

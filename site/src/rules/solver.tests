@@ -1,3 +1,4 @@
+import random { Rng }
 import ./tower { Balcony, Direction, Thickness, Tint, Width }
 
 const rose = Cloud { tint: :rose, thickness: 1, width: 2, lasts_until: 9, is_lopsided: true }
@@ -65,4 +66,57 @@ test "the search finds a stair whenever trying everything does" (
 
   tower = Tower { clouds, balconies: [Balcony { height, direction }], headroom, noon: 9 }
   expect solutions(tower, Stair(clouds), 1).size == if can_win(tower, []) { 1 } else { 0 }
+}
+
+// Every stair that begins with these steps, whether it works or not.
+fn all_stairs(clouds: [Cloud], steps: List<Step>) -> List<List<Step>> {
+  var found: List<List<Step>> = [steps]
+  for cloud in clouds {
+    if steps.any(step => step.cloud == cloud) { continue }
+    found.append(all_stairs(clouds, steps + [Step { cloud }]))
+    if cloud.is_lopsided {
+      found.append(all_stairs(clouds, steps + [Step { cloud, is_flipped: true }]))
+    }
+  }
+
+  found
+}
+
+fn is_delivered(tower: Tower, steps: [Step]) -> Bool {
+  climb.judge(tower, path.along(steps)) is :delivered(_)
+}
+
+// Balconies at random could hardly ever all be met, so these stand beside one of the stairs. That
+// stair may still melt, be late or be cramped.
+fn tower_round_a_stair(edit rng: Rng) -> Tower {
+  clouds = List.filled_by(5, index => Cloud {
+    tint: Tint.all[index],
+    thickness: rng.between(1, 3),
+    width: rng.between(1, 3),
+    lasts_until: rng.between(4, 20),
+    is_lopsided: index < 2,
+  })
+
+  var steps = clouds.map(cloud => Step { cloud, is_flipped: cloud.is_lopsided and rng.chance(0.3) })
+  rng.shuffle(edit steps)
+  served = rng.sample(path.spans(steps), rng.between(2, 3)).sorted_by(span => span.top)
+  balconies = served.map(span => Balcony { height: span.top, direction: Direction.at(span.last) })
+  Tower { clouds, balconies, headroom: rng.between(1, 3), noon: rng.between(8, 16) }
+}
+
+test "with several balconies, the search finds every stair that has no step to spare" {
+  var rng = random.new(1), solvable = 0
+  for _ in 0..100 {
+    tower = tower_round_a_stair(edit rng)
+    wanted = all_stairs(tower.clouds, []).filter(steps => {
+      is_delivered(tower, steps) and not is_delivered(tower, steps[..steps.size - 1])
+    })
+
+    found = solutions(tower, Stair(tower.clouds), 9999).map(stair => stair.steps)
+    expect found.size == wanted.size and wanted.all(steps => found.has(steps))
+    if not wanted.is_empty() { solvable += 1 }
+  }
+
+  // Both kinds of tower were tried.
+  expect 20 <= solvable <= 80
 }
