@@ -10,13 +10,13 @@ pub type Outcome = delivered(minute: Size) | stopped(minute: Size, fault: Fault)
 
 // The rules, as the claims below use them. They're kept apart from the code that they check.
 
-spec fn is_served(balcony: Balcony, walked: [Spot]) -> Bool {
+pub spec fn is_served(balcony: Balcony, walked: [Spot]) -> Bool {
   any spot in walked {
     spot.height == balcony.height and spot.bearing.floor_mod(8) == Int(balcony.direction)
   }
 }
 
-spec fn are_all_served(tower: Tower, walked: [Spot]) -> Bool {
+pub spec fn are_all_served(tower: Tower, walked: [Spot]) -> Bool {
   every balcony in tower.balconies { is_served(balcony, walked) }
 }
 
@@ -26,7 +26,7 @@ spec fn hangs_too_low(over: Spot, spot: Spot, headroom: Int) -> Bool {
     and spot.height < over.height < spot.height + headroom + cloud.thickness
 }
 
-spec fn is_gone(spot: Spot, minute: Int) -> Bool {
+pub spec fn is_gone(spot: Spot, minute: Int) -> Bool {
   spot.cloud is some(cloud) and minute > cloud.lasts_until
 }
 
@@ -36,6 +36,12 @@ spec fn has_missed_none(tower: Tower, spot: Spot, walked: [Spot]) -> Bool {
 
 spec fn has_headroom(tower: Tower, spot: Spot, spots: [Spot]) -> Bool {
   every over in spots { not hangs_too_low(over, spot, tower.headroom) }
+}
+
+pub spec fn is_roomy(spots: [Spot], headroom: Int) -> Bool {
+  every spot in spots {
+    every over in spots { not hangs_too_low(over, spot, headroom) }
+  }
 }
 
 spec fn is_safe(tower: Tower, spots: [Spot], minute: Size) -> Bool {
@@ -131,6 +137,18 @@ pub proof fn longer_fails_too(tower: Tower, spots: [Spot], longer: [Spot]) {
   claim if judge(tower, spots) is :stopped(_, fault) and fault is not :too_short(_) {
     not wins(tower, longer)
   }
+}
+
+// A path that rises and meets every balcony has met each one before it's past it.
+pub proof fn wins_by_the_top(tower: Tower, spots: [Spot]) {
+  require 0 < spots.size <= tower.noon,
+    spots.size <= 1 << 48,
+    path.rises(spots),
+    is_roomy(spots, tower.headroom)
+  require are_all_served(tower, spots), every minute, spot in spots { not is_gone(spot, minute) }
+  claim wins(tower, spots)
+
+  prove wins_at(tower, spots, spots.size - 1)
 }
 
 fn fault_at(tower: Tower, spots: [Spot], minute: Size) -> Fault? {

@@ -17,9 +17,9 @@ pub fn Spot.underside(self) -> Int {
   @height - cloud.thickness
 }
 
-fn width(step: Step) -> Int { step.cloud.width }
+pub fn width(step: Step) -> Int { step.cloud.width }
 
-fn thickness(step: Step) -> Int { step.cloud.thickness }
+pub fn thickness(step: Step) -> Int { step.cloud.thickness }
 
 // Which way the stair winds on the last of these steps. Every flip on the way up turns it back.
 spec fn winding_after(steps: [Step]) -> Int {
@@ -99,6 +99,30 @@ pub proof fn taller_goes_on(lower: [Step], taller: [Step]) {
 
   prove every minute, spot in along(lower) { along(taller)[minute] == spot } by {
     agree_at(lower, taller, along(lower), along(taller), minute)
+  }
+}
+
+// The steps differ at most in their names, in when they melt and in whether they could be flipped.
+pub spec fn have_one_shape(steps: [Step], others: [Step]) -> Bool {
+  steps.size == others.size and every at, step in steps {
+    width(step) == width(others[at])
+      and thickness(step) == thickness(others[at])
+      and step.is_flipped == others[at].is_flipped
+  }
+}
+
+pub proof fn shape_decides(steps: [Step], others: [Step]) {
+  require have_one_shape(steps, others)
+  claim along(steps).size == along(others).size
+  claim every minute, spot in along(steps) {
+    along(others)[minute] == Spot { ..spot, cloud: along(others)[minute].cloud }
+  }
+
+  totals_agree(steps, others, steps.size)
+  prove every minute, spot in along(steps) {
+    along(others)[minute] == Spot { ..spot, cloud: along(others)[minute].cloud }
+  } by {
+    shapes_agree_at(steps, others, along(steps), along(others), minute)
   }
 }
 

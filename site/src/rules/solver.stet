@@ -7,7 +7,11 @@ import ./tower { Cloud, Tower }
 // `take_off` names the lowest step that has to go, and the ones above it go too.
 pub type Hint = ready | thread(Step) | flip(Cloud) | take_off(Cloud)
 
-spec fn works(tower: Tower, steps: [Step]) -> Bool { climb.wins(tower, path.along(steps)) }
+pub spec fn works(tower: Tower, steps: [Step]) -> Bool { climb.wins(tower, path.along(steps)) }
+
+pub spec fn can_be_solved(tower: Tower) -> Bool {
+  any stair: Stair { stair.clouds == tower.clouds and works(tower, stair.steps) }
+}
 
 spec fn begins_with(steps: [Step], lowest: [Step]) -> Bool {
   lowest.size <= steps.size and steps[..lowest.size] == lowest

@@ -21,6 +21,20 @@ pub fn Stair.new(clouds: [Cloud]) -> Stair {
   Stair { clouds, steps: [] }
 }
 
+// Any steps that keep a Stair's claims are the steps of some Stair.
+pub proof fn can_be_built(clouds: List<Cloud>, steps: List<Step>) {
+  require every step in steps {
+    clouds.has(step.cloud) and (step.cloud.is_lopsided or not step.is_flipped)
+  }
+
+  require clouds.size <= 1 << 48, steps.size <= 1 << 48
+  require steps.all_distinct(step => step.cloud)
+  claim any stair: Stair { stair.clouds == clouds and stair.steps == steps }
+
+  built = Stair { clouds, steps }
+  prove built.clouds == clouds and built.steps == steps
+}
+
 // How many steps are below this cloud, or none if it isn't on the pole.
 pub fn Stair.position(self, cloud: Cloud) -> Size? {
   claim match result {

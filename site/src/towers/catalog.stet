@@ -1,4 +1,5 @@
 // Every tower has a number. The handmade ones come first, and the weather makes the rest.
+import ../rules/solver
 import ./handmade { Level }
 import ./weather
 
@@ -10,6 +11,8 @@ const skies: List<Text> = ["Drifting", "Hazy", "Breezy", "Golden", "Misty", "Win
 const dishes: List<Text> = ["Waffles", "Porridge", "Crumpets", "Marmalade", "Muffins", "Brioche"]
 
 pub fn level(number: Number) -> Level {
+  claim if number > handmade_count { solver.can_be_solved(result.tower) }
+
   if number <= handmade_count { return handmade.levels[number - 1] }
   Level {
     title: "{skies[number % skies.size]} {dishes[number % dishes.size]}",

@@ -27,10 +27,43 @@ proof fn one_step_at(steps: [Step], minute: Int, first: Size, second: Size) {
 }
 
 // A step has all of the minutes from the end of the one below it to its own.
-proof fn slices_of_step(steps: [Step], spots: [Spot], below: Size) {
+pub proof fn slices_of_step(steps: [Step], spots: [Spot], below: Size) {
   require below < steps.size, spots.size == 1 + steps.sum(width), is_right_so_far(steps, spots)
   claim steps[..below + 1].sum(width) < spots.size
   claim every minute in steps[..below].sum(width) + 1..=steps[..below + 1].sum(width) {
     spots[minute].step == below + 1
+  }
+}
+
+proof fn totals_agree(steps: [Step], others: [Step], count: Size) {
+  require have_one_shape(steps, others), count <= steps.size
+  claim steps[..count].sum(width) == others[..count].sum(width)
+  claim steps[..count].sum(thickness) == others[..count].sum(thickness)
+  claim winding_after(steps[..count]) == winding_after(others[..count])
+
+  if count > 0 { totals_agree(steps, others, count - 1) }
+}
+
+proof fn shapes_agree_at(
+  steps: [Step],
+  others: [Step],
+  spots: [Spot],
+  twins: [Spot],
+  minute: Size,
+) {
+  require have_one_shape(steps, others)
+  require is_right_so_far(steps, spots), is_right_so_far(others, twins)
+  require minute < spots.size, minute < twins.size
+  claim twins[minute] == Spot { ..spots[minute], cloud: twins[minute].cloud }
+
+  if minute > 0 {
+    shapes_agree_at(steps, others, spots, twins, minute - 1)
+    step = spots[minute].step
+    prove follows(steps, spots[minute - 1], spots[minute], minute)
+    prove follows(others, twins[minute - 1], twins[minute], minute)
+    totals_agree(steps, others, step)
+    totals_agree(steps, others, step - 1)
+    one_step_at(others, minute, step, twins[minute].step)
+    one_step_at(others, minute, twins[minute].step, step)
   }
 }
