@@ -1,15 +1,13 @@
 import test_tabs { BrowserTab, css, open_tab }
-import ./helpers { climb_at_once, thread }
+import ./helpers { climb_at_once, thread, translation }
 
 with test_tabs
 
 // Reads a slice's column and height back from where it's drawn, in the first tower's nine rows.
 fn drawn_at(tab: BrowserTab, slice: Str) -> Text {
-  style = tab.attribute(css(slice), "style") else panic("the slice has no style")
-  numbers =
-    style.replace("px", " ").replace(";", " ").words().list().filter_map(it => it.to_float())
-  column = (numbers[0] / 32.0).round().to_int_clamped()
-  height = ((540.0 - numbers[1]) / 540.0 * 9.0).round().to_int_clamped()
+  (x, y) = translation(tab, css(slice))
+  column = (x / 32.0).round().to_int_clamped()
+  height = ((540.0 - y) / 540.0 * 9.0).round().to_int_clamped()
   "{height} {tab.texts(css("text.axis"))[column]}"
 }
 

@@ -15,6 +15,8 @@ pub var number: Number = @in_address else progress.last_opened()
 pub live level = catalog.level(@number)
 pub live tower = @level.tower
 pub var stair = opening_stair()
+tested claim @stair.clouds == @tower.clouds
+
 pub var history = undo.History<Stair>.new()
 
 pub var hint: Hint? = none

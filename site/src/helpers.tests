@@ -17,3 +17,11 @@ pub fn climb_at_once(tab: BrowserTab) {
 
 // The title and the sentence of the note under the tower.
 pub fn note(tab: BrowserTab) -> Text { tab.texts(css(".note h3, .note p")).join(" / ") }
+
+// How far an element's style moves it, across and down. A browser leaves out a second 0.
+pub fn translation(tab: BrowserTab, target: Str) -> (F64, F64) {
+  style = tab.attribute(target, "style") else panic("the element has no style")
+  numbers =
+    style.replace("px", " ").replace(";", " ").words().list().filter_map(it => it.to_float())
+  (numbers[0], numbers.get(1) else 0.0)
+}
