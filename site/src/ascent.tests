@@ -109,3 +109,16 @@ test "breakfast arrives with Pip, and not a minute before" {
   expect becomes_true(10s, () => tab.count(css(".breakfast")) == 1)
   expect clock(tab).starts_with("11:51")
 }
+
+test "holding a step in a winning place calls Pip back, and doesn't win" {
+  tab = open_tab("/")
+  tab.set_frame_rate(4)
+  thread(tab, "Sky Violet")
+  tab.click("Send Pip up")
+  tab.press_in("Move Sky", "space")
+  expect tab.is_visible("Skip ahead")
+  tab.press("up")
+  expect tab.is_visible("Send Pip up")
+  wait(10s)
+  expect note(tab) == "" and tab.count(css("a.solved")) == 0
+}

@@ -31,6 +31,21 @@ test "a balcony is lined up only while both its height and its direction are met
   expect tab.count(css(".marker.met")) == 2 and tab.count(css(".orders .met")) == 2
 }
 
+test "a step that's being held lines up the balconies that dropping it would" {
+  tab = open_tab("/")
+  thread(tab, "Sky Violet")
+  tab.press_in("Move Sky", "space")
+  tab.press("up")
+  expect tab.count(css(".marker.met")) == 2
+  tab.press("escape")
+  expect tab.count(css(".marker.met")) == 1
+}
+
+test "each of four balconies has its own guest, and they're listed from the top down" {
+  expect open_tab("/?tower=12").texts(css(".orders li"))
+    == ["Owl height 20, NE", "Bear height 16, N", "Rabbit height 13, E", "Cat height 8, SE"]
+}
+
 test "pointing at a loose cloud shows where it would go" {
   tab = open_tab("/")
   tab.hover("Thread Violet")
@@ -56,4 +71,12 @@ test "a flipped step's minutes run from right to left" {
   expect tab.texts(css(".chart .tint-violet text")) == [":53", ":54"]
   expect drawn_at(tab, ".chart .tint-violet .slice:first-child").ends_with(" SW")
   expect drawn_at(tab, ".chart .tint-violet .slice:last-child").ends_with(" W")
+}
+
+test "the preview of the next step follows a flip below it" {
+  tab = open_tab("/?tower=6")
+  thread(tab, "Violet")
+  tab.click("Flip Violet")
+  tab.hover("Thread Mint")
+  expect drawn_at(tab, ".ghost-step .slice").ends_with(" NW")
 }

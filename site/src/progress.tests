@@ -28,6 +28,16 @@ test "the open tower and its stair, flips and all, are there on the next visit" 
   expect tab.attribute("Flip Rose", "aria-pressed") == "true"
 }
 
+test "clearing, undoing and redoing are saved like any other change" {
+  tab = open_tab("/")
+  tab.click("Clear")
+  expect on_pole(open_tab("/")) == ""
+  tab.click("Undo")
+  expect on_pole(open_tab("/")) == "Rose Apricot Butter"
+  tab.click("Redo")
+  expect on_pole(open_tab("/")) == ""
+}
+
 test "leaving in the middle of a good climb doesn't solve the tower that's opened" {
   tab = open_tab("/")
   thread(tab, "Violet Sky")
@@ -65,6 +75,16 @@ test "two tabs keep each other's work" {
   expect on_pole(first) == "Butter"
 }
 
+test "of two tabs on one tower, the stair that was changed last is kept" {
+  (first, second) = (open_tab("/?tower=2"), open_tab("/?tower=2"))
+  thread(first, "Violet Sky")
+  thread(second, "Butter")
+  expect on_pole(first) == "Violet Sky" and on_pole(open_tab("/?tower=2")) == "Butter"
+  thread(first, "Rose")
+  second.reload()
+  expect on_pole(second) == "Violet Sky Rose"
+}
+
 test "the game can be played when nothing can be saved" {
   tab = open_tab("/")
   tab.set_storage_full(true)
@@ -77,4 +97,33 @@ test "the towers go on after the handmade ones" {
   tab = open_tab("/")
   tab.click("Tower 13")
   expect heading(tab) == "13. Rosy Porridge" and tab.count(css(".loose .cloud")) == 8
+}
+
+// An endless tower has eight clouds, so it takes no more hints than that.
+fn solve_by_hints(tab: BrowserTab) {
+  for _ in 0..8 {
+    tab.click("Hint")
+    if tab.is_visible("Do it for me") { tab.click("Do it for me") }
+  }
+
+  climb_at_once(tab)
+  expect note(tab).starts_with("Breakfast is served!")
+}
+
+test "an endless tower is marked when it's solved, and the link moves on to the next" {
+  set_time_limit(120s)
+  tab = open_tab("/?tower=13")
+  solve_by_hints(tab)
+  expect tab.texts(css("a.solved")) == ["13"] and tab.is_visible("Next tower")
+  tab.click("Tower 1")
+  expect tab.texts(css(".towers a")).last() == "14"
+}
+
+test "the last tower has no next one" {
+  set_time_limit(120s)
+  tab = open_tab("/?tower=999999")
+  solve_by_hints(tab)
+  expect not tab.is_visible("Next tower")
+  tab.visit("/?tower=1000000")
+  expect tab.address() == "/?tower=999999"
 }

@@ -1,6 +1,6 @@
 import ./rules/climb
 import ./rules/path
-import ./rules/stair { Step }
+import ./rules/stair { Stair, Step }
 import ./towers/handmade
 
 // Climbs a stair that's written as "rose sky!", where a mark flips the step.
@@ -61,4 +61,21 @@ test "a stair that runs out says who's waiting" {
   expect told(1, "")
     == "The stair runs out / It ends at height 0, south. "
       + "Cat is still waiting at height 4, west."
+}
+
+test "any stair's verdict can be put into words" (index: u8, picks: List<(u8, Bool)>) {
+  tower = handmade.levels[Int(index) % handmade.levels.size].tower
+  var stair = Stair(tower.clouds)
+  for (pick, is_flipped) in picks {
+    cloud = tower.clouds[Int(pick) % tower.clouds.size]
+    stair.thread(Step { cloud, is_flipped: is_flipped and cloud.is_lopsided })
+  }
+
+  spots = path.along(stair.steps)
+  outcome = climb.judge(tower, spots)
+  Report { title, detail } = report(tower, spots, outcome)
+  expect (title == "Breakfast is served!") == (outcome is :delivered(_))
+
+  // No gap, height or time is ever negative.
+  expect not detail.contains(" -") and not detail.contains(":-")
 }

@@ -1,3 +1,4 @@
+import ../guests { Guest }
 import ../rules/climb
 import ../rules/path
 import ../rules/solver
@@ -18,6 +19,10 @@ test "no two clouds of a tower share a name" {
   for level in levels {
     expect Set.of(level.tower.clouds.map(cloud => cloud.tint)).size == level.tower.clouds.size
   }
+}
+
+test "no two balconies of a tower share a guest" {
+  expect levels.all(level => level.tower.balconies.size <= Guest.all.size)
 }
 
 test "the rule that a tower brings in rules out stairs that would otherwise work" {
