@@ -15,6 +15,8 @@ pub var number: Number = @in_address else progress.last_opened()
 pub live level = catalog.level(@number)
 pub live tower = @level.tower
 pub var stair = opening_stair()
+
+// The rules take the stair on trust, so it has to be built from the open tower's clouds.
 tested claim @stair.clouds == @tower.clouds
 
 pub var history = undo.History<Stair>.new()

@@ -148,6 +148,7 @@ pub proof fn wins_by_the_top(tower: Tower, spots: [Spot]) {
   require are_all_served(tower, spots), every minute, spot in spots { not is_gone(spot, minute) }
   claim wins(tower, spots)
 
+  // The climb may end sooner, but it has surely ended well by the last spot.
   prove wins_at(tower, spots, spots.size - 1)
 }
 

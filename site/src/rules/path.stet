@@ -68,7 +68,6 @@ pub fn along(steps: [Step]) -> List<Spot> {
   for below, step in steps {
     invariant spots.size == 1 + steps[..below].sum(width) and is_right_so_far(steps, spots)
     invariant height == steps[..below].sum(thickness) and winding == winding_after(steps[..below])
-    invariant rises(spots) and every spot in spots { spot.step <= below and spot.height <= height }
 
     if step.is_flipped { winding = -winding }
     height += step.cloud.thickness
@@ -118,7 +117,6 @@ pub proof fn shape_decides(steps: [Step], others: [Step]) {
     along(others)[minute] == Spot { ..spot, cloud: along(others)[minute].cloud }
   }
 
-  totals_agree(steps, others, steps.size)
   prove every minute, spot in along(steps) {
     along(others)[minute] == Spot { ..spot, cloud: along(others)[minute].cloud }
   } by {

@@ -95,8 +95,7 @@ fn search(tower: Tower, stair: Stair, limit: Size, edit found: List<Stair>) {
     :stopped(_, :too_short(_)) => {
       steps = next_steps(stair)
       for tried, step in steps {
-        invariant (old found).size <= found.size <= limit and found[..(old found).size] == old found
-        invariant every at in (old found).size..found.size { solves(tower, found[at], stair) }
+        // While nothing has been found, no solution goes on with a step that has been tried.
         invariant if found.size == (old found).size {
           every other: Stair {
             if solves(tower, other, stair) and other.steps.size > stair.steps.size {
@@ -142,8 +141,8 @@ pub fn hint(tower: Tower, stair: Stair) -> Hint? {
   claim if result is some(given) { leads_on(given, tower, stair) }
 
   for kept in reverse 0..stair.steps.size + 1 {
+    // No solution keeps more of the stair than is about to be tried.
     invariant if kept <= stair.steps.size { not can_keep(tower, stair, stair.steps[..kept]) }
-    invariant kept > stair.steps.size or not works(tower, stair.steps)
 
     var base = stair
     base.keep_lowest(kept)

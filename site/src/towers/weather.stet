@@ -46,7 +46,6 @@ fn draft(edit rng: Rng) -> Tower {
   noon = path.along(shaped).size + rng.below(2)
   spare = Cloud { ..random_cloud(edit rng, tints[step_count]), lasts_until: noon }
   steps = with_melting_times(edit rng, shaped, noon)
-  prove is_made_from(steps, tints[..step_count])
   clouds = loose_clouds(steps, spare)
   made = Tower { clouds, balconies: random_balconies(edit rng, steps), headroom, noon }
 
@@ -63,9 +62,7 @@ fn random_tints(edit rng: Rng) -> List<Tint> {
   claim result.size == step_count + 1 and result.all_distinct(tint => tint)
 
   var tints: List<Tint> = Tint.all[..step_count + 1]
-  prove every at, tint in tints { Int(tint) == at }
   spec in_order = tints
-  prove in_order.all_distinct(tint => tint)
   rng.shuffle(edit tints)
   proof permutation_distinct(tints, in_order, tint => tint)
   tints
@@ -126,9 +123,7 @@ fn loose_clouds(steps: [Step], spare: Cloud) -> Clouds {
   claim every step in steps { result.has(step.cloud) }
 
   var clouds = steps.map(step => step.cloud) + [spare]
-  prove clouds.all_distinct(cloud => cloud.tint)
   clouds.sort_by(cloud => Int(cloud.tint))
-  prove clouds.all_distinct(cloud => cloud.tint)
   clouds
 }
 

@@ -11,11 +11,9 @@ proof fn agree_at(lower: [Step], taller: [Step], short: [Spot], long: [Spot], mi
   if minute > 0 {
     agree_at(lower, taller, short, long, minute - 1)
     step = short[minute].step
-    prove follows(lower, short[minute - 1], short[minute], minute)
     prove follows(taller, long[minute - 1], long[minute], minute)
     prove taller[..step] == lower[..step] and taller[..step - 1] == lower[..step - 1]
     one_step_at(taller, minute, step, long[minute].step)
-    one_step_at(taller, minute, long[minute].step, step)
   }
 }
 
@@ -59,10 +57,8 @@ proof fn shapes_agree_at(
   if minute > 0 {
     shapes_agree_at(steps, others, spots, twins, minute - 1)
     step = spots[minute].step
-    prove follows(steps, spots[minute - 1], spots[minute], minute)
     prove follows(others, twins[minute - 1], twins[minute], minute)
     totals_agree(steps, others, step)
-    totals_agree(steps, others, step - 1)
     one_step_at(others, minute, step, twins[minute].step)
     one_step_at(others, minute, twins[minute].step, step)
   }
