@@ -26,38 +26,63 @@ Heights, turns and times are whole numbers. A full turn is eight slices, one for
   ended. Pip crosses one slice a minute. Not every cloud has to be used.
 - **Flips.** A flipped step turns the stair back, for itself and for every step above it.
 - **Balconies.** A balcony is met when any one slice agrees with both its height and its direction.
-  It's missed when the stair rises past it, or ends, without meeting it.
+  It's missed when the stair rises past it, or ends, without meeting it. A tower's balconies are
+  all above the doorstep, and no two are level.
 - **Headroom.** Wherever Pip stands, even on the doorstep, every step overhead has to leave the
   tower's gap below it. That includes steps that she never reaches, and ones that have melted.
 - **Melting.** A cloud that lasts till 11:48 can be stood on at 11:48, and is gone at 11:49.
 - **Noon.** The last breakfast has to arrive by 11:59.
 - **The first fault.** Pip stops before the first slice that has anything wrong with it. If it has
   several faults, the page names a missed balcony, then melting, then a low ceiling, then noon.
+  Of several balconies that go without it names the lowest, and of several ceilings the nearest.
+- **Numbers.** A tower's number always gives the same puzzle, since links and saves go by it.
 
 If two tabs have the same tower open, the stair that was changed last is the one that's kept.
 
 ## What's proved
 
-These hold for every tower and every stair. The claims are in site/src/rules.
+These hold for every tower and every stair. The claims are in site/src/rules and towers/weather.
 
-- A stair uses only its tower's clouds, none of them twice, and only lopsided ones are flipped.
-  Threading, taking off or flipping a step leaves the others as they were, and in order.
-- Every slice of Pip's path has the height, the direction and the minute that follow from the steps
-  below it, flips included.
-- A climb succeeds only if every balcony is met in both height and direction, before noon, with
-  headroom all the way and no step gone when she's on it.
-- A climb that fails names a fault that's really there, and nothing was wrong at any earlier
-  minute. A stair that keeps the rules is never said to fail.
+- **The stair** uses only its own clouds, none of them twice, and only lopsided ones are flipped.
+  Threading, taking off, moving or flipping a step leaves the others as they were, and in order. A
+  moved step goes to the position that's asked for, or the nearer end, and keeps its flip. Cutting
+  the stair down keeps just its lowest steps. The loose clouds are just those that aren't on it.
+- **The path.** Every slice of it has the height, the direction and the minute that follow from the
+  steps below it, flips included.
+- **Success.** A climb succeeds if and only if every balcony is met in both height and direction,
+  before noon, with headroom all the way and no step gone when Pip's on it.
+- **Failure.** A climb that fails names a fault that's really there, and nothing was wrong at any
+  earlier minute. Where there are several, it names the one that "The first fault" says.
+- **The figures that steps are drawn from** give each slice the height, the direction and the minute
+  that it has on the path that's judged, and leave none out. The proof stops short of the views.
+- **Hints.** There's always one, unless the tower can't be solved. It says that a stair will do just
+  when it will. A step that it says to thread leads on to a solution. It only says to flip or take
+  off a step if no solution keeps the stair up to there, but one keeps the flipped step, or the
+  steps below the one to take off. This rests on a lemma, that more steps on top can only mend a
+  stair that's too short.
+- **Endless towers.** Every one that the weather makes can be solved, has its balconies in order
+  and at different heights, and has clouds of different tints. The weather redraws a stair until it
+  has headroom, and it isn't proved that this ends.
+
+## What's checked as it runs
+
+A tower's type refuses balconies that are out of order, level or not above the doorstep, and two
+clouds of one tint. The handmade towers are checked when the page is built.
 
 ## What's only tested
 
-- That the towers can be solved. All twelve handmade ones are played through in the page. An
-  endless tower is made round a stair that works, and a sample of them is solved by search.
-- Which fault is named, when one slice has several.
-- The hints: that following them ends in a stair that works, and that the search misses nothing on
-  small towers.
-- Everything on the screen: the sentences, the figures, the chart, the picture, where a dragged
-  step lands, undo, saving, and that the page gives the rules the stair that you see.
+- That the twelve handmade towers can be solved, and in how many ways. All are played through in
+  the page.
+- That a number still gives the same tower. The handmade towers and 301 endless ones are pinned in
+  towers/catalog.tests, in everything that the rules look at.
+- That following one hint after another comes to an end, and that the search finds all of the
+  solutions and not just one. It's compared with trying everything, on towers of up to three
+  balconies.
+- That the page gives the rules the stair that you see, built from the open tower's clouds. After
+  each of a run of random moves, the lists, the chart, undo and the verdict are compared with a
+  plain model.
+- The rest of what's on the screen: the sentences, the clock, the picture, the pointer to a fault,
+  which position a drop asks for, saving, and which towers are marked as solved.
 
 No test listens to the sound or judges the animation.
 
@@ -67,6 +92,7 @@ No test listens to the sound or judges the animation.
 |-|-|
 | rules/ | The stair, the path, the verdict and the search. It has no vars or views. |
 | towers/ | The handmade towers, and the weather that makes the rest. |
+| rules/lemmas/, towers/lemmas/ | The inner steps of the longer proofs. |
 | game, ascent, progress | The state: the stair being built, the climb being played, and what's saved. |
 | scene/ | The tower in the round, which is plain SVG sorted from back to front. |
 | bench, chart, status, help | The lists, the unrolled chart, the verdict and the instructions. |
