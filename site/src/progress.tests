@@ -75,14 +75,16 @@ test "two tabs keep each other's work" {
   expect on_pole(first) == "Butter"
 }
 
-test "of two tabs on one tower, the stair that was changed last is kept" {
-  (first, second) = (open_tab("/?tower=2"), open_tab("/?tower=2"))
-  thread(first, "Violet Sky")
-  thread(second, "Butter")
-  expect on_pole(first) == "Violet Sky" and on_pole(open_tab("/?tower=2")) == "Butter"
+test "a tab that was left open doesn't wipe out the stair that was built in another" {
+  first = open_tab("/?tower=2")
+  thread(first, "Butter")
+  second = open_tab("/?tower=2")
+  thread(second, "Violet Sky")
+  first.press("ctrl+z")
+  expect on_pole(open_tab("/?tower=2")) == "Butter Violet Sky"
   thread(first, "Rose")
   second.reload()
-  expect on_pole(second) == "Violet Sky Rose"
+  expect on_pole(second) == "Butter Violet Sky Rose"
 }
 
 test "the game can be played when nothing can be saved" {
