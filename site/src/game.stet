@@ -19,6 +19,11 @@ pub var stair = opening_stair()
 // The rules take the stair on trust, so it has to be built from the open tower's clouds.
 tested claim @stair.clouds == @tower.clouds
 
+live saved_stair = progress.stair(@number, @tower.clouds)
+
+// Each change saves the whole stair, so a tab that had fallen behind would wipe out newer work.
+tested claim if @saved_stair is some(saved) { saved == @stair }
+
 pub var history = undo.History<Stair>.new()
 
 pub var hint: Hint? = none

@@ -142,3 +142,24 @@ test "after any moves, the lists, the chart and the verdict are about one and th
     tab.close()
   }
 }
+
+test "whichever of two tabs a move is made in, it builds on all of the moves before it" {
+  set_time_limit(240s)
+  played = catalog.level(6).tower
+  tabs = [open_tab("/?tower=6"), open_tab("/?tower=6")]
+  for tab in tabs { tab.set_reduced_motion(true) }
+  var rng = random.new(8), models = [Model {}, Model {}]
+  for _ in 0..30 {
+    mover = rng.below(2)
+    play(tabs[mover], played, edit models[mover], edit rng)
+
+    // The other tab has nothing left to undo, since that would take this move back too.
+    steps = copy models[mover].steps
+    if models[1 - mover].steps != steps { models[1 - mover] = Model { steps } }
+    for index, tab in tabs {
+      expect_lists(tab, played, steps)
+      expect tab.is_disabled("Undo") == models[index].past.is_empty()
+      expect tab.is_disabled("Redo") == models[index].future.is_empty()
+    }
+  }
+}
