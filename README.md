@@ -37,7 +37,7 @@ Heights, turns and times are whole numbers. A full turn is eight slices, one for
   Of several balconies that go without it names the lowest, and of several ceilings the nearest.
 - **Numbers.** A tower's number always gives the same puzzle, since links and saves go by it.
 
-If two tabs have the same tower open, the stair that was changed last is the one that's kept.
+Two tabs that have the same tower open show the same stair. A change in one clears the other's Undo.
 
 ## What's proved
 

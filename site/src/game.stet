@@ -69,6 +69,13 @@ task follow_address {
   progress.mark_opened(wanted)
 }
 
+// Opening the tower again clears Undo, which would otherwise take back the other tab's work.
+task follow_other_tabs {
+  restart on @saved_stair
+
+  if @saved_stair is some(saved) and saved != @stair { open(@number) }
+}
+
 fn open(wanted: Number) {
   @number = wanted
   @stair = opening_stair()

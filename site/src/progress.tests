@@ -95,6 +95,24 @@ test "the game can be played when nothing can be saved" {
   expect note(tab).starts_with("Breakfast is served!")
 }
 
+test "a save for another tower leaves this tab's verdict and Undo alone" {
+  tab = open_tab("/?tower=1")
+  thread(tab, "Violet")
+  climb_at_once(tab)
+  thread(open_tab("/?tower=2"), "Butter")
+  expect note(tab).starts_with("The stair runs out") and tab.is_enabled("Undo")
+}
+
+test "steps that couldn't be saved stay on the pole when another tab saves" {
+  tab = open_tab("/?tower=2")
+  thread(tab, "Butter")
+  tab.set_storage_full(true)
+  thread(tab, "Violet Sky")
+  tab.set_storage_full(false)
+  thread(open_tab("/?tower=3"), "Rose")
+  expect on_pole(tab) == "Butter Violet Sky"
+}
+
 test "the towers go on after the handmade ones" {
   tab = open_tab("/")
   tab.click("Tower 13")
