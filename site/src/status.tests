@@ -30,6 +30,20 @@ test "a hint knows about flips" {
   expect tab.attribute("Flip Rose", "aria-pressed") == "true"
 }
 
+test "a hint doesn't pull down a stair that only needs a flip" {
+  set_time_limit(120s)
+  tab = open_tab("/?tower=14")
+  thread(tab, "Butter Violet Sky Apricot Lime Rose Mint")
+  tab.click("Hint")
+  expect note(tab) == "Hint / Violet is in a good place, but needs flipping."
+
+  // Here Mint could stay as it is, but only if the six steps above it came off.
+  tab.visit("/?tower=57")
+  thread(tab, "Mint Butter Rose Violet Sky Apricot Lime")
+  tab.click("Hint")
+  expect note(tab) == "Hint / Mint is in a good place, but needs flipping."
+}
+
 test "a hint doesn't follow the player to another tower" {
   tab = open_tab("/")
   tab.click("Hint")
