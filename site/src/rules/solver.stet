@@ -29,7 +29,25 @@ spec fn can_keep(tower: Tower, stair: Stair, lowest: [Step]) -> Bool {
   }
 }
 
-// A step is only flipped or taken off if no solution keeps it, and what's left can be built on.
+// The lowest `count` steps of both are the same clouds, however they're flipped.
+spec fn share_clouds(steps: [Step], others: [Step], count: Int) -> Bool {
+  count <= steps.size
+    and count <= others.size
+    and every at in 0..count { steps[at].cloud == others[at].cloud }
+}
+
+// Some solution begins with these steps, and leaves the stair's lowest `count` clouds in place.
+spec fn can_leave(tower: Tower, stair: Stair, lowest: [Step], count: Int) -> Bool {
+  any other: Stair {
+    other.clouds == stair.clouds
+      and begins_with(other.steps, lowest)
+      and share_clouds(other.steps, stair.steps, count)
+      and works(tower, other.steps)
+  }
+}
+
+// A step is only flipped if that lets more clouds stay, and only taken off if no flips could save
+// it. What's left can be built on.
 spec fn leads_on(given: Hint, tower: Tower, stair: Stair) -> Bool {
   steps = stair.steps
   match given {
@@ -37,14 +55,14 @@ spec fn leads_on(given: Hint, tower: Tower, stair: Stair) -> Bool {
     :thread(step) => stair.can_take(step) and can_keep(tower, stair, steps + [step])
     :flip(cloud) => any below, step in steps {
       flipped = Step { cloud, is_flipped: not step.is_flipped }
-      step.cloud == cloud
-        and cloud.is_lopsided
-        and not can_keep(tower, stair, steps[..below + 1])
-        and can_keep(tower, stair, steps[..below] + [flipped])
+      step.cloud == cloud and cloud.is_lopsided and any count in below + 1..=steps.size {
+        can_leave(tower, stair, steps[..below] + [flipped], count)
+          and not can_leave(tower, stair, steps[..below + 1], count)
+      }
     }
     :take_off(cloud) => any below, step in steps {
       step.cloud == cloud
-        and not can_keep(tower, stair, steps[..below + 1])
+        and not can_leave(tower, stair, [], below + 1)
         and can_keep(tower, stair, steps[..below])
     }
   }
