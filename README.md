@@ -56,10 +56,10 @@ These hold for every tower and every stair. The claims are in site/src/rules and
 - **The figures that steps are drawn from** give each slice the height, the direction and the minute
   that it has on the path that's judged, and leave none out. The proof stops short of the views.
 - **Hints.** There's always one, unless the tower can't be solved. It says that a stair will do just
-  when it will. A step that it says to thread leads on to a solution. It only says to flip or take
-  off a step if no solution keeps the stair up to there, but one keeps the flipped step, or the
-  steps below the one to take off. This rests on a lemma, that more steps on top can only mend a
-  stair that's too short.
+  when it will. A step that it says to thread leads on to a solution. It only says to take a step off
+  if no solution has the clouds up to there in that order, however they're flipped, and one keeps
+  the steps below. It only says to flip a step if that lets more of the clouds stay where they are.
+  This rests on a lemma, that more steps on top can only mend a stair that's too short.
 - **Endless towers.** Every one that the weather makes can be solved, has its balconies in order
   and at different heights, and has clouds of different tints. The weather redraws a stair until it
   has headroom, and it isn't proved that this ends.

@@ -149,8 +149,8 @@ fn next_steps(stair: Stair) -> List<Step> {
   loose.map(cloud => Step { cloud }) + flipped
 }
 
-// The next move toward a solution that keeps as much of the player's stair as any does. It's none
-// only if the tower can't be solved.
+// The next move toward a solution that leaves as many of the player's clouds in place as any does.
+// It's none only if the tower can't be solved.
 pub fn hint(tower: Tower, stair: Stair) -> Hint? {
   claim never panics except ["deep recursion"]
   claim terminates
@@ -159,25 +159,49 @@ pub fn hint(tower: Tower, stair: Stair) -> Hint? {
   claim if result is some(given) { leads_on(given, tower, stair) }
 
   for kept in reverse 0..stair.steps.size + 1 {
-    // No solution keeps more of the stair than is about to be tried.
-    invariant if kept <= stair.steps.size { not can_keep(tower, stair, stair.steps[..kept]) }
+    // No solution leaves more clouds in place than are about to be tried.
+    invariant if kept <= stair.steps.size { not can_leave(tower, stair, [], kept) }
 
     var base = stair
     base.keep_lowest(kept)
-    solution = solutions(tower, base, 1).pop() else continue
-    return first_difference(stair.steps.get(kept), solution.steps.get(kept))
+    if solutions(tower, base, 1).pop() is some(solution) {
+      if stair.steps.get(kept) is some(wrong) { return :take_off(wrong.cloud) }
+      next = solution.steps.get(kept) else return :ready
+      return :thread(next)
+    }
+
+    for below in reverse 0..kept {
+      // No flips from here up are enough by themselves.
+      invariant not can_leave(tower, base, base.steps[..below], kept)
+
+      if can_finish_by_flipping(tower, base, below) { return :flip(base.steps[below].cloud) }
+    }
   }
 
   none
 }
 
-fn first_difference(built: read Step?, wanted: read Step?) -> Hint {
-  match (built, wanted) {
-    (none, none) => :ready
-    (none, some(step)) => :thread(step)
-    (some(step), some(other)) if step.cloud == other.cloud => :flip(step.cloud)
-    (some(step), _) => :take_off(step.cloud)
+// Whether the stair can be finished once this step is flipped, and perhaps some above it too.
+fn can_finish_by_flipping(tower: Tower, stair: Stair, below: Size) -> Bool {
+  proved require below < stair.steps.size
+  claim terminates
+  decreases stair.steps.size - below
+  spec step = stair.steps[below]
+  spec lowest = stair.steps[..below] + [Step { ..step, is_flipped: not step.is_flipped }]
+  claim result == (step.cloud.is_lopsided and can_leave(tower, stair, lowest, stair.steps.size))
+
+  cloud = stair.steps[below].cloud
+  if not cloud.is_lopsided { return false }
+  var flipped = stair
+  flipped.flip(cloud)
+  if not solutions(tower, flipped, 1).is_empty() { return true }
+  for above in reverse below + 1..stair.steps.size {
+    invariant not can_leave(tower, flipped, flipped.steps[..above], stair.steps.size)
+
+    if can_finish_by_flipping(tower, flipped, above) { return true }
   }
+
+  false
 }
 
 pub fn Hint.follow(self, edit stair: Stair) {
