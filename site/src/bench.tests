@@ -64,3 +64,13 @@ test "each change is one step to undo, even clearing the pole" {
   thread(tab, "Sky")
   expect tab.is_disabled("Redo") and tab.is_visible("Every cloud is on the pole.")
 }
+
+test "a move is still shown if something is undone while it's being made" {
+  tab = open_tab("/?tower=6")
+  thread(tab, "Violet Rose Mint")
+  tab.click("Flip Violet")
+  tab.press_in("Move Rose", "space")
+  tab.press("up")
+  tab.press("ctrl+z")
+  expect tab.texts(css(".chart .tint-rose text")) == [":56", ":57", ":58"]
+}

@@ -1,4 +1,4 @@
-import test_tabs { open_tab, role }
+import test_tabs { css, open_tab, role }
 import ./helpers { note, on_pole, thread }
 
 with test_tabs
@@ -27,14 +27,17 @@ test "the keys climb, hint, undo and redo" {
   expect note(tab).starts_with("The stair runs out")
 }
 
-test "a winning move that hasn't been put down doesn't win" {
+test "Pip and the hints wait for a step that's being held to be put down" {
   tab = open_tab("/")
   tab.set_reduced_motion(true)
   thread(tab, "Sky Violet")
   tab.press_in("Move Sky", "space")
   tab.press("up")
-  tab.press("c")
-  expect note(tab).starts_with("The stair runs out")
+  for key in ["c", "h"] {
+    tab.press(key)
+    expect note(tab) == "" and tab.count(css("a.solved")) == 0
+  }
+
   tab.press("space")
   expect note(tab) == "" and on_pole(tab) == "Rose Apricot Butter Violet Sky"
 }
