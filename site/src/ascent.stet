@@ -13,6 +13,9 @@ pub type Phase = building | climbing | finished
 
 pub var phase = Phase.building
 
+// Pip only ever climbs the stair that's on the pole, and never one that a drop would make.
+tested claim @phase == :building or game.shown == game.stair
+
 // How long it is since Pip set out, by the tower's clock.
 pub var minutes = 0.0
 

@@ -32,6 +32,11 @@ pub view Bench() {
     on.move: game.rebuild(stair_after(value)),
   )
 
+  live planned_stair = @board.planned.map(stair_after)
+
+  // The pictures and the figures are always those of the stair that the lists show.
+  tested claim game.shown == (@planned_stair else game.stair)
+
   task preview_move {
     restart on @board.planned
 

@@ -34,7 +34,7 @@ var considered: Cloud? = none
 // While a step is being dragged, the pictures show the stair that dropping it would make.
 var proposal: Stair? = none
 
-live shown = @proposal else @stair
+pub live shown = @proposal else @stair
 pub live spots = path.along(@shown.steps)
 pub live spans = path.spans(@shown.steps)
 
