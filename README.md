@@ -38,6 +38,7 @@ Heights, turns and times are whole numbers. A full turn is eight slices, one for
 - **Numbers.** A tower's number always gives the same puzzle, since links and saves go by it.
 
 Two tabs that have the same tower open show the same stair. A change in one clears the other's Undo.
+While a step is held away from its place, the keys for a climb and a hint do nothing.
 
 ## What's proved
 

@@ -85,8 +85,7 @@ pub fn reset() {
 }
 
 pub fn start() {
-  // A step that's still being held hasn't moved yet, so Pip climbs the stair as it stands.
-  game.propose(none)
+  if game.is_mid_move { return }
   reset()
   if motion.is_reduced() { finish() } else { walk() }
 }

@@ -38,9 +38,9 @@ pub view Bench() {
   tested claim game.shown == (@planned_stair else game.stair)
 
   task preview_move {
-    restart on @board.planned
+    restart on @planned_stair, game.stair
 
-    game.propose(@board.planned.map(stair_after))
+    game.propose(@planned_stair)
   }
 
   <div class="bench">

@@ -1,5 +1,5 @@
-import test_tabs { css, open_tab }
-import ./helpers { loose, on_pole, thread }
+import test_tabs { css, open_tab, role }
+import ./helpers { loose, note, on_pole, thread }
 
 with test_tabs
 
@@ -73,4 +73,17 @@ test "a move is still shown if something is undone while it's being made" {
   tab.press("up")
   tab.press("ctrl+z")
   expect tab.texts(css(".chart .tint-rose text")) == [":56", ":57", ":58"]
+}
+
+test "the buttons for a hint and a climb put a held step back first" {
+  tab = open_tab("/")
+  tab.set_reduced_motion(true)
+  for is_finger in [false, true] {
+    for (button, title) in [("Hint", "Hint"), ("Send Pip up", "The stair runs out")] {
+      tab.press_in("Move Rose", "space")
+      tab.press("up")
+      if is_finger { tab.tap(role(:button, button)) } else { tab.click(role(:button, button)) }
+      expect note(tab).starts_with(title) and tab.texts(css(".chart .tint-rose text")) == [":46"]
+    }
+  }
 }

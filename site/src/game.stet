@@ -34,6 +34,9 @@ var considered: Cloud? = none
 // While a step is being dragged, the pictures show the stair that dropping it would make.
 var proposal: Stair? = none
 
+// A verdict or a hint would be about a stair that isn't on the screen, so neither can be asked for.
+pub live is_mid_move = @proposal is not none
+
 pub live shown = @proposal else @stair
 pub live spots = path.along(@shown.steps)
 pub live spans = path.spans(@shown.steps)
@@ -140,6 +143,7 @@ pub fn redo() {
 }
 
 pub fn ask_for_hint() {
+  if @is_mid_move { return }
   ascent.reset()
   @hint = solver.hint(@tower, @stair)
 }
