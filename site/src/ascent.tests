@@ -58,6 +58,14 @@ test "a double click doesn't skip the climb" {
   expect note(tab) == "" and tab.is_visible("Skip ahead")
 }
 
+test "a double click on Skip ahead doesn't start the climb again" {
+  tab = open_tab("/")
+  tab.click("Send Pip up")
+  wait(1s)
+  tab.double_click("Skip ahead")
+  expect note(tab).starts_with("The stair runs out")
+}
+
 test "someone who wants less motion gets the verdict at once" {
   tab = open_tab("/")
   tab.set_reduced_motion(true)
