@@ -66,6 +66,34 @@ test "a double click on Skip ahead doesn't start the climb again" {
   expect note(tab).starts_with("The stair runs out")
 }
 
+type Gesture = click | double_click | held_c | held_enter | held_space
+
+fn hold(tab: BrowserTab, key: Str) {
+  tab.focus(css(".send"))
+  tab.key_down(key)
+  tab.key_repeat(key)
+  tab.key_up(key)
+}
+
+test "any one gesture sends Pip up or skips ahead, and never both" {
+  set_time_limit(120s)
+  gesture = each(Gesture.all)
+  tab = open_tab("/")
+  tab.set_frame_rate(4)
+  for label in ["Skip ahead", "Send Pip up", "Skip ahead"] {
+    match gesture {
+      :click => tab.click(css(".send"))
+      :double_click => tab.double_click(css(".send"))
+      :held_c => hold(tab, "c")
+      :held_enter => hold(tab, "enter")
+      :held_space => hold(tab, "space")
+    }
+
+    wait(1s)
+    expect tab.texts(css(".send")) == [label]
+  }
+}
+
 test "someone who wants less motion gets the verdict at once" {
   tab = open_tab("/")
   tab.set_reduced_motion(true)
