@@ -84,13 +84,17 @@ pub fn reset() {
   @minutes = 0.0
 }
 
-pub fn start() {
+pub fn start_or_skip() {
+  if @phase == :climbing { skip() } else { start() }
+}
+
+fn start() {
   if game.is_mid_move { return }
   reset()
   if motion.is_reduced() { finish() } else { walk() }
 }
 
-pub fn skip() {
+fn skip() {
   walk.stop()
   finish()
 }

@@ -20,7 +20,7 @@ live commands = [
 pub fn press(key: KeyEvent) {
   chosen = @listener.press(key, @commands) else return
   match chosen {
-    :climb => if ascent.phase == :climbing { ascent.skip() } else { ascent.start() }
+    :climb => if not key.repeat { ascent.start_or_skip() }
     :hint => game.ask_for_hint()
     :undo => game.undo()
     :redo => game.redo()

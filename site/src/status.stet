@@ -42,15 +42,10 @@ pub view Notice() {
   </div>
 }
 
+// The second half of a double click would skip the climb that the first half began, or start the
+// one that it skipped.
 pub view SendButton() {
-  live is_climbing = ascent.phase == :climbing
-
-  // The second half of a double click would skip the climb that the first half began.
-  fn press(click_count: Int) {
-    if not @is_climbing { ascent.start() } else if click_count != 2 { ascent.skip() }
-  }
-
-  <button class="primary send" on.click={press(event.click_count)}>
-    if @is_climbing { "Skip ahead" } else { "Send Pip up" }
+  <button class="primary send" on.click={if event.click_count != 2 { ascent.start_or_skip() }}>
+    if ascent.phase == :climbing { "Skip ahead" } else { "Send Pip up" }
   </button>
 }
