@@ -17,6 +17,15 @@ test "the fullest tower fits a phone, a tablet and a laptop" {
   }
 }
 
+test "tabbing back up the lists doesn't put the focus behind the pictures" {
+  tab = open_tab("/?tower=12")
+  tab.resize(1024, 700)
+  tab.focus("Move Pearl")
+  for _ in 0..18 { tab.press("shift+tab") }
+  expect tab.is_focused("Move Rose")
+  expect not tab.bounding_box("Move Rose").overlaps(tab.bounding_box(css(".pictures")))
+}
+
 // From the bottom up. A mark flips the step.
 const walkthrough: List<Text> = [
   "Violet Sky",
