@@ -1,4 +1,4 @@
-import test_tabs { css, open_blank_tab, open_tab }
+import test_tabs { BrowserTab, css, open_blank_tab, open_tab }
 import ./helpers { note, thread }
 
 with test_tabs
@@ -24,6 +24,47 @@ test "tabbing back up the lists doesn't put the focus behind the pictures" {
   for _ in 0..18 { tab.press("shift+tab") }
   expect tab.is_focused("Move Rose")
   expect not tab.bounding_box("Move Rose").overlaps(tab.bounding_box(css(".pictures")))
+}
+
+// A phone both ways up, a tablet both ways up, and a laptop.
+const windows: List<(Int, Int)> = [(360, 740), (740, 360), (820, 1100), (1024, 700), (1100, 700)]
+
+fn fullest_tower_in(window: (Int, Int)) -> BrowserTab {
+  tab = open_tab("/?tower=12")
+  tab.set_reduced_motion(true)
+  thread(tab, "Violet Cocoa Iris")
+  tab.resize(window.0, window.1)
+  tab
+}
+
+fn expect_focus_in_sight(tab: BrowserTab, window: (Int, Int)) {
+  focused = tab.bounding_box(css(".bench :focus"))
+  expect 0.0 <= focused.y and focused.y + focused.height <= F64(window.1)
+  expect not tab.bounding_boxes(css(".stage, .plan, .note, .tools")).any(it => it.overlaps(focused))
+}
+
+test "in any window, the focus stays in sight all through the lists" {
+  set_time_limit(240s)
+  window = each(windows)
+  tab = fullest_tower_in(window)
+  tab.focus("Move Rose")
+  for has_note in [false, true] {
+    if has_note { tab.press("c") }
+    for key in ["tab", "shift+tab"] {
+      for _ in 0..19 {
+        tab.press(key)
+        expect_focus_in_sight(tab, window)
+      }
+    }
+  }
+
+  tab.press("space")
+  for key in ["down", "up"] {
+    for _ in 0..6 {
+      tab.press(key)
+      expect_focus_in_sight(tab, window)
+    }
+  }
 }
 
 // From the bottom up. A mark flips the step.
