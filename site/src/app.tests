@@ -67,6 +67,15 @@ test "in any window, the focus stays in sight all through the lists" {
   }
 }
 
+test "in any window, the chart can be read, and the verdict doesn't hide the place that it names" {
+  set_time_limit(120s)
+  tab = fullest_tower_in(each(windows))
+  tab.press("c")
+  verdict = tab.bounding_box(css(".note"))
+  expect not tab.bounding_boxes(css(".pointer, .trouble")).any(mark => mark.overlaps(verdict))
+  expect tab.bounding_boxes(css(".chart .column")).all(column => column.width >= 16.0)
+}
+
 // From the bottom up. A mark flips the step.
 const walkthrough: List<Text> = [
   "Violet Sky",
