@@ -116,6 +116,26 @@
 
   .plan { padding: 0.25rem; border-radius: 14px }
   .plan h3 { display: none }
-  .game:has(.note) .bench { margin-bottom: 6rem }
   .workshop { padding: 0.75rem 0.75rem 0; border-radius: 20px 20px 0 0 }
+
+  /* The focus is scrolled clear of the pictures above it, and of the note and the tools below. */
+  .bench { --room-above: calc(43svh + 1rem); --room-for-note: 0rem }
+  .game:has(.note) .bench { --room-for-note: 7rem; margin-bottom: var(--room-for-note) }
+  .bench * { scroll-margin-block: var(--room-above) calc(4.5rem + var(--room-for-note)) }
+}
+
+/* A short screen has no room for the pictures above the lists, so they stay in view beside them. */
+@media (36rem <= width <= 66rem) and (max-height: 36rem) {
+  .game > main {
+    display: grid;
+    grid-template: "pictures brief" auto "pictures workshop" 1fr / minmax(0, 1fr) 22.5rem;
+  }
+
+  .pictures {
+    grid-area: pictures;
+    align-self: start;
+    grid-template: "scene chart" calc(100svh - 0.5rem) / minmax(0, 1fr) min(50svh, 65%);
+  }
+
+  .bench { --room-above: 0.5rem }
 }

@@ -50,3 +50,7 @@
   .conditions li { font-size: 0.78rem }
   .notice { position: fixed; inset: auto 0.6rem 4.4rem }
 }
+
+@media (36rem <= width <= 66rem) and (max-height: 36rem) {
+  .notice { left: auto; width: 21.3rem }
+}
