@@ -54,6 +54,26 @@ test "the view turns while it's dragged, and by its buttons" {
   expect offset(tab, cat).0 < -100.0
 }
 
+test "the keyboard can turn the view in a narrow window" {
+  tab = open_tab("/")
+  tab.resize(1024, 700)
+  for _ in 0..4 { tab.press_in("Turn the view left", "space") }
+  wait(1s)
+  expect offset(tab, ".terrace.cat .deck").0 > 50.0
+}
+
+test "the buttons take the camera from Pip, as a drag does" {
+  set_time_limit(120s)
+  tab = open_tab("/")
+  tab.set_frame_rate(20)
+  tab.click("Send Pip up")
+  tab.press_in("Turn the view left", "space")
+  wait(1s)
+  turned = tab.attribute(css(".tower .doorstep"), "d")
+  wait(1s)
+  expect tab.is_visible("Skip ahead") and tab.attribute(css(".tower .doorstep"), "d") == turned
+}
+
 test "Pip ends up in front, at the balcony that she served last" {
   tab = open_tab("/")
   tab.set_reduced_motion(true)
