@@ -76,6 +76,17 @@ test "in any window, the chart can be read, and the verdict doesn't hide the pla
   expect tab.bounding_boxes(css(".chart .column")).all(column => column.width >= 16.0)
 }
 
+test "no window leaves out a button or a link" {
+  set_time_limit(120s)
+  tab = fullest_tower_in((1280, 800))
+  controls = tab.bounding_boxes(css("button, a")).size
+  for (width, height) in windows {
+    tab.resize(width, height)
+    expect tab.bounding_boxes(css("button, a")).size == controls
+    expect not tab.overflows_horizontally(css("html"))
+  }
+}
+
 // From the bottom up. A mark flips the step.
 const walkthrough: List<Text> = [
   "Violet Sky",
