@@ -2,5 +2,5 @@
 .turners button { background: rgb(255 255 255 / 0.62) }
 
 @media (max-width: 66rem) {
-  .turners { display: none }
+  .turners { inset: auto 0.25rem 0 0; justify-content: space-between }
 }

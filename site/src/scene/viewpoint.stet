@@ -23,7 +23,7 @@ task return_to_the_door {
   @lens.facing = home
 }
 
-// After the climb, the camera turns to whatever stopped Pip. A drag takes the camera back.
+// After the climb, the camera turns to whatever stopped Pip. Turning it by hand takes it back.
 task follow {
   run while ascent.phase != :building
   restart on ascent.phase
@@ -33,7 +33,8 @@ task follow {
     subject = ascent.trouble.map(place => F64(Int(place.direction))) else ascent.position.bearing
     away = @lens.turn_toward(subject)
     turn = away - away.clamp(-slack, slack)
-    if @is_dragging or (ascent.phase == :finished and turn.abs() < 0.01) { return }
+    if @is_dragging or turn_by.running { return }
+    if ascent.phase == :finished and turn.abs() < 0.01 { return }
     now = await Window.next_frame()
     share = if motion.is_reduced() { 1.0 } else { min((now - last_frame) / catching_up_ms, 1.0) }
     @lens.facing += turn * share
