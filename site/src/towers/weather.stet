@@ -19,6 +19,12 @@ pub fn tower(seed: Int) -> Tower {
   claim never panics except ["deep recursion"]
   claim solver.can_be_solved(result)
 
+  // Stet doesn't promise that these draw the same numbers in its next release.
+  claim never uses Rng.between
+  claim never uses Rng.chance
+  claim never uses Rng.choice
+  claim never uses Rng.weighted
+
   var rng = random.new(seed)
   var best = draft(edit rng)
   var fewest = count_solutions(best, most_solutions_counted)
