@@ -46,7 +46,7 @@ fn draft(edit rng: Rng) -> Tower {
   claim never panics
   claim solver.can_be_solved(result)
 
-  headroom = rng.between(2, 3)
+  headroom = between(edit rng, 2, 3)
   tints = random_tints(edit rng)
   shaped = roomy_steps(edit rng, tints[..step_count], headroom)
   noon = path.along(shaped).size + rng.below(2)
@@ -62,6 +62,14 @@ fn draft(edit rng: Rng) -> Tower {
   proof stair.can_be_built(made.clouds, steps)
   made
 }
+
+fn between(edit rng: Rng, low: Size, high: Size) -> Int {
+  proved require low <= high
+
+  low + rng.below(high - low + 1)
+}
+
+fn chance(edit rng: Rng, probability: F64) -> Bool { rng.float() < probability }
 
 // One for each step, and the last for a spare cloud.
 fn random_tints(edit rng: Rng) -> List<Tint> {
@@ -114,7 +122,7 @@ fn with_melting_times(edit rng: Rng, steps: [Step], noon: Int) -> List<Step> {
     invariant timed.size == below and are_timed(timed, steps)
 
     passed_at += step.cloud.width
-    lasts_until = if rng.chance(0.4) { min(passed_at + rng.below(3), noon) } else { noon }
+    lasts_until = if chance(edit rng, 0.4) { min(passed_at + rng.below(3), noon) } else { noon }
     timed.push(lasting_until(step, lasts_until))
   }
 
@@ -138,10 +146,10 @@ fn random_cloud(edit rng: Rng, tint: Tint) -> Cloud {
 
   Cloud {
     tint,
-    thickness: rng.between(1, 3),
-    width: rng.between(1, 4),
+    thickness: between(edit rng, 1, 3),
+    width: between(edit rng, 1, 4),
     lasts_until: never_melts,
-    is_lopsided: rng.chance(0.2),
+    is_lopsided: chance(edit rng, 0.2),
   }
 }
 
@@ -151,13 +159,13 @@ fn random_steps(edit rng: Rng, tints: [Tint], headroom: Int) -> List<Step> {
   claim is_made_from(result, tints)
 
   var steps = tints.map(tint => Step { cloud: random_cloud(edit rng, tint) })
-  if rng.chance(0.25) { return steps }
+  if chance(edit rng, 0.25) { return steps }
   turn = rng.below(steps.size - 1)
   steps[turn].is_flipped = true
   steps[turn].cloud.is_lopsided = true
   if turn > 0 {
     steps[turn - 1].cloud.width = 1
-    steps[turn - 1].cloud.thickness = rng.between(headroom, 3)
+    steps[turn - 1].cloud.thickness = between(edit rng, headroom, 3)
   }
 
   steps
@@ -182,7 +190,7 @@ fn random_balconies(edit rng: Rng, steps: [Step]) -> Balconies {
   claim never panics
   claim every balcony in result { climb.is_served(balcony, path.along(steps)) }
 
-  (low, middle) = (rng.between(2, 3), rng.between(4, 5))
+  (low, middle) = (between(edit rng, 2, 3), between(edit rng, 4, 5))
 
   // allow(slow-guard): there are only three balconies to compare.
   [
@@ -201,6 +209,6 @@ fn balcony_beside(edit rng: Rng, steps: [Step], step: Int) -> Balcony {
   slices = path.along(steps).filter(spot => spot.step == step)
   proof path.slices_of_step(steps, path.along(steps), step - 1)
   prove slices.has(path.along(steps)[steps[..step].sum(path.width)])
-  spot = rng.choice(slices) else panic("a step has no slices")
+  spot = slices[rng.below(slices.size)]
   Balcony { height: spot.height, direction: spot.direction() }
 }
