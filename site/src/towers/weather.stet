@@ -19,6 +19,9 @@ pub fn tower(seed: Int) -> Tower {
   claim never panics except ["deep recursion"]
   claim solver.can_be_solved(result)
 
+  // With no balconies, a tower could be solved by doing nothing.
+  claim result.balconies.size == 3
+
   // Stet doesn't promise that these draw the same numbers in its next release.
   claim never uses Rng.between
   claim never uses Rng.chance
@@ -44,7 +47,7 @@ fn count_solutions(tower: Tower, limit: Size) -> Size {
 
 fn draft(edit rng: Rng) -> Tower {
   claim never panics
-  claim solver.can_be_solved(result)
+  claim solver.can_be_solved(result) and result.balconies.size == 3
 
   headroom = between(edit rng, 2, 3)
   tints = random_tints(edit rng)
