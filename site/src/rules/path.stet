@@ -61,7 +61,9 @@ pub spec fn rises(spots: [Spot]) -> Bool {
 pub fn along(steps: [Step]) -> List<Spot> {
   claim result.size == 1 + steps.sum(width) and is_right_so_far(steps, result)
   claim rises(result)
+  claim every minute, spot in result { -minute <= spot.bearing <= minute }
   claim never panics
+  claim terminates
 
   var spots: List<Spot> = [doorstep]
   var height = 0, bearing = 0, winding = 1
@@ -124,13 +126,25 @@ pub proof fn shape_decides(steps: [Step], others: [Step]) {
   }
 }
 
+// A path can't turn further than it's long.
+pub type Bearing = Int where -(1 << 56) <= it <= 1 << 56
+
 // One step as a whole: the bearings of its first and last slices, and when the last is crossed.
-pub data Span { cloud: Cloud, top: Int, first: Int, last: Int, passed_at: Int }
+pub data Span { cloud: Cloud, top: Int, first: Bearing, last: Bearing, passed_at: Size }
 
-// A step's slices count from 0, in the order that the climber crosses them.
-pub fn Span.bearing_of(self, slice: Int) -> Int { @first + slice * (@last - @first).clamp(-1, 1) }
+// A step's slices count from 0, in the order that the climber crosses them. The claim on `spans`
+// says nothing wherever one of these two would panic.
+pub fn Span.bearing_of(self, slice: Size) -> Int {
+  claim never panics
 
-pub fn Span.minute_of(self, slice: Int) -> Int { @passed_at - @cloud.width + 1 + slice }
+  @first + slice * (@last - @first).clamp(-1, 1)
+}
+
+pub fn Span.minute_of(self, slice: Size) -> Int {
+  claim never panics
+
+  @passed_at - @cloud.width + 1 + slice
+}
 
 // Each slice that's drawn for this step is the spot where the climber stands at that minute.
 spec fn is_drawn_on(span: Span, step: Size, spots: [Spot]) -> Bool {
