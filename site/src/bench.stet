@@ -13,7 +13,8 @@ const pole_list = 1
 // The pole's list runs from the top step down, as the stair does on the screen.
 fn stair_after(move: sortable.Move<Tint>) -> Stair {
   var moved = game.stair
-  cloud = moved.clouds.first_where(it => it.tint == move.id) else return moved
+  cloud = moved.clouds.first_where(it => it.tint == move.id)
+    else panic("the row belongs to another tower")
   if move.to.list == loose_list {
     moved.take_off(cloud)
   } else {

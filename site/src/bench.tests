@@ -87,3 +87,16 @@ test "the buttons for a hint and a climb put a held step back first" {
     }
   }
 }
+
+test "going back to another tower with a step in hand changes neither stair" {
+  tab = open_tab("/")
+  tab.click("Tower 12")
+  thread(tab, "Pearl Mint")
+  tab.press_in("Move Pearl", "space")
+  tab.press("up")
+  tab.back()
+  tab.press("h")
+  expect on_pole(tab) == "Rose Apricot Butter" and note(tab) == "Hint / Thread Violet next."
+  tab.forward()
+  expect on_pole(tab) == "Pearl Mint"
+}

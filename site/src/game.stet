@@ -145,7 +145,7 @@ pub fn redo() {
 pub fn ask_for_hint() {
   if @is_mid_move { return }
   ascent.reset()
-  @hint = solver.hint(@tower, @stair)
+  @hint = solver.hint(@tower, @stair) else panic("the tower can't be solved")
 }
 
 pub fn follow_hint() {
