@@ -17,6 +17,18 @@ It's written in Stet, whose pages are experimental, and it has only been tried i
     stet prove          # proves the claims
     stet release        # writes the site to site/dist
 
+## Open questions
+
+- **Should spare steps be judged?** Pip stops at the last balcony, so slices beyond it may be melted
+  or cramped. They only count as ceilings. Making her walk them all would fail some stairs that win.
+- **Should the loosest endless towers be replaced?** Of the first 1,000, seven have 100 solutions or
+  more, and tower 354 has 444. Tightening them would change the puzzle behind their links.
+- **Should part of a damaged save be rescued?** If any of it can't be read, the game starts afresh,
+  and keeps the text under `spiral-stair.unread`. The page itself never writes such a save.
+- **Should saves be sturdier?** They're one value in local storage. A browser that's killed can lose
+  the last minute, and two tabs that save within milliseconds can lose one change. A record for each
+  tower would mostly mend both, but everyone's saves would have to be moved.
+
 ## The rules
 
 Heights, turns and times are whole numbers. A full turn is eight slices, one for each direction.
@@ -51,19 +63,19 @@ These hold for every tower and every stair. The claims are in site/src/rules and
 - **The path.** Every slice of it has the height, the direction and the minute that follow from the
   steps below it, flips included.
 - **Success.** A climb succeeds if and only if every balcony is met in both height and direction,
-  before noon, with headroom all the way and no step gone when Pip's on it.
+  before noon, with headroom all the way to the last one and no step gone when Pip's on it.
 - **Failure.** A climb that fails names a fault that's really there, and nothing was wrong at any
   earlier minute. Where there are several, it names the one that "The first fault" says.
 - **The figures that steps are drawn from** give each slice the height, the direction and the minute
   that it has on the path that's judged, and leave none out. The proof stops short of the views.
 - **Hints.** There's always one, unless the tower can't be solved. It says that a stair will do just
-  when it will. A step that it says to thread leads on to a solution. It only says to take a step off
-  if no solution has the clouds up to there in that order, however they're flipped, and one keeps
-  the steps below. It only says to flip a step if that lets more of the clouds stay where they are.
-  This rests on a lemma, that more steps on top can only mend a stair that's too short.
-- **Endless towers.** Every one that the weather makes can be solved, has its balconies in order
+  when it will. A step that it says to thread leads on to a solution. It only says to take a step
+  off if no solution has the clouds up to there in that order, however they're flipped, and one
+  keeps the steps below. It only says to flip a step if that lets more of the clouds stay where they
+  are. This rests on a lemma, that more steps on top can only mend a stair that's too short.
+- **Endless towers.** Every one that the weather makes can be solved, has three balconies in order
   and at different heights, and has clouds of different tints. The weather redraws a stair until it
-  has headroom, and it isn't proved that this ends.
+  has headroom. It isn't proved that this ends, but it did in a run of every number up to 999,999.
 
 ## What's checked as it runs
 
@@ -75,13 +87,16 @@ clouds of one tint. The handmade towers are checked when the page is built.
 - That the twelve handmade towers can be solved, and in how many ways. All are played through in
   the page.
 - That a number still gives the same tower. The handmade towers and 301 endless ones are pinned in
-  towers/catalog.tests, in everything that the rules look at.
+  towers/catalog.tests, in everything that the rules look at. The weather only uses the random calls
+  that Stet keeps the same between releases, and the compiler refuses the four likeliest others.
 - That following one hint after another comes to an end, and that the search finds all of the
   solutions and not just one. It's compared with trying everything, on towers of up to three
   balconies.
 - That the page gives the rules the stair that you see, built from the open tower's clouds. After
   each of a run of random moves, the lists, the chart, undo and the verdict are compared with a
-  plain model.
+  plain model. Every page test also checks, after each event, that the pictures are drawn from the
+  stair in the lists, and that a tab has the stair that's saved.
+- That the focus stays in sight in the lists, and no control is left out, in five sizes of window.
 - The rest of what's on the screen: the sentences, the clock, the picture, the pointer to a fault,
   which position a drop asks for, saving, and which towers are marked as solved.
 
