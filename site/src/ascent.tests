@@ -41,6 +41,22 @@ test "a failed climb marks the step that's to blame, until the stair is changed"
   expect note(tab) == "" and tab.count(css(".culprit")) == 0 and clock(tab).starts_with("11:45")
 }
 
+// A tower with just these steps on its pole, once Pip has climbed them.
+fn climbed(number: Int, stair: Str) -> BrowserTab {
+  tab = open_tab("/?tower={number}")
+  if tab.is_enabled("Clear") { tab.click("Clear") }
+  thread(tab, stair)
+  climb_at_once(tab)
+  tab
+}
+
+test "a step that's level with a missed balcony is to blame, and not the one above it" {
+  tab = climbed(1, "Apricot Sky Rose")
+  expect note(tab)
+    == "Cat's balcony is missed / Sky is level with it at height 4, but doesn't pass west."
+  expect tab.texts(css(".culprit b")) == ["Sky"] and clock(tab).starts_with("11:50")
+}
+
 test "changing the stair calls Pip back" {
   tab = open_tab("/")
   tab.click("Send Pip up")
