@@ -1,5 +1,11 @@
+import random
 import test_tabs { BrowserTab, becomes_true, css, open_tab, wait }
-import ./helpers { climb_at_once, note, thread }
+import ./helpers { climb_at_once, note, thread, translation }
+import ./rules/path
+import ./rules/stair { Step }
+import ./rules/tower { Tint }
+import ./towers/catalog { Number }
+import ./words
 
 with test_tabs
 
@@ -41,17 +47,16 @@ test "a failed climb marks the step that's to blame, until the stair is changed"
   expect note(tab) == "" and tab.count(css(".culprit")) == 0 and clock(tab).starts_with("11:45")
 }
 
-// A tower with just these steps on its pole, once Pip has climbed them.
-fn climbed(number: Int, stair: Str) -> BrowserTab {
-  tab = open_tab("/?tower={number}")
+// Puts just these steps on the pole, from the bottom up, and climbs them.
+fn climb_only(tab: BrowserTab, stair: Str) {
   if tab.is_enabled("Clear") { tab.click("Clear") }
   thread(tab, stair)
   climb_at_once(tab)
-  tab
 }
 
 test "a step that's level with a missed balcony is to blame, and not the one above it" {
-  tab = climbed(1, "Apricot Sky Rose")
+  tab = open_tab("/")
+  climb_only(tab, "Apricot Sky Rose")
   expect note(tab)
     == "Cat's balcony is missed / Sky is level with it at height 4, but doesn't pass west."
   expect tab.texts(css(".culprit b")) == ["Sky"] and clock(tab).starts_with("11:50")
@@ -173,4 +178,131 @@ test "holding a step in a winning place calls Pip back, and doesn't win" {
   expect tab.is_visible("Send Pip up")
   wait(10s)
   expect note(tab) == "" and tab.count(css("a.solved")) == 0
+}
+
+fn numbers_in(tab: BrowserTab, target: Str, attribute: Str) -> List<F64> {
+  text = tab.attribute(target, attribute) else panic("the element has no {attribute}")
+  text.replace("(", " ").replace(")", " ").words().list().filter_map(word => word.to_float())
+}
+
+// How far from the pole the ring is drawn.
+table Ringed | radius: F64 {
+  balcony    | 198.0
+  slice      | 112.0
+}
+
+// Both pictures mark this place, which is written as in "4 W".
+fn expect_ringed(tab: BrowserTab, ringed: Ringed, place: Str) {
+  [digits, letters, ..] = place.words().list() else panic("{place} isn't a place")
+  height = digits.to_float() else panic("{place} has no height")
+
+  // The chart is 540 high, and a direction's letters are in the middle of its 32 wide column.
+  rows = F64(tab.count(css(".chart .rule")) - 1)
+  in_chart = numbers_in(tab, css(".trouble"), "transform")
+  expect in_chart[0] + 16.0 == numbers_in(tab, css(".chart .axis", text: letters), "x")[0]
+  expect ((540.0 - in_chart[1]) / 540.0 * rows - height).abs() < 0.01
+
+  // Wherever the camera is, the island's letters are 192 from the pole, and a height is 32.
+  compass = css(".compass", text: letters)
+  (x, y) = (numbers_in(tab, compass, "x")[0], numbers_in(tab, compass, "y")[0] - 5.0)
+  in_scene = numbers_in(tab, css(".pointer"), "transform")
+  expect (in_scene[0] - x * ringed.radius / 192.0).abs() < 0.1
+  expect (in_scene[1] - y * ringed.radius / 192.0 + 32.0 * height).abs() < 0.1
+}
+
+fn between(text: Str, before: Str, after: Str) -> Text {
+  rest = text.cut_text(before).1 else panic("there's no {before} in {text}")
+  rest.cut_text(after).0
+}
+
+fn letters_for(label: Str) -> Text {
+  direction = Direction.all.first_where(it => it.label == label) else panic("{label} is nowhere")
+  direction.letters
+}
+
+// The place in a guest's row under the chart.
+fn balcony_of(tab: BrowserTab, guest: Str) -> Text {
+  between(tab.texts(css(".orders li")).join(" / "), "{guest} height ", " / ").replace(",", "")
+}
+
+// The height in a step's row.
+fn height_of(tab: BrowserTab, step: Tint) -> Text {
+  tab.texts(css(".threaded .tint-{step.name} .place"))[0].cut(' ').0
+}
+
+// Reads the verdict as a player would, and finds what it's about in the lists and the chart.
+fn expect_marks_to_agree(tab: BrowserTab) {
+  told = note(tab)
+  named = Tint.all
+    .filter(it => told.contains(it.label))
+    .sorted_by(it => { told.cut_text(it.label).0.size })
+
+  var blamed = named.first()
+  if told.contains("balcony is missed") {
+    expect_ringed(tab, :balcony, balcony_of(tab, told.cut_text("'s").0))
+  } else if told.contains("has melted") {
+    needed_at = between(told, "needs it at ", ".")[2..]
+    crossed = tab.texts(css(".chart > .tint-{named[0].name} text"))
+    nth = 1 + (crossed.find(needed_at) else panic("the step isn't crossed at {needed_at}"))
+    slice = css(".chart > .tint-{named[0].name} .slice:nth-child({nth})")
+    direction = Direction.at(translation(tab, slice).0.to_int_clamped() / 32)
+    expect_ringed(tab, :slice, "{height_of(tab, named[0])} {direction.letters}")
+  } else if told.starts_with("The ceiling is too low") {
+    height = if told.contains("the doorstep") { "0" } else { height_of(tab, named[1]) }
+    expect_ringed(tab, :slice, "{height} {letters_for(between(told, "In the ", ","))}")
+  } else if told.starts_with("Noon has struck") {
+    height = between(told, "height ", ",")
+    expect_ringed(tab, :slice, "{height} {letters_for(between(told, ", ", " at "))}")
+    blamed = Tint.all.first_where(it => {
+      tab.count(css(".threaded .tint-{it.name}")) == 1 and height_of(tab, it) == height
+    })
+  } else {
+    expect told.starts_with("The stair runs out")
+    expect_ringed(tab, :balcony, balcony_of(tab, between(told, ". ", " is still")))
+  }
+
+  expect tab.texts(css(".culprit b")).join(" ") == (blamed?.label else "")
+}
+
+const wordings: List<Text> = [
+  "is level with", "goes straight from", "has melted", "above the doorstep", "The ceiling", "Noon",
+  "runs out",
+]
+
+// Random stairs nearly all miss the first balcony. So this keeps one for each wording, and another
+// if there's one that goes on above the slice where Pip is stopped.
+fn failing_stairs(number: Number) -> List<Text> {
+  played = catalog.level(number).tower
+  var rng = random.new(number), kept = Map<(Size, Bool), Text>()
+  for _ in 0..500 {
+    clouds = rng.sample(played.clouds, rng.between(1, played.clouds.size))
+    spots = path.along(clouds.map(cloud => Step { cloud }))
+    judged = climb.judge(played, spots)
+    :stopped(stop, _) = judged else continue
+    told = words.report(played, spots, judged)
+    wording = wordings.find_where(it => "{told.title} {told.detail}".contains(it))
+      else panic("{told.title} is a new kind of fault")
+    goes_on = spots[stop..].any(spot => spot.step > spots[stop].step)
+    kept[(wording, goes_on)] = clouds.map(cloud => cloud.tint.label).join(" ")
+  }
+
+  kept.values()
+}
+
+test "for every kind of fault, the sentence, the red row and both rings agree" {
+  set_time_limit(240s)
+  var told = ""
+  for number in [3, 5, 6, 8] {
+    tab = open_tab("/?tower={number}")
+    tab.set_reduced_motion(true)
+    for stair in failing_stairs(number) {
+      climb_only(tab, stair)
+      expect_marks_to_agree(tab)
+      told.add(note(tab))
+    }
+
+    tab.close()
+  }
+
+  expect wordings.filter(wording => not told.contains(wording)) == []
 }
