@@ -47,6 +47,10 @@ Heights, turns and times are whole numbers. A full turn is eight slices, one for
 - **The first fault.** Pip stops before the first slice that has anything wrong with it. If it has
   several faults, the page names a missed balcony, then melting, then a low ceiling, then noon.
   Of several balconies that go without it names the lowest, and of several ceilings the nearest.
+- **The marks.** The red row is the step that the verdict blames. For a missed balcony, that's the
+  step that's level with it or goes straight past its height. For a low ceiling it's the one
+  overhead, and for melting or noon the one that Pip can't go on to. A stair that runs out has no
+  red row. Both pictures mark the balcony that goes without, or else the slice that isn't safe.
 - **Numbers.** A tower's number always gives the same puzzle, since links and saves go by it.
 
 Two tabs that have the same tower open show the same stair. A change in one clears the other's Undo.
@@ -65,7 +69,8 @@ These hold for every tower and every stair. The claims are in site/src/rules and
 - **Success.** A climb succeeds if and only if every balcony is met in both height and direction,
   before noon, with headroom all the way to the last one and no step gone when Pip's on it.
 - **Failure.** A climb that fails names a fault that's really there, and nothing was wrong at any
-  earlier minute. Where there are several, it names the one that "The first fault" says.
+  earlier minute. Where there are several, it names the one that "The first fault" says. A missed
+  balcony is blamed on the first step that's as high as it is.
 - **The figures that steps are drawn from** give each slice the height, the direction and the minute
   that it has on the path that's judged, and leave none out. The proof stops short of the views.
 - **Hints.** There's always one, unless the tower can't be solved. It says that a stair will do just
@@ -96,9 +101,11 @@ clouds of one tint. The handmade towers are checked when the page is built.
   each of a run of random moves, the lists, the chart, undo and the verdict are compared with a
   plain model. Every page test also checks, after each event, that the pictures are drawn from the
   stair in the lists, and that a tab has the stair that's saved.
+- That the verdict's sentence, the red row and the marks in both pictures agree. They're read back
+  from the page for every kind of fault.
 - That the focus stays in sight in the lists, and no control is left out, in five sizes of window.
-- The rest of what's on the screen: the sentences, the clock, the picture, the pointer to a fault,
-  which position a drop asks for, saving, and which towers are marked as solved.
+- The rest of what's on the screen: the sentences, the clock, the picture, which position a drop
+  asks for, saving, and which towers are marked as solved.
 
 No test listens to the sound or judges the animation.
 

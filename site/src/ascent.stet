@@ -54,7 +54,7 @@ pub data Place { height: Int, direction: Direction }
 
 // Where a failed climb went wrong: the balcony that went without, or the spot that wasn't safe.
 pub live trouble: Place? = match @verdict {
-  some(:stopped(_, :missed(balcony))) | some(:stopped(_, :too_short(balcony))) => Place {
+  some(:stopped(_, :missed(balcony, _))) | some(:stopped(_, :too_short(balcony))) => Place {
     height: balcony.height,
     direction: balcony.direction,
   }
@@ -65,11 +65,11 @@ pub live trouble: Place? = match @verdict {
   else => none
 }
 
-// The cloud that Pip couldn't go on to, or that was in her way.
+// The step that the verdict blames. A stair that runs out has none.
 pub live culprit: Cloud? = match @verdict {
-  some(:stopped(_, :low_ceiling(overhead))) => overhead.cloud
-  some(:stopped(stop, _)) => game.spots.get(stop)?.cloud
-  else => none
+  some(:stopped(_, :missed(_, blamed) | :low_ceiling(blamed))) => blamed.cloud
+  some(:stopped(stop, :melted | :late)) => game.spots[stop].cloud
+  some(:stopped(_, :too_short(_))) | some(:delivered(_)) | none => none
 }
 
 pub fn is_served(balcony: Balcony) -> Bool {

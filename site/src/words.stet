@@ -25,9 +25,9 @@ pub fn report(tower: Tower, spots: [Spot], outcome: Outcome) -> Report {
       detail: "The last plate arrived at {clock(tower, last)}, "
         + "{(tower.noon - last).with_noun("minute", "minutes")} before noon.",
     }
-    :stopped(stop, :missed(balcony)) => Report {
+    :stopped(_, :missed(balcony, blamed)) => Report {
       title: "{guests.living_on(tower, balcony).label}'s balcony is missed",
-      detail: why_missed(balcony, spots[stop - 1], spots[stop]),
+      detail: why_missed(balcony, blamed),
     }
     :stopped(stop, :melted) => Report {
       title: "{name(spots[stop])} has melted",
@@ -56,13 +56,13 @@ fn name(spot: Spot) -> Str {
 
 fn place(spot: Spot) -> Text { "height {spot.height}, {spot.direction().label}" }
 
-fn why_missed(balcony: Balcony, below: Spot, above: Spot) -> Text {
-  if below.height == balcony.height {
-    "{name(below)} is level with it at height {balcony.height}, "
+fn why_missed(balcony: Balcony, blamed: Spot) -> Text {
+  if blamed.height == balcony.height {
+    "{name(blamed)} is level with it at height {balcony.height}, "
       + "but doesn't pass {balcony.direction.label}."
   } else {
     "It's at height {balcony.height}, "
-      + "but {name(above)} goes straight from {below.height} to {above.height}."
+      + "but {name(blamed)} goes straight from {blamed.underside()} to {blamed.height}."
   }
 }
 

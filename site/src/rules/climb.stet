@@ -3,7 +3,13 @@ import ./path { Spot }
 import ./tower { Balcony, Tower }
 
 // If several things are wrong with one spot, the one that's listed first here is reported.
-pub type Fault = missed(Balcony) | melted | low_ceiling(overhead: Spot) | late | too_short(Balcony)
+// A balcony is missed by the step that's level with it, or that goes straight past its height.
+pub type Fault =
+  | missed(Balcony, blamed: Spot)
+  | melted
+  | low_ceiling(overhead: Spot)
+  | late
+  | too_short(Balcony)
 
 // A climb that's stopped at some minute never gets to stand on that minute's spot.
 pub type Outcome = delivered(minute: Size) | stopped(minute: Size, fault: Fault)
@@ -61,7 +67,9 @@ spec fn is_true_of(fault: Fault, tower: Tower, spots: [Spot], minute: Size) -> B
 
   walked = spots[..minute]
   match fault {
-    :missed(balcony) => spot.height > balcony.height and is_next_to_serve(balcony, tower, walked)
+    :missed(balcony, blamed) => spot.height > balcony.height
+      and is_next_to_serve(balcony, tower, walked)
+      and is_first_as_high(blamed, balcony, spots)
     :melted => is_gone(spot, minute) and has_missed_none(tower, spot, walked)
     :low_ceiling(over) => spots.has(over)
       and hangs_too_low(over, spot, tower.headroom)
@@ -82,6 +90,13 @@ spec fn is_next_to_serve(balcony: Balcony, tower: Tower, walked: [Spot]) -> Bool
     and every other in tower.balconies {
       other.height >= balcony.height or is_served(other, walked)
     }
+}
+
+// The path is below the balcony until this spot, and no longer.
+spec fn is_first_as_high(spot: Spot, balcony: Balcony, spots: [Spot]) -> Bool {
+  spot.height >= balcony.height and any minute in 0..spots.size {
+    spots[minute] == spot and every earlier in 0..minute { spots[earlier].height < balcony.height }
+  }
 }
 
 // The climb could end well at this minute.
@@ -157,11 +172,17 @@ fn fault_at(tower: Tower, spots: [Spot], minute: Size) -> Fault? {
   passed = tower.balconies.first_where(
     balcony => balcony.height < spot.height and meeting(balcony, spots[..minute]) is none
   )
-  if passed is some(balcony) { return :missed(balcony) }
+  if passed is some(balcony) { return missed(balcony, spots) }
   if spot.cloud is some(cloud) and cloud.lasts_until < minute { return :melted }
   if low_ceiling(spot, spots, tower.headroom) is some(overhead) { return :low_ceiling(overhead) }
   if minute >= tower.noon { return :late }
   none
+}
+
+fn missed(balcony: Balcony, spots: [Spot]) -> Fault {
+  blamed = spots.first_where(spot => spot.height >= balcony.height)
+    else panic("a balcony can't be missed from below")
+  :missed(balcony, blamed)
 }
 
 // Every step of the stair counts, however far along it is, and even if it would have melted.

@@ -17,6 +17,12 @@ fn walk(steps: [Step], balconies: [Balcony], headroom: Int = 2, noon: Int = 99) 
   judge(Tower { clouds: [], balconies, headroom, noon }, path.along(steps))
 }
 
+// When the climb stops, which balcony it has missed, and which step is to blame.
+fn miss(climbed: Outcome) -> (Int, Balcony, Int) {
+  :stopped(stop, :missed(balcony, blamed)) = climbed else panic("no balcony was missed")
+  (stop, balcony, blamed.step)
+}
+
 test "a balcony is met by any slice of a step that's level with it" {
   expect walk([step(2, 3)], [at(2, :south_east)]) == :delivered(1)
   expect walk([step(2, 3)], [at(2, :east)]) == :delivered(2)
@@ -24,8 +30,8 @@ test "a balcony is met by any slice of a step that's level with it" {
 }
 
 test "the right height alone misses a balcony, and so does the right direction" {
-  expect walk([step(2, 1), step(1, 1)], [at(2, :east)]) == :stopped(2, :missed(at(2, :east)))
-  expect walk([step(3, 2)], [at(2, :east)]) == :stopped(1, :missed(at(2, :east)))
+  expect miss(walk([step(2, 1), step(1, 1)], [at(2, :east)])) == (2, at(2, :east), 1)
+  expect miss(walk([step(3, 2)], [at(2, :east)])) == (1, at(2, :east), 1)
 }
 
 test "a stair that ends too soon names a balcony that's still waiting" {
@@ -35,7 +41,7 @@ test "a stair that ends too soon names a balcony that's still waiting" {
 
 test "of several balconies that go without, the lowest is named" {
   both = [at(2, :west), at(3, :west)]
-  expect walk([step(4, 1)], both) == :stopped(1, :missed(at(2, :west)))
+  expect miss(walk([step(4, 1)], both)) == (1, at(2, :west), 1)
   expect walk([step(1, 1)], both) == :stopped(2, :too_short(at(2, :west)))
 }
 
@@ -75,14 +81,14 @@ test "of two faults the earlier is reported, whatever its kind" {
   melts_first = [step(1, 2, lasts_until: 1), step(3, 1)]
   expect walk(melts_first, [at(2, :north)]) == :stopped(2, :melted)
   misses_first = [step(3, 1), step(1, 2, lasts_until: 1)]
-  expect walk(misses_first, [at(2, :north)]) == :stopped(1, :missed(at(2, :north)))
+  expect miss(walk(misses_first, [at(2, :north)])) == (1, at(2, :north), 1)
 }
 
 test "on one slice, a missed balcony comes before melting, then a ceiling, then noon" {
   rest: List<Step> = [step(1, 4), step(1, 2), step(1, 3)]
   (melting, lasting) = ([step(2, 1, lasts_until: 0)] + rest, [step(2, 1)] + rest)
   (low, high) = ([at(1, :east)], [at(9, :east)])
-  expect walk(melting, low, headroom: 3, noon: 1) is :stopped(1, :missed(_))
+  expect walk(melting, low, headroom: 3, noon: 1) is :stopped(1, :missed(_, _))
   expect walk(melting, high, headroom: 3, noon: 1) == :stopped(1, :melted)
   expect walk(lasting, high, headroom: 3, noon: 1) is :stopped(1, :low_ceiling(_))
   expect walk(lasting, high, headroom: 2, noon: 1) == :stopped(1, :late)

@@ -24,7 +24,7 @@ pub view Climber(camera: Camera) {
 
 // This is drawn over everything, so it's never hidden.
 pub view Pointer(camera: Camera, place: Place) {
-  live is_balcony = ascent.verdict is some(:stopped(_, :missed(_) | :too_short(_)))
+  live is_balcony = ascent.verdict is some(:stopped(_, :missed(_, _) | :too_short(_)))
   live radius = if @is_balcony { scenery.seat_radius } else { walking_radius }
   live tip = camera.point(F64(Int(place.direction)), @radius, F64(place.height))
 
