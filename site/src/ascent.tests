@@ -62,6 +62,18 @@ test "a step that's level with a missed balcony is to blame, and not the one abo
   expect tab.texts(css(".culprit b")) == ["Sky"] and clock(tab).starts_with("11:50")
 }
 
+test "a top step that's level with a waiting balcony misses it, and the stair doesn't run out" {
+  tab = open_tab("/")
+  thread(tab, "Sky Violet")
+  climb_at_once(tab)
+  expect note(tab)
+    == "Rabbit's balcony is missed / "
+      + "Violet is level with it at height 7, but doesn't pass south-east."
+  expect tab.texts(css(".culprit b")) == ["Violet"] and clock(tab).starts_with("11:56")
+  expect tab.texts(css(".tag.served")) == ["4 W"]
+  expect_ringed(tab, :balcony, "7 SE")
+}
+
 test "changing the stair calls Pip back" {
   tab = open_tab("/")
   tab.click("Send Pip up")
