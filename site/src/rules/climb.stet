@@ -132,6 +132,11 @@ pub fn judge(tower: Tower, spots: [Spot]) -> Outcome {
     }
   }
 
+  // Nobody is sent looking for another step unless the stair ends below the balcony.
+  claim if result is :stopped(_, :too_short(balcony)) {
+    spots[spots.size - 1].height < balcony.height
+  }
+
   // A player who has built a good stair is never told that it fails.
   claim (result is :delivered(_)) == wins(tower, spots)
 
