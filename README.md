@@ -38,8 +38,9 @@ Heights, turns and times are whole numbers. A full turn is eight slices, one for
   ended. Pip crosses one slice a minute. Not every cloud has to be used.
 - **Flips.** A flipped step turns the stair back, for itself and for every step above it.
 - **Balconies.** A balcony is met when any one slice agrees with both its height and its direction.
-  It's missed when the stair rises past it, or ends, without meeting it. A tower's balconies are
-  all above the doorstep, and no two are level.
+  It's missed when the stair rises past it, or ends level with it, without meeting it. The stair
+  only "runs out" if it ends below the next balcony that's waiting. A tower's balconies are all
+  above the doorstep, and no two are level.
 - **Headroom.** Wherever Pip stands, even on the doorstep, every step overhead has to leave the
   tower's gap below it. That includes steps that she never reaches, and ones that have melted.
 - **Melting.** A cloud that lasts till 11:48 can be stood on at 11:48, and is gone at 11:49.
@@ -70,14 +71,15 @@ These hold for every tower and every stair. The claims are in site/src/rules and
   before noon, with headroom all the way to the last one and no step gone when Pip's on it.
 - **Failure.** A climb that fails names a fault that's really there, and nothing was wrong at any
   earlier minute. Where there are several, it names the one that "The first fault" says. A missed
-  balcony is blamed on the first step that's as high as it is.
+  balcony is blamed on the first step that's as high as it is. A stair only runs out below the
+  next balcony that's waiting, and after any other fault no more steps on top could mend it.
 - **The figures that steps are drawn from** give each slice the height, the direction and the minute
   that it has on the path that's judged, and leave none out. The proof stops short of the views.
 - **Hints.** There's always one, unless the tower can't be solved. It says that a stair will do just
   when it will. A step that it says to thread leads on to a solution. It only says to take a step
   off if no solution has the clouds up to there in that order, however they're flipped, and one
   keeps the steps below. It only says to flip a step if that lets more of the clouds stay where they
-  are. This rests on a lemma, that more steps on top can only mend a stair that's too short.
+  are.
 - **Endless towers.** Every one that the weather makes can be solved, has three balconies in order
   and at different heights, and has clouds of different tints. The weather redraws a stair until it
   has headroom. It isn't proved that this ends, but it did in a run of every number up to 999,999.

@@ -56,10 +56,13 @@ fn climb_only(tab: BrowserTab, stair: Str) {
 
 test "a step that's level with a missed balcony is to blame, and not the one above it" {
   tab = open_tab("/")
-  climb_only(tab, "Apricot Sky Rose")
-  expect note(tab)
-    == "Cat's balcony is missed / Sky is level with it at height 4, but doesn't pass west."
-  expect tab.texts(css(".culprit b")) == ["Sky"] and clock(tab).starts_with("11:50")
+  for stair in ["Apricot Sky Rose", "Apricot Sky"] {
+    climb_only(tab, stair)
+    expect note(tab)
+      == "Cat's balcony is missed / Sky is level with it at height 4, but doesn't pass west."
+    expect tab.texts(css(".culprit b")) == ["Sky"] and clock(tab).starts_with("11:50")
+    expect_ringed(tab, :balcony, "4 W")
+  }
 }
 
 test "a top step that's level with a waiting balcony misses it, and the stair doesn't run out" {

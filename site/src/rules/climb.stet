@@ -60,11 +60,7 @@ spec fn is_safe(tower: Tower, spots: [Spot], minute: Size) -> Bool {
 
 // The fault is really there, and none that's listed before it in Fault is.
 spec fn is_true_of(fault: Fault, tower: Tower, spots: [Spot], minute: Size) -> Bool {
-  spot = spots.get(minute)
-    else return minute == spots.size
-      and fault is :too_short(balcony)
-      and is_next_to_serve(balcony, tower, spots)
-
+  spot = spots.get(minute) else return minute == spots.size and is_true_at_top(fault, tower, spots)
   walked = spots[..minute]
   match fault {
     :missed(balcony, blamed) => spot.height > balcony.height
@@ -80,6 +76,18 @@ spec fn is_true_of(fault: Fault, tower: Tower, spots: [Spot], minute: Size) -> B
       and not is_gone(spot, minute)
       and has_missed_none(tower, spot, walked)
     :too_short(_) => false
+  }
+}
+
+// Pip has walked the whole path safely, and a balcony is still waiting.
+spec fn is_true_at_top(fault: Fault, tower: Tower, spots: [Spot]) -> Bool {
+  top = spots.last() else return false
+  match fault {
+    :missed(balcony, blamed) => top.height == balcony.height
+      and is_next_to_serve(balcony, tower, spots)
+      and is_first_as_high(blamed, balcony, spots)
+    :too_short(balcony) => is_next_to_serve(balcony, tower, spots)
+    :melted | :low_ceiling(_) | :late => false
   }
 }
 
@@ -148,12 +156,19 @@ pub fn judge(tower: Tower, spots: [Spot]) -> Outcome {
   }
 
   waiting = first_waiting(tower, spots) else panic("the last spot would have ended the climb")
-  :stopped(spots.size, :too_short(waiting))
+
+  // If the top step is level with the balcony, any further one would be too high.
+  is_level = spots[spots.size - 1].height == waiting.height
+  :stopped(spots.size, if is_level { missed(waiting, spots) } else { :too_short(waiting) })
 }
 
-// Only a path that was too short can be mended by making it longer.
+// Only a path that was too short can be mended by going on higher.
 pub proof fn longer_fails_too(tower: Tower, spots: [Spot], longer: [Spot]) {
   require 0 < spots.size <= longer.size, longer[..spots.size] == spots
+  require every minute in spots.size..longer.size {
+    longer[minute].height > spots[spots.size - 1].height
+  }
+
   claim if judge(tower, spots) is :stopped(_, fault) and fault is not :too_short(_) {
     not wins(tower, longer)
   }

@@ -39,10 +39,24 @@ test "a stair that ends too soon names a balcony that's still waiting" {
   expect walk([step(2, 2)], [at(2, :east), at(5, :west)]) == :stopped(3, :too_short(at(5, :west)))
 }
 
+test "a top step that's level with a balcony misses it, just as if there were a step above" {
+  waiting = [at(2, :west)]
+  expect miss(walk([step(2, 2)], waiting)) == (3, at(2, :west), 1)
+  expect walk([step(2, 2)], waiting) == walk([step(2, 2), step(1, 1)], waiting)
+  expect walk([step(2, 2)], waiting, noon: 3) == walk([step(2, 2), step(1, 1)], waiting, noon: 3)
+}
+
+test "a fault on the top step's own slices comes before the balcony that it misses" {
+  waiting = [at(2, :west)]
+  expect walk([step(2, 2, lasts_until: 1)], waiting) == :stopped(2, :melted)
+  expect walk([step(2, 2)], waiting, noon: 2) == :stopped(2, :late)
+}
+
 test "of several balconies that go without, the lowest is named" {
   both = [at(2, :west), at(3, :west)]
   expect miss(walk([step(4, 1)], both)) == (1, at(2, :west), 1)
   expect walk([step(1, 1)], both) == :stopped(2, :too_short(at(2, :west)))
+  expect miss(walk([step(2, 1)], both)) == (2, at(2, :west), 1)
 }
 
 test "a cloud has to last until its last slice has been crossed, and no longer" {

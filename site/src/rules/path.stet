@@ -92,11 +92,14 @@ pub fn along(steps: [Step]) -> List<Spot> {
   spots
 }
 
-// More steps on top leave the path along the lower ones as it was.
+// More steps on top leave the path along the lower ones as it was, and go on above it.
 pub proof fn taller_goes_on(lower: [Step], taller: [Step]) {
   require lower.size <= taller.size, taller[..lower.size] == lower
   claim along(lower).size <= along(taller).size
   claim every minute, spot in along(lower) { along(taller)[minute] == spot }
+  claim every minute in along(lower).size..along(taller).size {
+    along(taller)[minute].height > along(lower)[along(lower).size - 1].height
+  }
 
   prove every minute, spot in along(lower) { along(taller)[minute] == spot } by {
     agree_at(lower, taller, along(lower), along(taller), minute)
