@@ -77,6 +77,36 @@ test "a top step that's level with a waiting balcony misses it, and the stair do
   expect_ringed(tab, :balcony, "7 SE")
 }
 
+test "a stair that ends below the next balcony runs out, and no step is to blame" {
+  tab = open_tab("/")
+  climb_at_once(tab)
+  expect note(tab)
+    == "The stair runs out / It ends at height 4, west. "
+      + "Rabbit is still waiting at height 7, south-east."
+  expect tab.count(css(".culprit")) == 0 and clock(tab).starts_with("11:51")
+  expect_ringed(tab, :balcony, "7 SE")
+}
+
+test "a step that goes straight past a balcony is to blame, and not the top one" {
+  tab = open_tab("/")
+  climb_only(tab, "Rose Apricot Sky Violet")
+  expect note(tab)
+    == "Cat's balcony is missed / It's at height 4, but Sky goes straight from 3 to 5."
+  expect tab.texts(css(".culprit b")) == ["Sky"] and clock(tab).starts_with("11:48")
+  expect_ringed(tab, :balcony, "4 W")
+}
+
+test "noon marks the slice that Pip is too late for, whether or not it's on the top step" {
+  tab = open_tab("/?tower=6")
+  for stair in ["Rose Butter Mint Apricot", "Rose Butter Mint"] {
+    climb_only(tab, stair)
+    expect note(tab)
+      == "Noon has struck / Pip only gets to height 6, south at 12:00, which is too late."
+    expect tab.texts(css(".culprit b")) == ["Mint"]
+    expect_ringed(tab, :slice, "6 S")
+  }
+}
+
 test "changing the stair calls Pip back" {
   tab = open_tab("/")
   tab.click("Send Pip up")
