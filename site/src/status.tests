@@ -1,4 +1,4 @@
-import test_tabs { open_tab }
+import test_tabs { css, open_tab }
 import ./helpers { climb_at_once, note, on_pole, thread }
 
 with test_tabs
@@ -49,4 +49,23 @@ test "a hint doesn't follow the player to another tower" {
   tab.click("Hint")
   tab.click("Tower 2")
   expect note(tab) == ""
+}
+
+test "closing a verdict leaves its marks and the clock, and the next climb brings it back" {
+  tab = open_tab("/?tower=2")
+  tab.resize(360, 640)
+  thread(tab, "Apricot Rose Sky")
+  for _ in 0..2 {
+    climb_at_once(tab)
+    expect note(tab)
+      == "The ceiling is too low / In the south-east, Sky is only 1 above Apricot. "
+        + "Pip needs a gap of 2."
+    tab.click("Close")
+    expect tab.count(css(".note")) == 0 and tab.texts(css(".culprit b")) == ["Sky"]
+    expect tab.count(css(".trouble")) == 1 and tab.count(css(".pointer")) == 1
+    expect tab.texts(css(".clock b")) == ["11:46"]
+  }
+
+  tab.click("Undo")
+  expect on_pole(tab) == "Apricot Rose"
 }
