@@ -76,6 +76,37 @@ test "in any window, the chart can be read, and the verdict doesn't hide the pla
   expect tab.bounding_boxes(css(".chart .column")).all(column => column.width >= 16.0)
 }
 
+// All that a note could be about.
+fn game_shown(tab: BrowserTab) -> List<Text> {
+  tab.texts(css(".cloud, .clock, .orders li, .culprit b, .tools :enabled"))
+    + ["{tab.count(css(".trouble, .pointer"))} marks"]
+}
+
+test "in any window, a finger or a key can close any note, and nothing else changes" {
+  set_time_limit(240s)
+  (width, height) = each(windows)
+  tab = open_blank_tab()
+  tab.add_touch_screen()
+  tab.resize(width, height)
+  tab.set_reduced_motion(true)
+  tab.visit("/")
+
+  // The first stair fails and has a hint to follow. The second wins.
+  for stair in ["Apricot Sky Rose", "Rose Apricot Butter Violet Sky"] {
+    tab.click("Clear")
+    thread(tab, stair)
+    for button in ["Hint", "Send Pip up"] {
+      for is_by_key in [false, true] {
+        tab.tap(button)
+        expect tab.count(css(".note")) == 1 and not tab.overflows_horizontally(css(".note"))
+        before = game_shown(tab)
+        if is_by_key { tab.press_in("Close", "enter") } else { tab.tap("Close") }
+        expect tab.count(css(".note")) == 0 and game_shown(tab) == before
+      }
+    }
+  }
+}
+
 test "no window leaves out a button or a link" {
   set_time_limit(120s)
   tab = fullest_tower_in((1280, 800))
