@@ -54,6 +54,9 @@ Heights, turns and times are whole numbers. A full turn is eight slices, one for
   red row. Both pictures mark the balcony that goes without, or else the slice that isn't safe.
 - **Numbers.** A tower's number always gives the same puzzle, since links and saves go by it.
 
+A verdict or a hint stays until the stair changes or its note is closed. Close puts away only the
+note: the stair, Undo, the clock and the marks stay, and the next climb or hint shows a note again.
+
 Two tabs that have the same tower open show the same stair. A change in one clears the other's Undo.
 While a step is held away from its place, the keys for a climb and a hint do nothing.
 
@@ -105,7 +108,8 @@ clouds of one tint. The handmade towers are checked when the page is built.
   stair in the lists, and that a tab has the stair that's saved.
 - That the verdict's sentence, the red row and the marks in both pictures agree. They're read back
   from the page for every kind of fault.
-- That the focus stays in sight in the lists, and no control is left out, in five sizes of window.
+- That the focus stays in sight in the lists, no control is left out, and a finger or a key can
+  close any note, in five sizes of window.
 - The rest of what's on the screen: the sentences, the clock, the picture, which position a drop
   asks for, saving, and which towers are marked as solved.
 
@@ -124,5 +128,5 @@ No test listens to the sound or judges the animation.
 
 The page uses Stet's look, sortable, undo, dialog, shortcuts, tooltips and icons. It leaves out
 three parts that might seem to fit. A drag on the tower turns it and doesn't pan it, so there's no
-zoomable. A verdict has to stay until the stair changes, so it isn't a toast. The steps are a list
-to put in order by hand, which data_table doesn't do.
+zoomable. A verdict has to stay until it's closed or the stair changes, so it isn't a toast. The
+steps are a list to put in order by hand, which data_table doesn't do.

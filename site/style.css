@@ -120,7 +120,7 @@
 
   /* The focus is scrolled clear of the pictures above it, and of the note and the tools below. */
   .bench { --room-above: calc(43svh + 1rem); --room-for-note: 0rem }
-  .game:has(.note) .bench { --room-for-note: 7rem; margin-bottom: var(--room-for-note) }
+  .game:has(.note) .bench { --room-for-note: 7.75rem; margin-bottom: var(--room-for-note) }
   .bench * { scroll-margin-block: var(--room-above) calc(4.5rem + var(--room-for-note)) }
 }
 

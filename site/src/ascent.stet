@@ -16,6 +16,9 @@ pub var phase = Phase.building
 // Pip only ever climbs the stair that's on the pole, and never one that a drop would make.
 tested claim @phase == :building or game.shown == game.stair
 
+// The player has put the verdict's note away. Its marks stay.
+pub var is_note_closed = false
+
 // How long it is since Pip set out, by the tower's clock.
 pub var minutes = 0.0
 
@@ -82,7 +85,10 @@ pub fn reset() {
   walk.stop()
   @phase = :building
   @minutes = 0.0
+  @is_note_closed = false
 }
+
+pub fn close_note() { @is_note_closed = true }
 
 pub fn start_or_skip() {
   if @phase == :climbing { skip() } else { start() }

@@ -148,6 +148,12 @@ pub fn ask_for_hint() {
   @hint = solver.hint(@tower, @stair) else panic("the tower can't be solved")
 }
 
+// A hint that's behind a verdict goes too, or holding a step would bring it back.
+pub fn close_note() {
+  @hint = none
+  ascent.close_note()
+}
+
 pub fn follow_hint() {
   given = @hint else return
   change(it => given.follow(edit it))

@@ -12,13 +12,20 @@
   font-variant-numeric: tabular-nums;
 }
 
-.notice { position: absolute; inset: auto 0 0; display: grid; justify-items: center; pointer-events: none }
+.notice {
+  position: absolute;
+  inset: auto 0 0;
+  display: grid;
+  justify-items: center;
+  outline: none;
+  pointer-events: none;
+}
 
 .note {
-  display: flex;
+  display: grid;
+  grid-template: "title action close" "detail action close" / minmax(0, 1fr) auto auto;
   align-items: center;
-  justify-content: space-between;
-  gap: 0.5rem 1rem;
+  gap: 0.1rem 0.5rem;
   width: min(100%, 40rem);
   padding: 0.75rem 1rem;
   border-radius: 18px;
@@ -33,8 +40,10 @@
 .lost { --accent-color: var(--bad) }
 
 .note h3 { margin: 0; color: var(--accent-color); font: 700 1.2rem var(--font-heading) }
-.note p { margin: 0.1rem 0 0; font-size: 0.92rem; line-height: 1.35 }
-.note :is(button, .button) { flex: none }
+.note p { grid-area: detail; margin: 0; font-size: 0.92rem; line-height: 1.35 }
+.note p:has(+ .close) { grid-column-end: action }
+.note :is(button, .button) { grid-area: action }
+.note button.close { grid-area: close; justify-self: end; margin-right: -0.5rem }
 
 .send { min-width: 8rem; margin-left: auto; font-weight: 700 }
 
@@ -49,6 +58,7 @@
 @media (max-width: 66rem) {
   .conditions li { font-size: 0.78rem }
   .notice { position: fixed; inset: auto 0.6rem 4.4rem }
+  .note { grid-template: "title close" "detail action" / minmax(0, 1fr) auto; padding-block: 0.3rem 0.6rem }
 }
 
 @media (36rem <= width <= 66rem) and (max-height: 36rem) {

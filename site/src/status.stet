@@ -21,25 +21,34 @@ pub view Conditions() {
   </ul>
 }
 
+// The tabindex keeps the keyboard's place when a note goes.
 pub view Notice() {
-  <div class="notice" role="status">
-    if ascent.verdict is some(outcome) {
+  <div class="notice" role="status" tabindex="-1">
+    if ascent.verdict is some(outcome) and not ascent.is_note_closed {
       report = words.report(game.tower, game.spots, outcome)
       <div class="note" class.won={outcome is :delivered(_)} class.lost={outcome is :stopped(_, _)}>
-        <div><h3>{report.title}</h3><p>{report.detail}</p></div>
+        <h3>{report.title}</h3>
+        <p>{report.detail}</p>
         if outcome is :delivered(_) and Number.of(game.number + 1) is some(next) {
           <a class="button primary" href="?tower={next}">"Next tower"</a>
         }
+        <CloseButton/>
       </div>
     } else if ascent.phase == :building and game.hint is some(hint) {
       <div class="note hinted">
-        <div><h3>"Hint"</h3><p>{words.hint(hint)}</p></div>
+        <h3>"Hint"</h3>
+        <p>{words.hint(hint)}</p>
         if hint != :ready {
           <button on.click={game.follow_hint()}>"Do it for me"</button>
         }
+        <CloseButton/>
       </div>
     }
   </div>
+}
+
+view CloseButton() {
+  <button class="ghost close" on.click={game.close_note()}>"Close"</button>
 }
 
 // The second half of a double click would skip the climb that the first half began, or start the

@@ -51,6 +51,28 @@ test "a hint doesn't follow the player to another tower" {
   expect note(tab) == ""
 }
 
+test "a closed hint stays closed, and leaves the stair as it was" {
+  tab = open_tab("/")
+  for is_behind_a_verdict in [false, true] {
+    tab.click("Hint")
+    expect note(tab) == "Hint / Thread Violet next."
+    if is_behind_a_verdict { climb_at_once(tab) }
+    tab.click("Close")
+    tab.press_in("Move Rose", "space")
+    tab.press("up")
+    tab.press("escape")
+    expect note(tab) == "" and on_pole(tab) == "Rose Apricot Butter"
+  }
+}
+
+test "the keyboard goes on from a closed note to the lists" {
+  tab = open_tab("/")
+  tab.click("Hint")
+  tab.press_in("Close", "space")
+  tab.press("tab")
+  expect note(tab) == "" and tab.is_focused("Move Sky")
+}
+
 test "closing a verdict leaves its marks and the clock, and the next climb brings it back" {
   tab = open_tab("/?tower=2")
   tab.resize(360, 640)
