@@ -118,6 +118,16 @@ test "no window leaves out a button or a link" {
   }
 }
 
+test "a small phone's first screen has a cloud on it, and on its side the foot of the chart" {
+  tab = open_tab("/")
+  tab.resize(360, 640)
+  cloud = tab.bounding_box(css(".loose .tint-sky"))
+  is_cloud_shown = cloud.y + cloud.height <= tab.bounding_box(css(".tools")).y
+  tab.resize(844, 390)
+  south = tab.bounding_box(css(".chart .axis", text: "S"))
+  expect (is_cloud_shown, south.y + south.height <= 390.0) == (true, true)
+}
+
 // From the bottom up. A mark flips the step.
 const walkthrough: List<Text> = [
   "Violet Sky",
