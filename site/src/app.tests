@@ -29,6 +29,9 @@ test "tabbing back up the lists doesn't put the focus behind the pictures" {
 // A phone both ways up, a tablet both ways up, and a laptop.
 const windows: List<(Int, Int)> = [(360, 740), (740, 360), (820, 1100), (1024, 700), (1100, 700)]
 
+// A short phone, and a wide one on its side.
+const phones: List<(Int, Int)> = [(360, 640), (844, 390)]
+
 fn fullest_tower_in(window: (Int, Int)) -> BrowserTab {
   tab = open_tab("/?tower=12")
   tab.set_reduced_motion(true)
@@ -45,7 +48,7 @@ fn expect_focus_in_sight(tab: BrowserTab, window: (Int, Int)) {
 
 test "in any window, the focus stays in sight all through the lists" {
   set_time_limit(240s)
-  window = each(windows)
+  window = each(phones + windows)
   tab = fullest_tower_in(window)
   tab.focus("Move Rose")
   for has_note in [false, true] {
@@ -84,7 +87,7 @@ fn game_shown(tab: BrowserTab) -> List<Text> {
 
 test "in any window, a finger or a key can close any note, and nothing else changes" {
   set_time_limit(240s)
-  (width, height) = each(windows)
+  (width, height) = each(phones + windows)
   tab = open_blank_tab()
   tab.add_touch_screen()
   tab.resize(width, height)
@@ -126,6 +129,42 @@ test "a small phone's first screen has a cloud on it, and on its side the foot o
   tab.resize(844, 390)
   south = tab.bounding_box(css(".chart .axis", text: "S"))
   expect (is_cloud_shown, south.y + south.height <= 390.0) == (true, true)
+}
+
+fn expect_room_to_play(tab: BrowserTab, window: (Int, Int)) {
+  tools = tab.bounding_box(css(".tools"))
+  first_cloud = tab.bounding_boxes(css(".loose .sortable-row"))[0]
+  expect not first_cloud.overlaps(tab.bounding_box(css(".plan")))
+  for part in tab.bounding_boxes(css(".chart .axis, .brief p, .conditions li")) + [first_cloud] {
+    expect 0.0 <= part.x and part.x + part.width <= F64(window.0)
+    expect 0.0 <= part.y and part.y + part.height <= F64(window.1)
+    expect not part.overlaps(tools)
+  }
+}
+
+// A touch screen has taller buttons. Every endless tower has the same advice.
+test "in any window, any tower opens with its advice, its whole chart and a cloud in sight" {
+  set_time_limit(240s)
+  (window, has_touch) = (each(phones + windows), each(false, true))
+  tab = open_blank_tab()
+  if has_touch { tab.add_touch_screen() }
+  tab.resize(window.0, window.1)
+  tab.set_reduced_motion(true)
+  tab.visit("/?tower=13")
+  expect_room_to_play(tab, window)
+  for number in 1..=12 {
+    tab.click("Tower {number}")
+    expect_room_to_play(tab, window)
+  }
+
+  // The next tower is opened from a page that has been scrolled.
+  tab.visit("/?tower=1")
+  expect_room_to_play(tab, window)
+  thread(tab, "Violet Sky")
+  tab.focus("Move Rose")
+  tab.press("c")
+  tab.click("Next tower")
+  expect_room_to_play(tab, window)
 }
 
 // From the bottom up. A mark flips the step.
