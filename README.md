@@ -57,6 +57,9 @@ Heights, turns and times are whole numbers. A full turn is eight slices, one for
 A verdict or a hint stays until the stair changes or its note is closed. Close puts away only the
 note: the stair, Undo, the clock and the marks stay, and the next climb or hint shows a note again.
 
+On a phone of 360 by 640 or 844 by 390, a tower opens with its advice, its whole chart and a loose
+cloud in sight.
+
 Two tabs that have the same tower open show the same stair. A change in one clears the other's Undo.
 While a step is held away from its place, the keys for a climb and a hint do nothing.
 
@@ -108,8 +111,8 @@ clouds of one tint. The handmade towers are checked when the page is built.
   stair in the lists, and that a tab has the stair that's saved.
 - That the verdict's sentence, the red row and the marks in both pictures agree. They're read back
   from the page for every kind of fault.
-- That the focus stays in sight in the lists, no control is left out, and a finger or a key can
-  close any note, in five sizes of window.
+- That a tower opens with room to play, the focus stays in sight in the lists, and a finger or a key
+  can close any note, in seven sizes of window. That no control is left out, in five of them.
 - The rest of what's on the screen: the sentences, the clock, the picture, which position a drop
   asks for, saving, and which towers are marked as solved.
 

@@ -124,8 +124,21 @@
   .bench * { scroll-margin-block: var(--room-above) calc(4.5rem + var(--room-for-note)) }
 }
 
+/* On a phone, either way up, this leaves room for a loose cloud on the first screen. */
+@media (width < 36rem), (width <= 66rem) and (max-height: 36rem) {
+  .masthead { padding-block: 0.1rem }
+  .game > main { gap: 0.25rem }
+  .brief h2 { font-size: 1.2rem; line-height: 1.2 }
+  .brief p { font-size: 0.82rem; line-height: 1.3 }
+  .workshop { padding-top: 0.5rem }
+}
+
 /* A short screen has no room for the pictures above the lists, so they stay in view beside them. */
 @media (36rem <= width <= 66rem) and (max-height: 36rem) {
+  .game { --masthead-height: 3rem }
+  .masthead { flex-wrap: nowrap; height: var(--masthead-height) }
+  .masthead h1 { flex: none; padding-right: 0.5rem }
+
   .game > main {
     display: grid;
     grid-template: "pictures brief" auto "pictures workshop" 1fr / minmax(0, 1fr) 22.5rem;
@@ -134,7 +147,9 @@
   .pictures {
     grid-area: pictures;
     align-self: start;
-    grid-template: "scene chart" calc(100svh - 0.5rem) / minmax(0, 1fr) min(50svh, 65%);
+    grid-template:
+      "scene chart" calc(100svh - var(--masthead-height) - 0.5rem)
+      / minmax(0, 1fr) min(45svh, 65%);
   }
 
   .bench { --room-above: 0.5rem }
