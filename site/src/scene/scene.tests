@@ -1,4 +1,5 @@
 import test_tabs { BrowserTab, css, open_tab, wait }
+import ../helpers { climb_at_once, thread }
 
 with test_tabs
 
@@ -102,4 +103,20 @@ test "the pointer goes round the balcony that's still waiting" {
   (x, y) = offset(tab, ".pointer ellipse")
   (guest_x, guest_y) = offset(tab, ".terrace.rabbit .face")
   expect (x - guest_x).abs() < 5.0 and (y - guest_y).abs() < 30.0
+}
+
+test "the tags of a near balcony and a far one don't overlap" {
+  tab = open_tab("/?tower=6")
+  tab.resize(1366, 768)
+  thread(tab, "Rose Butter Mint Apricot")
+  climb_at_once(tab)
+  wait(3s)
+  far = tab.bounding_box(css(".tag", text: "6 N"))
+  expect not far.overlaps(tab.bounding_box(css(".tag", text: "9 SE")))
+}
+
+test "the kitchen doesn't cover SW in the opening view" {
+  tab = open_tab("/")
+  letters = tab.bounding_box(css(".compass", text: "SW"))
+  expect not tab.bounding_boxes(css(".roof, .wall")).any(part => part.overlaps(letters))
 }
