@@ -120,3 +120,37 @@ test "the kitchen doesn't cover SW in the opening view" {
   letters = tab.bounding_box(css(".compass", text: "SW"))
   expect not tab.bounding_boxes(css(".roof, .wall")).any(part => part.overlaps(letters))
 }
+
+// A drag can leave the view at any angle. One of 28 pixels turns it by a third of a slice, and
+// a tag is 70 of the picture's units wide.
+test "wherever the view is left, no two tags overlap, and each stays by its balcony" {
+  set_time_limit(240s)
+  tab = open_tab("/?tower={each(2, 6, 11, 12, 13)}")
+  for _ in 0..24 {
+    tags = tab.bounding_boxes(css(".tag"))
+    for at, tag in tags { expect not tags[..at].any(other => other.overlaps(tag)) }
+    for guest, label in tab.texts(css(".orders li")).reversed() {
+      place = (label.cut_text("height ").1 else panic("{label} has no height")).replace(",", "")
+      tag = tab.bounding_box(css(".tag", text: place))
+      deck = tab.bounding_box(css(".{guests.Guest.all[guest].name} .deck"))
+      expect deck.x < tag.x + tag.width / 2.0 < deck.x + deck.width
+      expect 0.0 < tag.y - deck.y < 3.5 * tag.height
+    }
+
+    tab.point_at(css(".tower"), 0.0, -100.0)
+    tab.pointer_down()
+    tab.point_at(css(".tower"), 28.0 * 70.0 / tags[0].width, -100.0)
+    tab.pointer_up()
+  }
+}
+
+test "in the opening view, neither the kitchen nor Pip covers any of the island's letters" {
+  tab = open_tab("/")
+  for (width, height) in [(1366, 768), (360, 640), (844, 390)] {
+    tab.resize(width, height)
+    standing = tab.bounding_boxes(css(".tower :is(.roof, .wall, .shadow, .pip)"))
+    for letters in tab.bounding_boxes(css(".compass")) {
+      expect not standing.any(part => part.overlaps(letters))
+    }
+  }
+}
