@@ -65,7 +65,8 @@ While a step is held away from its place, the keys for a climb and a hint do not
 
 ## What's proved
 
-These hold for every tower and every stair. The claims are in site/src/rules and towers/weather.
+These hold for every tower and every stair. The claims are in site/src/rules, towers/weather and
+scene/tags.
 
 - **The stair** uses only its own clouds, none of them twice, and only lopsided ones are flipped.
   Threading, taking off, moving or flipping a step leaves the others as they were, and in order. A
@@ -81,6 +82,8 @@ These hold for every tower and every stair. The claims are in site/src/rules and
   next balcony that's waiting, and after any other fault no more steps on top could mend it.
 - **The figures that steps are drawn from** give each slice the height, the direction and the minute
   that it has on the path that's judged, and leave none out. The proof stops short of the views.
+- **The places worked out for the balconies' tags** never overlap, and leave no tag out. A tag is
+  only ever moved straight down. That it's drawn there, and stays near its balcony, is only tested.
 - **Hints.** There's always one, unless the tower can't be solved. It says that a stair will do just
   when it will. A step that it says to thread leads on to a solution. It only says to take a step
   off if no solution has the clouds up to there in that order, however they're flipped, and one
@@ -111,6 +114,8 @@ clouds of one tint. The handmade towers are checked when the page is built.
   stair in the lists, and that a tab has the stair that's saved.
 - That the verdict's sentence, the red row and the marks in both pictures agree. They're read back
   from the page for every kind of fault.
+- That the tags on the screen are apart, on five towers from 24 angles, and that the kitchen covers
+  none of the island's letters in the opening view.
 - That a tower opens with room to play, the focus stays in sight in the lists, and a finger or a key
   can close any note, in seven sizes of window. That no control is left out, in five of them.
 - The rest of what's on the screen: the sentences, the clock, the picture, which position a drop

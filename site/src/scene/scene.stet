@@ -104,8 +104,8 @@ pub view Scene() {
     <scenery.SkyTower balconies={game.tower.balconies} height={@pole_height}/>
     <scenery.Island camera={viewpoint.lens}/>
     for piece in pieces() { <Drawing thing={piece.thing}/> }
-    for balcony in game.tower.balconies key balcony.height {
-      <scenery.Tag camera={viewpoint.lens} balcony={balcony} is_served={ascent.is_served(balcony)}/>
+    for tag in scenery.tag_places(viewpoint.lens, game.tower.balconies) key tag.balcony.height {
+      <scenery.Tag placed={tag} is_served={ascent.is_served(tag.balcony)}/>
     }
     if ascent.trouble is some(place) { <Pointer camera={viewpoint.lens} place={place}/> }
     if ascent.verdict is some(:delivered(_)) { <Confetti y={-@pole_height * rise}/> }

@@ -3,6 +3,7 @@ import ../guests { Face, Guest }
 import ../rules/tower { Balcony, Direction }
 import ./camera { Camera, rise, tilt }
 import ./poses { Pose }
+import ./tags { Placed }
 
 const island_radius = 236.0
 const deck_inner = 156.0
@@ -11,7 +12,7 @@ const deck_reach = 0.26
 const rail_posts = 6
 
 pub const seat_radius = 198.0
-pub const kitchen_bearing = -0.5
+pub const kitchen_bearing = -0.4
 
 pub view Island(camera: Camera) {
   <path class="rock" d="M-232 8 L-212 56 -150 98 -72 112 -30 138 8 126 44 144 150 96 232 8 Z"/>
@@ -124,13 +125,19 @@ pub view Terrace(camera: Camera, balcony: Balcony, guest: Guest, is_served: Bool
   </g>
 }
 
-// A balcony's height and direction. It's drawn over the stair, so a hidden balcony isn't forgotten.
-pub view Tag(camera: Camera, balcony: Balcony, is_served: Bool) {
-  live seat = camera.point(F64(Int(balcony.direction)), seat_radius, F64(balcony.height))
+// Each tag hangs under its balcony, or a little lower if another is in the way.
+pub fn tag_places(camera: Camera, balconies: [Balcony]) -> List<Placed> {
+  tags.spread(balconies.map(balcony => {
+    seat = camera.point(F64(Int(balcony.direction)), seat_radius, F64(balcony.height))
+    Placed { balcony, x: seat.x.round().to_int_clamped(), y: seat.y.round().to_int_clamped() + 33 }
+  }))
+}
 
-  <g class="tag" class.served={is_served} transform="translate({@seat.x} {@seat.y + 33.0})">
-    <rect x="-35" y="-12" width="70" height="24" rx="12"/>
-    <text y="6">"{balcony.height} {balcony.direction.letters}"</text>
+// A balcony's height and direction. It's drawn over the stair, so a hidden balcony isn't forgotten.
+pub view Tag(placed: Placed, is_served: Bool) {
+  <g class="tag" class.served={is_served} transform="translate({placed.x} {placed.y})">
+    <rect x={-tags.width / 2} y={-tags.height / 2} width={tags.width} height={tags.height} rx="12"/>
+    <text y="6">"{placed.balcony.height} {placed.balcony.direction.letters}"</text>
   </g>
 }
 
