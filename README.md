@@ -17,18 +17,6 @@ It's written in Stet, whose pages are experimental, and it has only been tried i
     stet prove          # proves the claims
     stet release        # writes the site to site/dist
 
-## Open questions
-
-- **Should spare steps be judged?** Pip stops at the last balcony, so slices beyond it may be melted
-  or cramped. They only count as ceilings. Making her walk them all would fail some stairs that win.
-- **Should the loosest endless towers be replaced?** Of the first 1,000, seven have 100 solutions or
-  more, and tower 354 has 444. Tightening them would change the puzzle behind their links.
-- **Should part of a damaged save be rescued?** If any of it can't be read, the game starts afresh,
-  and keeps the text under `spiral-stair.unread`. The page itself never writes such a save.
-- **Should saves be sturdier?** They're one value in local storage. A browser that's killed can lose
-  the last minute, and two tabs that save within milliseconds can lose one change. A record for each
-  tower would mostly mend both, but everyone's saves would have to be moved.
-
 ## The rules
 
 Heights, turns and times are whole numbers. A full turn is eight slices, one for each direction.
@@ -43,6 +31,8 @@ Heights, turns and times are whole numbers. A full turn is eight slices, one for
   above the doorstep, and no two are level.
 - **Headroom.** Wherever Pip stands, even on the doorstep, every step overhead has to leave the
   tower's gap below it. That includes steps that she never reaches, and ones that have melted.
+- **Spare steps.** Pip stops at the last balcony. Slices beyond it count only as ceilings, so they
+  may be melted or cramped.
 - **Melting.** A cloud that lasts till 11:48 can be stood on at 11:48, and is gone at 11:49.
 - **Noon.** The last breakfast has to arrive by 11:59.
 - **The first fault.** Pip stops before the first slice that has anything wrong with it. If it has
@@ -52,7 +42,8 @@ Heights, turns and times are whole numbers. A full turn is eight slices, one for
   step that's level with it or goes straight past its height. For a low ceiling it's the one
   overhead, and for melting or noon the one that Pip can't go on to. A stair that runs out has no
   red row. Both pictures mark the balcony that goes without, or else the slice that isn't safe.
-- **Numbers.** A tower's number always gives the same puzzle, since links and saves go by it.
+- **Numbers.** A tower's number keeps its puzzle for good, since links and saves go by it. So the
+  pins in towers/catalog.tests are never rewritten to fit a change.
 
 A verdict or a hint stays until the stair changes or its note is closed. Close puts away only the
 note: the stair, Undo, the clock and the marks stay, and the next climb or hint shows a note again.
@@ -62,6 +53,15 @@ cloud in sight.
 
 Two tabs that have the same tower open show the same stair. A change in one clears the other's Undo.
 While a step is held away from its place, the keys for a climb and a hint do nothing.
+
+## Limits
+
+- **Some endless towers are loose,** and they stay. Of the first 1,000, seven have 100 solutions or
+  more, and tower 354 has 444.
+- **A damaged save starts the game afresh.** If any of it can't be read, none is rescued, and its
+  text is kept under `spiral-stair.unread`. The page itself never writes such a save.
+- **Saves are one value** in local storage, so there are two ways to lose a change. A browser that's
+  killed can lose the last minute, and two tabs that save within milliseconds can lose one change.
 
 ## What's proved
 

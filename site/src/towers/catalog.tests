@@ -1,5 +1,6 @@
 // People share towers by number, and their saved stairs are kept by number, so a number has to go
-// on giving the same puzzle. If one of these fails, so has every link to that tower.
+// on giving the same puzzle. If one of these fails, so has every link to that tower, so
+// mend the code. They're never rewritten to fit a change.
 import codec
 import sha256
 import test_tabs { css, open_tab }
