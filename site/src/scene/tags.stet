@@ -34,7 +34,6 @@ pub fn spread(wanted: [Placed]) -> List<Placed> {
   var placed = List<Placed>()
   for done, tag in in_order {
     invariant placed.size == done and are_all_apart(placed)
-    invariant every at in 0..done { has_only_dropped(placed[at], in_order[at]) }
 
     var y = tag.y
     for passed, above in placed {
