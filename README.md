@@ -54,6 +54,37 @@ cloud in sight.
 Two tabs that have the same tower open show the same stair. A change in one clears the other's Undo.
 While a step is held away from its place, the keys for a climb and a hint do nothing.
 
+## The workshop
+
+"Make a tower" opens the workshop, where you set a puzzle for a friend. It has one draft, which is
+kept in the browser with its stair. The draft begins as a copy of the tower last played, with an
+empty pole, and a button replaces it with a fresh copy. A tower counts as played once it's opened.
+
+| The maker can change | Within these limits |
+|-|-|
+| The name | 1 to 30 characters, not all spaces. It's shown just as typed. A character is a Unicode code point, so a flag counts as two. |
+| The clouds | 1 to 10, each of its own tint, 1 to 4 thick, 1 to 4 wide, and lopsided or not. Each never melts, or lasts till a time from 11:15 to 11:59. |
+| The balconies | 1 to 4, each with a direction and a height from 1 to 40, no two level. Guests are named from the lowest up. |
+| Pip's gap | 2 to 4. |
+| Her start | 11:15 to 11:58. Moving it leaves every melting time as it reads on the clock, even one that's then before she starts. |
+
+- **Changes.** One that's outside the limits isn't made, and the page says why. Undo and Redo cover
+  every change, a fresh copy included. Any change to the puzzle clears a verdict or a hint.
+- **The maker's stair** is built and climbed as on any tower. A changed cloud keeps its place on the
+  pole, a removed one comes off, and one that stops being lopsided loses its flip. A win here marks
+  no tower as solved.
+- **Ways up.** A way is a winning stair that ends on the step that serves the last balcony. Ways
+  differ if their clouds, order or flips do. The workshop counts them up to 20, always for the draft
+  as it now is. With no way up, Hint says so. The count and any hint come within two seconds.
+- **Sharing.** A made tower can be shared or opened if and only if it has a way up. Its address
+  holds the whole tower and nothing of the maker's stair, and gives exactly that puzzle for good.
+- **A shared tower** opens under its name with an empty pole, and plays as any other does. Its stair
+  and solved mark are saved for that address alone. Coming back with no address reopens it, if it
+  was the last played.
+- **A bad address** is one that's cut short, unreadable, outside the limits or has no way up. The
+  page says that it can't open that tower, and shows the last one played. Nothing saved is lost.
+- **Nothing done with one tower,** or with the draft, changes another's stair or solved mark.
+
 ## Limits
 
 - **Some endless towers are loose,** and they stay. Of the first 1,000, seven have 100 solutions or
