@@ -2,8 +2,12 @@
 // on giving the same puzzle. If one of these fails, so has every link to that tower, so
 // mend the code. They're never rewritten to fit a change.
 import codec
+import random
 import sha256
 import test_tabs { css, open_tab }
+import ../rules/stair { Stair, Step }
+import ../rules/tower { Cloud }
+import ../words
 
 // All that the rules look at. A cloud is its thickness by its width, and ~ marks a lopsided one.
 fn written(number: Number) -> List<Text> {
@@ -47,6 +51,30 @@ test "so are the next 200 towers, and 100 more from all over the range" {
   set_time_limit(120s)
   expect fingerprint(List.filled_by(200, index => 13 + index)) == "bda9ce33320854be"
   expect fingerprint(List.filled_by(100, index => 9_973 * (index + 1))) == "92d2f7a6400c9532"
+}
+
+// Of the hints that would do, these are the ones that the first search gave.
+test "the numbered towers give the hints that they always have" {
+  set_time_limit(120s)
+  var rng = random.new(3), said = List<Text>()
+  for number in 1..=40 {
+    tower = level(number).tower
+    for _ in 0..5 {
+      var clouds: List<Cloud> = copy tower.clouds, stair = Stair(tower.clouds)
+      rng.shuffle(edit clouds)
+      for cloud in clouds[..rng.below(clouds.size + 1)] {
+        stair.thread(Step { cloud, is_flipped: cloud.is_lopsided and rng.below(2) == 0 })
+      }
+
+      while solver.hint(tower, stair) is some(hint) and hint != :ready {
+        said.push(words.hint(hint))
+        hint.follow(edit stair)
+      }
+    }
+  }
+
+  expect said.size == 1445
+  expect codec.hex(sha256.sha256(said.join("\n"))[..8]) == "cedbda48fe52f1b8"
 }
 
 test "the browser makes the same tower as the native code does" with test_tabs {
