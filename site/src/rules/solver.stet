@@ -1,6 +1,7 @@
 // Searches for stairs that work, to give hints and to tell how hard a tower is.
 import ./climb
 import ./path
+import ./scout { Scout }
 import ./stair { Stair, Step }
 import ./tower { Cloud, Tower }
 
@@ -89,13 +90,27 @@ pub fn solutions(tower: Tower, stair: Stair, limit: Size) -> List<Stair> {
 
   claim if limit > 0 and works(tower, stair.steps) { result == [stair] }
 
-  var found = List<Stair>()
-  search(tower, stair, limit, edit found)
+  var found = List<Stair>(), lookout = Scout(tower)
+  search(tower, stair, limit, edit found, edit lookout)
   found
 }
 
+// A hint tries many stairs, which share one scout so that no dead end is explored twice.
+fn first_solution(tower: Tower, stair: Stair, edit lookout: Scout) -> Stair? {
+  claim match result {
+    some(solution) => solves(tower, solution, stair)
+    none => every other: Stair { not solves(tower, other, stair) }
+  }
+
+  claim if works(tower, stair.steps) { result == stair }
+
+  var found = List<Stair>()
+  search(tower, stair, 1, edit found, edit lookout)
+  found.pop()
+}
+
 // Adds solutions to `found`. If it has room for one and adds none, there are none.
-fn search(tower: Tower, stair: Stair, limit: Size, edit found: List<Stair>) {
+fn search(tower: Tower, stair: Stair, limit: Size, edit found: List<Stair>, edit lookout: Scout) {
   claim terminates
   decreases stair.clouds.size - stair.steps.size
   claim (old found).size <= found.size <= max(limit, (old found).size)
@@ -107,7 +122,7 @@ fn search(tower: Tower, stair: Stair, limit: Size, edit found: List<Stair>) {
 
   claim if (old found).size < limit and works(tower, stair.steps) { found == old found + [stair] }
 
-  if found.size >= limit { return }
+  if found.size >= limit or lookout.rules_out(tower, stair) { return }
   match climb.judge(tower, path.along(stair.steps)) {
     :delivered(_) => found.push(stair)
     :stopped(_, :too_short(_)) => {
@@ -127,7 +142,7 @@ fn search(tower: Tower, stair: Stair, limit: Size, edit found: List<Stair>) {
 
         // A stair can't have more steps than there are clouds, so the search ends.
         proof pigeonhole(taller.steps, it => it.cloud, taller.clouds)
-        search(tower, taller, limit, edit found)
+        search(tower, taller, limit, edit found, edit lookout)
       }
     }
     // More steps on top can't mend any other fault.
@@ -158,13 +173,14 @@ pub fn hint(tower: Tower, stair: Stair) -> Hint? {
   claim (result == Hint.ready) == works(tower, stair.steps)
   claim if result is some(given) { leads_on(given, tower, stair) }
 
+  var lookout = Scout(tower)
   for kept in reverse 0..stair.steps.size + 1 {
     // No solution leaves more clouds in place than are about to be tried.
     invariant if kept <= stair.steps.size { not can_leave(tower, stair, [], kept) }
 
     var base = stair
     base.keep_lowest(kept)
-    if solutions(tower, base, 1).pop() is some(solution) {
+    if first_solution(tower, base, edit lookout) is some(solution) {
       if stair.steps.get(kept) is some(wrong) { return :take_off(wrong.cloud) }
       next = solution.steps.get(kept) else return :ready
       return :thread(next)
@@ -174,7 +190,9 @@ pub fn hint(tower: Tower, stair: Stair) -> Hint? {
       // No flips from here up are enough by themselves.
       invariant not can_leave(tower, base, base.steps[..below], kept)
 
-      if can_finish_by_flipping(tower, base, below) { return :flip(base.steps[below].cloud) }
+      if can_finish_by_flipping(tower, base, below, edit lookout) {
+        return :flip(base.steps[below].cloud)
+      }
     }
   }
 
@@ -182,7 +200,7 @@ pub fn hint(tower: Tower, stair: Stair) -> Hint? {
 }
 
 // Whether the stair can be finished once this step is flipped, and perhaps some above it too.
-fn can_finish_by_flipping(tower: Tower, stair: Stair, below: Size) -> Bool {
+fn can_finish_by_flipping(tower: Tower, stair: Stair, below: Size, edit lookout: Scout) -> Bool {
   proved require below < stair.steps.size
   claim terminates
   decreases stair.steps.size - below
@@ -194,11 +212,11 @@ fn can_finish_by_flipping(tower: Tower, stair: Stair, below: Size) -> Bool {
   if not cloud.is_lopsided { return false }
   var flipped = stair
   flipped.flip(cloud)
-  if not solutions(tower, flipped, 1).is_empty() { return true }
+  if first_solution(tower, flipped, edit lookout) is not none { return true }
   for above in reverse below + 1..stair.steps.size {
     invariant not can_leave(tower, flipped, flipped.steps[..above], stair.steps.size)
 
-    if can_finish_by_flipping(tower, flipped, above) { return true }
+    if can_finish_by_flipping(tower, flipped, above, edit lookout) { return true }
   }
 
   false
