@@ -1,0 +1,88 @@
+// A tower as its maker sets it. Its times are minutes past eleven, as they read on the clock, so
+// that moving the start moves nothing else.
+import json { Json }
+import ../rules/tower { Balcony, Cloud, Thickness, Tint, Tower, Width, go_up }
+
+pub const longest_name = 30
+pub const most_clouds = 10
+pub const most_balconies = 4
+pub const highest_balcony = 40
+pub const least_gap = 2
+pub const most_gap = 4
+pub const earliest_time = 15
+pub const latest_start = 58
+pub const latest_melting = 59
+const noon = 60
+
+pub type Name = Text where it.char_count() <= longest_name and not it.is_blank()
+pub type Gap = Int where least_gap <= it <= most_gap
+pub type Start = Int where earliest_time <= it <= latest_start
+pub type MeltingTime = Int where earliest_time <= it <= latest_melting
+
+// A cloud with no `lasts_till` never melts.
+pub data Recipe {
+  tint: Tint,
+  thickness: Thickness,
+  width: Width,
+  is_lopsided: Bool = false,
+  lasts_till: MeltingTime? = none,
+}
+
+pub type Recipes = List<Recipe> where 1 <= it.size <= most_clouds and differ_in_tint(it)
+
+pub type Hung = List<Balcony>
+  where 1 <= it.size <= most_balconies
+    and go_up(it)
+    and it.all(balcony => balcony.height <= highest_balcony)
+
+pub data Design { name: Name, clouds: Recipes, balconies: Hung, gap: Gap, start: Start }
+
+Design is Json
+
+fn differ_in_tint(recipes: [Recipe]) -> Bool {
+  claim result == recipes.all_distinct(recipe => recipe.tint)
+
+  for later, recipe in recipes {
+    if recipes[..later].any(earlier => earlier.tint == recipe.tint) { return false }
+  }
+
+  true
+}
+
+pub fn Recipe.cloud(self, start: Start) -> Cloud {
+  Cloud {
+    tint: @tint,
+    thickness: @thickness,
+    width: @width,
+    lasts_until: (@lasts_till else noon) - start,
+    is_lopsided: @is_lopsided,
+  }
+}
+
+pub fn Design.tower(self) -> Tower {
+  claim never panics
+  claim result.balconies == @balconies and result.headroom == @gap and @start + result.noon == 60
+  claim result.clouds.size == @clouds.size and every at, recipe in @clouds {
+    cloud = result.clouds[at]
+    (cloud.tint, cloud.thickness, cloud.width, cloud.is_lopsided)
+        == (recipe.tint, recipe.thickness, recipe.width, recipe.is_lopsided)
+      and @start + cloud.lasts_until == (recipe.lasts_till else 60)
+  }
+
+  clouds = @clouds.map(recipe => recipe.cloud(@start))
+  Tower { clouds, balconies: @balconies, headroom: @gap, noon: noon - @start }
+}
+
+// Every numbered tower is within the limits. A cloud that lasts till noon is one that never melts.
+pub fn Design.copy_of(name: Name, original: Tower) -> Design {
+  start = noon - original.noon
+  clouds = original.clouds.map(cloud => Recipe {
+    tint: cloud.tint,
+    thickness: cloud.thickness,
+    width: cloud.width,
+    is_lopsided: cloud.is_lopsided,
+    lasts_till: if cloud.lasts_until < original.noon { start + cloud.lasts_until } else { none },
+  })
+
+  Design { name, clouds, balconies: original.balconies, gap: original.headroom, start }
+}
