@@ -1,25 +1,6 @@
-import ../towers/catalog { Number }
+import ../towers/catalog
+import ./samples { copy_of_tower, ten_clouds }
 import ./ways
-
-pub fn copy_of_tower(number: Number) -> Design {
-  level = catalog.level(number)
-  Design.copy_of(level.title, level.tower)
-}
-
-// All ten are lopsided, and none melts.
-pub fn ten_clouds(balcony: Balcony, start: Start) -> Design {
-  shapes: List<(Thickness, Width)> = [
-    (2, 1), (3, 1), (4, 1), (2, 2), (3, 2), (4, 2), (2, 3), (3, 3), (4, 3), (4, 4),
-  ]
-  clouds = List.filled_by(10, at => Recipe {
-    tint: Tint.all[at],
-    thickness: shapes[at].0,
-    width: shapes[at].1,
-    is_lopsided: true,
-  })
-
-  Design { name: "Ten", clouds, balconies: [balcony], gap: 2, start }
-}
 
 fn ways_up(design: Design) -> Int { ways.count(design.tower()) }
 
