@@ -20,8 +20,7 @@ view Page() {
     </header>
     <main>
       <div class="brief">
-        <h2>"{game.number}. {game.level.title}"</h2>
-        <p>{game.level.advice}</p>
+        <status.Introduction/>
         <status.Conditions/>
       </div>
       <div class="pictures">
@@ -29,7 +28,7 @@ view Page() {
         <div class="panel plan"><chart.Chart/></div>
       </div>
       <div class="panel workshop">
-        <bench.Bench key={game.number}/>
+        <bench.Bench key={game.id}/>
         <bench.Tools><status.SendButton/></bench.Tools>
       </div>
     </main>

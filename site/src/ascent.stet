@@ -97,6 +97,7 @@ pub fn start_or_skip() {
 fn start() {
   if game.is_mid_move { return }
   reset()
+  game.drop_refusal()
   if motion.is_reduced() { finish() } else { walk() }
 }
 
@@ -108,8 +109,9 @@ fn skip() {
 fn finish() {
   @minutes = F64(@final_minute)
   @phase = :finished
+  game.drop_refusal()
   if @outcome is :delivered(_) {
-    progress.mark_solved(game.number)
+    progress.mark_solved(game.id)
     chimes.won()
   } else {
     chimes.lost()

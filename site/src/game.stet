@@ -2,24 +2,30 @@
 import router
 import extra/undo
 import ./ascent
+import ./made/code
 import ./progress
 import ./rules/path { Span }
 import ./rules/solver { Hint }
 import ./rules/stair { Stair, Step }
 import ./rules/tower { Cloud }
 import ./towers/catalog { Number }
+import ./venue { Venue }
+import ./words { Report }
 
-live in_address = tower_in_address()
+type Request = tower(Venue) | bad_code | nothing
 
-pub var number: Number = @in_address else progress.last_opened()
-pub live level = catalog.level(@number)
+live in_address = read_address()
+
+pub var playing: Venue = if @in_address is :tower(wanted) { wanted } else { last_played() }
+pub live id = @playing.id()
+pub live level = @playing.level()
 pub live tower = @level.tower
 pub var stair = opening_stair()
 
 // The rules take the stair on trust, so it has to be built from the open tower's clouds.
 tested claim @stair.clouds == @tower.clouds
 
-live saved_stair = progress.stair(@number, @tower.clouds)
+live saved_stair = progress.stair(@id, @tower.clouds)
 
 // Each change saves the whole stair, so a tab that had fallen behind would wipe out newer work.
 tested claim if @saved_stair is some(saved) { saved == @stair }
@@ -27,6 +33,9 @@ tested claim if @saved_stair is some(saved) { saved == @stair }
 pub var history = undo.History<Stair>.new()
 
 pub var hint: Hint? = none
+
+// Why something that was asked for can't be done. It's shown in front of any verdict or hint.
+pub var refusal: Report? = none
 
 // The loose cloud that the player is pointing at.
 var considered: Cloud? = none
@@ -54,40 +63,62 @@ pub live sky_height = max(
   (@tower.balconies.map(balcony => balcony.height).max() else 0) + @tower.headroom,
 )
 
-fn tower_in_address() -> Number? {
-  text = try router.query("tower")
-  Number.of(try text.to_int())
+fn read_address() -> Request {
+  if router.query("made") is some(text) {
+    made = code.open(text) else return :bad_code
+    return :tower(:shared(made))
+  }
+
+  number = router.query("tower")?.to_int() else return :nothing
+  :tower(:numbered(Number.of(number) else return :nothing))
+}
+
+fn write_address() {
+  match @id {
+    :numbered(number) => router.replace("?tower={number}")
+    :shared(text) => router.replace("?made={text}")
+  }
+}
+
+fn last_played() -> Venue {
+  if progress.last_shared() is some(text) and code.open(text) is some(made) { return :shared(made) }
+  :numbered(progress.last_number())
 }
 
 // The address always names the open tower, so that it can be shared and Back works.
 task follow_address {
   restart on @in_address
 
-  wanted = @in_address else {
-    router.replace("?tower={@number}")
-    return
+  match @in_address {
+    :tower(wanted) => {
+      if wanted != @playing { open(wanted) }
+      progress.mark_opened(@id)
+    }
+    :bad_code => {
+      open(last_played())
+      @refusal = words.bad_address
+      write_address()
+    }
+    :nothing => write_address()
   }
-
-  if wanted != @number { open(wanted) }
-  progress.mark_opened(wanted)
 }
 
 // Opening the tower again clears Undo, which would otherwise take back the other tab's work.
 task follow_other_tabs {
   restart on @saved_stair
 
-  if @saved_stair is some(saved) and saved != @stair { open(@number) }
+  if @saved_stair is some(saved) and saved != @stair { open(@playing) }
 }
 
-fn open(wanted: Number) {
-  @number = wanted
+fn open(wanted: Venue) {
+  @playing = wanted
   @stair = opening_stair()
   @history.clear()
   start_afresh()
 }
 
 fn opening_stair() -> Stair {
-  if progress.stair(@number, @tower.clouds) is some(saved) { return saved }
+  if progress.stair(@id, @tower.clouds) is some(saved) { return saved }
   var begun = Stair(@tower.clouds)
   for cloud in @tower.clouds[..@level.head_start] { begun.thread(Step { cloud }) }
   begun
@@ -107,13 +138,14 @@ pub fn rebuild(take changed: Stair) {
 }
 
 fn after_change() {
-  progress.save_stair(@number, @stair.steps)
+  progress.save_stair(@id, @stair.steps)
   start_afresh()
 }
 
 // Drops whatever was only true of the stair as it stood.
 fn start_afresh() {
   @hint = none
+  @refusal = none
   @proposal = none
   @considered = none
   ascent.reset()
@@ -145,6 +177,7 @@ pub fn redo() {
 pub fn ask_for_hint() {
   if @is_mid_move { return }
   ascent.reset()
+  @refusal = none
   @hint = solver.hint(@tower, @stair) else panic("the tower can't be solved")
 }
 
@@ -153,6 +186,8 @@ pub fn close_note() {
   @hint = none
   ascent.close_note()
 }
+
+pub fn drop_refusal() { @refusal = none }
 
 pub fn follow_hint() {
   given = @hint else return

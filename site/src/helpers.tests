@@ -1,5 +1,7 @@
 import test_tabs { BrowserTab, css }
 
+pub fn heading(tab: BrowserTab) -> Text { tab.texts(css("h2")).join("") }
+
 // The names on the pole, from the bottom up.
 pub fn on_pole(tab: BrowserTab) -> Text { tab.texts(css(".threaded b")).reversed().join(" ") }
 
@@ -13,6 +15,16 @@ pub fn thread(tab: BrowserTab, names: Str) {
 pub fn climb_at_once(tab: BrowserTab) {
   tab.click("Send Pip up")
   if tab.is_visible("Skip ahead") { tab.click("Skip ahead") }
+}
+
+pub fn follow_hints(tab: BrowserTab) {
+  tab.click("Hint")
+  while tab.is_visible("Do it for me") {
+    tab.click("Do it for me")
+    tab.click("Hint")
+  }
+
+  expect note(tab) == "Hint / This stair will do. Send Pip up!"
 }
 
 // The title and the sentence of the note under the tower.

@@ -5,26 +5,85 @@ import ./rules/stair { Stair, Step }
 import ./rules/tower { Cloud, Tint }
 import ./towers/catalog { Number }
 
+// A shared tower goes by the code in its address.
+pub type Id = numbered(Number) | shared(Text)
+
 data Pick { tint: Tint, is_flipped: Bool }
 
+// `last_shared` is none unless a shared tower was opened after the one that `last_opened` names.
 data Progress {
   last_opened: Number = 1,
   stairs: Map<Int, List<Pick>> = Map(),
   solved: Set<Int> = Set(),
+  last_shared: Text? = none,
+  shared_stairs: Map<Text, List<Pick>> = Map(),
+  shared_solved: Set<Text> = Set(),
 }
 
 Progress is Json
 
+fn Progress.picks(self, id: Id) -> List<Pick>? {
+  match id {
+    :numbered(number) => @stairs.get(number)
+    :shared(code) => @shared_stairs.get(code)
+  }
+}
+
+fn Progress.has_solved(self, id: Id) -> Bool {
+  match id {
+    :numbered(number) => @solved.has(number)
+    :shared(code) => @shared_solved.has(code)
+  }
+}
+
+// Nothing that's done with one tower changes another's stair or solved mark.
+fn Progress.set_picks(edit self, id: Id, picks: List<Pick>) {
+  claim every other: Id {
+    @picks(other) == (if other == id { some(picks) } else { (old self).picks(other) })
+      and @has_solved(other) == (old self).has_solved(other)
+  }
+
+  match id {
+    :numbered(number) => @stairs[number] = picks
+    :shared(code) => @shared_stairs[code] = picks
+  }
+}
+
+fn Progress.solve(edit self, id: Id) {
+  claim every other: Id {
+    @picks(other) == (old self).picks(other)
+      and @has_solved(other) == (other == id or (old self).has_solved(other))
+  }
+
+  match id {
+    :numbered(number) => _ = @solved.add(number)
+    :shared(code) => _ = @shared_solved.add(code)
+  }
+}
+
+fn Progress.open(edit self, id: Id) {
+  claim every other: Id {
+    @picks(other) == (old self).picks(other) and @has_solved(other) == (old self).has_solved(other)
+  }
+
+  match id {
+    :numbered(number) => (@last_opened, @last_shared) = (number, none)
+    :shared(code) => @last_shared = code
+  }
+}
+
 live saved = storage.slot("spiral-stair", Progress {})
 
-pub fn last_opened() -> Number { @saved.value.last_opened }
+pub fn last_number() -> Number { @saved.value.last_opened }
 
-pub fn is_solved(number: Int) -> Bool { @saved.value.solved.has(number) }
+pub fn last_shared() -> Text? { @saved.value.last_shared }
+
+pub fn is_solved(id: Id) -> Bool { @saved.value.has_solved(id) }
 
 // The stair is threaded afresh, so a step that the rules don't allow is left out.
-pub fn stair(number: Number, clouds: [Cloud]) -> Stair? {
+pub fn stair(id: Id, clouds: [Cloud]) -> Stair? {
   var restored = Stair(clouds)
-  for pick in try @saved.value.stairs.get(number) {
+  for pick in try @saved.value.picks(id) {
     cloud = clouds.first_where(it => it.tint == pick.tint) else continue
     restored.thread(Step { cloud, is_flipped: pick.is_flipped })
   }
@@ -32,11 +91,11 @@ pub fn stair(number: Number, clouds: [Cloud]) -> Stair? {
   restored
 }
 
-pub fn save_stair(number: Number, steps: [Step]) {
+pub fn save_stair(id: Id, steps: [Step]) {
   picks = steps.map(step => Pick { tint: step.cloud.tint, is_flipped: step.is_flipped })
-  @saved.change(it => it.stairs[number] = picks)
+  @saved.change(it => it.set_picks(id, picks))
 }
 
-pub fn mark_opened(number: Number) { @saved.change(it => it.last_opened = number) }
+pub fn mark_opened(id: Id) { @saved.change(it => it.open(id)) }
 
-pub fn mark_solved(number: Number) { _ = @saved.change(it => it.solved.add(number)) }
+pub fn mark_solved(id: Id) { @saved.change(it => it.solve(id)) }

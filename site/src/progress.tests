@@ -1,9 +1,7 @@
 import test_tabs { BrowserTab, css, open_blank_tab, open_tab, wait }
-import ./helpers { climb_at_once, loose, note, on_pole, thread }
+import ./helpers { climb_at_once, heading, loose, note, on_pole, thread }
 
 with test_tabs
-
-fn heading(tab: BrowserTab) -> Text { tab.texts(css("h2")).join("") }
 
 test "a solved tower is marked, and leads on to the next" {
   tab = open_tab("/")

@@ -1,3 +1,6 @@
+.name { white-space: pre-wrap; overflow-wrap: anywhere }
+.solved { padding: 0.05rem 0.55rem; border-radius: 1rem; background: var(--gold) }
+
 .conditions { display: flex; flex-wrap: wrap; gap: 0.4rem; margin: 0.55rem 0 0; padding: 0 }
 
 .conditions li {
@@ -36,7 +39,7 @@
 }
 
 .won { --accent-color: var(--good) }
-.hinted { --accent-color: #9a5c08 }
+.hinted, .refused { --accent-color: #9a5c08 }
 .lost { --accent-color: var(--bad) }
 
 .note h3 { margin: 0; color: var(--accent-color); font: 700 1.2rem var(--font-heading) }

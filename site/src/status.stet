@@ -2,8 +2,23 @@
 import icons { Icon }
 import ./ascent
 import ./game
+import ./progress
 import ./towers/catalog { Number }
 import ./words
+
+// A numbered tower's link shows when it's solved, and a shared one has no link.
+pub view Introduction() {
+  if game.playing.number() is some(number) {
+    <h2>"{number}. {game.level.title}"</h2>
+    <p>{game.level.advice}</p>
+  } else {
+    <h2 class="name">{game.level.title}</h2>
+    <p>
+      if progress.is_solved(game.id) { <b class="solved">"Solved"</b> " " }
+      {game.level.advice}
+    </p>
+  }
+}
 
 pub view Conditions() {
   live left = game.tower.noon - ascent.minute
@@ -24,12 +39,18 @@ pub view Conditions() {
 // The tabindex keeps the keyboard's place when a note goes.
 pub view Notice() {
   <div class="notice" role="status" tabindex="-1">
-    if ascent.verdict is some(outcome) and not ascent.is_note_closed {
+    if game.refusal is some(refusal) {
+      <div class="note refused">
+        <h3>{refusal.title}</h3>
+        <p>{refusal.detail}</p>
+        <button class="ghost close" on.click={game.drop_refusal()}>"Close"</button>
+      </div>
+    } else if ascent.verdict is some(outcome) and not ascent.is_note_closed {
       report = words.report(game.tower, game.spots, outcome)
       <div class="note" class.won={outcome is :delivered(_)} class.lost={outcome is :stopped(_, _)}>
         <h3>{report.title}</h3>
         <p>{report.detail}</p>
-        if outcome is :delivered(_) and Number.of(game.number + 1) is some(next) {
+        if outcome is :delivered(_) and next_number() is some(next) {
           <a class="button primary" href="?tower={next}">"Next tower"</a>
         }
         <CloseButton/>
@@ -46,6 +67,8 @@ pub view Notice() {
     }
   </div>
 }
+
+fn next_number() -> Number? { Number.of((try game.playing.number()) + 1) }
 
 view CloseButton() {
   <button class="ghost close" on.click={game.close_note()}>"Close"</button>

@@ -2,24 +2,31 @@
 import icons { Icon }
 import ./game
 import ./progress
-import ./towers/catalog { handmade_count }
+import ./towers/catalog { Number, handmade_count }
+
+live current = game.playing.number()
 
 // The last link stands for all of the endless towers.
-live endless = if game.number > handmade_count { game.number } else { first_unsolved_endless() }
+live endless = if @current is some(number) and number > handmade_count { number } else { first_unsolved_endless() }
+
+fn is_solved(number: Int) -> Bool {
+  Number.of(number) is some(known) and progress.is_solved(:numbered(known))
+}
 
 fn first_unsolved_endless() -> Int {
   var number = handmade_count + 1
-  while progress.is_solved(number) { number += 1 }
+  while is_solved(number) { number += 1 }
   number
 }
 
 pub view TowerLinks() {
   // On a phone the row is wider than the screen.
   task show_current {
-    restart on game.number
+    restart on @current
 
+    number = @current else return
     await next_draw()
-    Window.scroll_into_view("tower-{game.number}")
+    Window.scroll_into_view("tower-{number}")
   }
 
   <nav class="towers" aria-label="Towers">
@@ -29,14 +36,12 @@ pub view TowerLinks() {
 }
 
 view Link(number: Int) {
-  live is_solved = progress.is_solved(number)
-
   <a
     id="tower-{number}"
     href="?tower={number}"
-    class.solved={@is_solved}
-    aria-label="Tower {number}{if @is_solved { ", solved" } else { "" }}"
-    aria-current={if number == game.number { "page" }}
+    class.solved={is_solved(number)}
+    aria-label="Tower {number}{if is_solved(number) { ", solved" } else { "" }}"
+    aria-current={if @current == number { "page" }}
   >
     if number > handmade_count { <Icon name={icons.infinity}/> }
     "{number}"

@@ -18,6 +18,11 @@ pub fn minute_hand(tower: Tower, minute: Int) -> Text {
 
 pub data Report { title: Text, detail: Text }
 
+pub const bad_address = Report {
+  title: "This address doesn't work",
+  detail: "The page can't open that tower, so here's the last one that was played.",
+}
+
 pub fn report(tower: Tower, spots: [Spot], outcome: Outcome) -> Report {
   match outcome {
     :delivered(last) => Report {

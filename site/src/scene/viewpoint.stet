@@ -18,7 +18,7 @@ pub var lens = Camera { facing: home }
 var is_dragging = false
 
 task return_to_the_door {
-  restart on game.number
+  restart on game.id
 
   @lens.facing = home
 }
