@@ -1,5 +1,6 @@
 import test_tabs { BrowserTab, css, open_blank_tab, open_tab }
 import ./helpers { note, thread }
+import ./made/samples { address_of, tallest }
 
 with test_tabs
 
@@ -165,6 +166,17 @@ test "in any window, any tower opens with its advice, its whole chart and a clou
   tab.press("c")
   tab.click("Next tower")
   expect_room_to_play(tab, window)
+}
+
+test "so does the tallest shared tower, with the widest name" {
+  set_time_limit(240s)
+  window = each(phones + windows)
+  tab = open_blank_tab()
+  tab.add_touch_screen()
+  tab.resize(window.0, window.1)
+  tab.visit(address_of(tallest()))
+  expect_room_to_play(tab, window)
+  expect not tab.overflows_horizontally(css("html")) and not tab.overflows_horizontally(css("h2"))
 }
 
 // From the bottom up. A mark flips the step.

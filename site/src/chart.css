@@ -14,6 +14,8 @@ text { text-anchor: middle }
 .slice rect { fill: var(--tint); stroke: var(--tint-edge); stroke-width: 1 }
 .slice text { fill: var(--ink); font-size: 11.5px }
 
+.thin .slice text { font-size: 11.5px }
+
 .gone .slice rect { fill-opacity: 0.15; stroke-dasharray: 4 3 }
 
 .climber > rect { fill: rgb(255 255 255 / 0.55); stroke: white }

@@ -12,7 +12,13 @@ const column_width = 32.0
 const chart_width = column_width * F64(slices)
 const chart_height = 540.0
 
+// A row or a slice that's any lower has no room for its lettering.
+const lettering_height = 21.0
+
 live row_height = chart_height / F64(game.sky_height)
+
+// A tall chart numbers its even rows, and a balcony's odd one on the right, where none is near.
+live is_tall = @row_height < lettering_height
 
 fn left_of(direction: Direction) -> F64 { F64(Int(direction)) * column_width }
 
@@ -22,7 +28,7 @@ pub view Chart() {
   <h3>"Unrolled " <small>"the edges join up"</small></h3>
   <svg
     class="chart"
-    viewBox="-22 -8 {chart_width + 24.0} {chart_height + 34.0}"
+    viewBox="-22 -8 {chart_width + if @is_tall { 46.0 } else { 24.0 }} {chart_height + 34.0}"
     role="img"
     aria-label="The stair and the balconies, by height and direction"
   >
@@ -48,26 +54,39 @@ view Grid() {
   for height in 0..=game.sky_height {
     is_wanted = game.tower.balconies.any(balcony => balcony.height == height)
     <path class="rule" class.wanted={is_wanted} d="M0 {y_of(height)} H{chart_width}"/>
-    <text class="axis" class.wanted={is_wanted} x="-12" y={y_of(height) + 4.0}>"{height}"</text>
+    is_left = not @is_tall or height % 2 == 0
+    if is_left or is_wanted {
+      <text
+        class="axis height"
+        class.wanted={is_wanted}
+        x={if is_left { -12.0 } else { chart_width + 12.0 }}
+        y={y_of(height) + 4.0}
+      >
+        "{height}"
+      </text>
+    }
   }
   <rect class="doorstep" y={chart_height} width={column_width} height="6" rx="2"/>
 }
 
 // Each slice is marked with the minute at which the climber stands on it.
 view Block(span: Span) {
-  <g class="block tint-{span.cloud.tint.name}" class.gone={ascent.is_gone(span.cloud)}>
+  live depth = F64(span.cloud.thickness) * @row_height
+  live is_thin = @depth < lettering_height
+
+  <g
+    class="block tint-{span.cloud.tint.name}"
+    class.thin={@is_thin}
+    class.gone={ascent.is_gone(span.cloud)}
+  >
     for slice in 0..span.cloud.width {
       direction = Direction.at(span.bearing_of(slice))
       minute = span.minute_of(slice)
       <g class="slice" style.translate="{left_of(direction)}px {y_of(span.top)}px">
-        <rect
-          x="0.6"
-          y="0.6"
-          width={column_width - 1.2}
-          height={F64(span.cloud.thickness) * @row_height - 1.2}
-          rx="6"
-        />
-        <text x={column_width / 2.0} y="15">{words.minute_hand(game.tower, minute)}</text>
+        <rect x="0.6" y="0.6" width={column_width - 1.2} height={@depth - 1.2} rx="6"/>
+        <text x={column_width / 2.0} y={if @is_thin { @depth / 2.0 + 4.0 } else { 15.0 }}>
+          {words.minute_hand(game.tower, minute)}
+        </text>
       </g>
     }
   </g>

@@ -1,5 +1,8 @@
 import test_tabs { BrowserTab, css, open_tab }
 import ./helpers { climb_at_once, thread, translation }
+import ./made/design { Design, Recipe }
+import ./made/samples { address_of, tallest }
+import ./rules/tower { Tint }
 
 with test_tabs
 
@@ -79,4 +82,39 @@ test "the preview of the next step follows a flip below it" {
   tab.click("Flip Violet")
   tab.hover("Thread Mint")
   expect drawn_at(tab, ".ghost-step .slice").ends_with(" NW")
+}
+
+// It has four balconies on neighboring rows, above some thick clouds and below the spare ones.
+fn crowded(thick: Int, spare: Int) -> Design {
+  clouds = List.filled_by(thick + 3 + spare, at => Recipe {
+    tint: Tint.all[at],
+    thickness: if thick <= at < thick + 3 { 1 } else { 4 },
+    width: 1,
+  })
+
+  balconies =
+    List.filled_by(4, at => Balcony { height: 4 * thick + at, direction: Direction.at(thick + at) })
+
+  Design { ..tallest(), clouds, balconies }
+}
+
+test "however tall the chart, each balcony's height is printed, and no height is over another" {
+  set_time_limit(240s)
+  made =
+    each(crowded(5, 0), crowded(5, 1), crowded(7, 0), tallest(), Design { ..tallest(), gap: 4 })
+  tab = open_tab(address_of(made))
+  expect tab.texts(css(".height.wanted")) == made.balconies.map(balcony => "{balcony.height}")
+  for (width, height) in [(360, 640), (844, 390), (1280, 800)] {
+    tab.resize(width, height)
+    (chart, printed) = (tab.bounding_box(css(".plan")), tab.bounding_boxes(css(".chart .height")))
+    expect printed.size >= 15
+    for at, label in printed {
+      expect not printed[..at].any(other => other.overlaps(label))
+      expect chart.x <= label.x and label.x + label.width <= chart.x + chart.width
+    }
+  }
+}
+
+test "the tallest numbered tower still has every height printed" {
+  expect open_tab("/?tower=12").texts(css(".height")) == List.filled_by(24, height => "{height}")
 }

@@ -1,10 +1,8 @@
 import test_tabs { BrowserTab, css, open_blank_tab, open_tab }
 import ./helpers { climb_at_once, follow_hints, heading, loose, note, on_pole, thread }
-import ./made/samples { copy_of_tower, tea, tea_name }
+import ./made/samples { address_of, copy_of_tower, tea, tea_name }
 
 with test_tabs
-
-fn address_of(made: Design) -> Text { "/?made={code.written(made)}" }
 
 fn is_shown_as_solved(tab: BrowserTab) -> Bool { tab.is_visible(css(".brief b", text: "Solved")) }
 

@@ -1,6 +1,7 @@
 // The made towers that several tests use.
 import ../rules/tower { Balcony, Thickness, Tint, Width }
 import ../towers/catalog { Number }
+import ./code
 import ./design { Design, Recipe, Start }
 
 pub fn copy_of_tower(number: Number) -> Design {
@@ -22,6 +23,24 @@ pub fn ten_clouds(balcony: Balcony, start: Start) -> Design {
 
   Design { name: "Ten", clouds, balconies: [balcony], gap: 2, start }
 }
+
+// As tall as a tower can be, with a name that's as wide.
+pub fn tallest() -> Design {
+  Design {
+    name: "W".repeat(30),
+    clouds: Tint.all.map(tint => Recipe { tint, thickness: 4, width: 1 }),
+    balconies: [
+      Balcony { height: 4, direction: :south_east },
+      Balcony { height: 8, direction: :east },
+      Balcony { height: 36, direction: :south_east },
+      Balcony { height: 40, direction: :east },
+    ],
+    gap: 2,
+    start: 40,
+  }
+}
+
+pub fn address_of(made: Design) -> Text { "/?made={code.written(made)}" }
 
 pub const tea_name = "Tea & <toast> #2, 100% ☕?"
 
