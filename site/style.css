@@ -50,12 +50,13 @@
 .masthead > button { flex: none }
 .masthead > button[aria-pressed]:not(:hover) { background: none; color: inherit }
 .masthead h1 { margin: 0 auto 0 0; font-size: 1.3rem; font-style: italic }
+.places { display: flex; align-items: center; gap: 0.3rem; min-width: 0 }
 
 .game > main {
   display: grid;
   grid-template:
-    "brief chart workshop" auto
-    "scene chart workshop" minmax(0, 1fr)
+    "brief chart workbench" auto
+    "scene chart workbench" minmax(0, 1fr)
     / minmax(0, 1fr) clamp(15rem, 22vw, 21rem) clamp(23rem, 28vw, 25rem);
   gap: 0 0.75rem;
   width: 100%;
@@ -92,13 +93,14 @@
 .pictures { display: contents }
 .stage { grid-area: scene; position: relative }
 .plan { grid-area: chart }
-.workshop { grid-area: workshop }
+.workbench { grid-area: workbench }
 
 /* On a narrow screen the page scrolls, and the two pictures stay in view above the lists. */
 @media (max-width: 66rem) {
   .game { display: block; height: auto; min-height: 100dvh }
   .masthead { flex-wrap: wrap; gap: 0 0.25rem; padding: 0.4rem 0.75rem }
   .masthead h1 { font-size: 1.15rem }
+  .places { flex: 1 1 0; justify-content: flex-end }
   .game > main { display: flex; flex-direction: column; gap: 0.4rem; padding: 0 }
   .brief { padding: 0 0.75rem }
   .brief h2 { font-size: 1.35rem }
@@ -116,12 +118,17 @@
 
   .plan { padding: 0.25rem; border-radius: 14px }
   .plan h3 { display: none }
-  .workshop { padding: 0.75rem 0.75rem 0; border-radius: 20px 20px 0 0 }
+  .workbench { padding: 0.75rem 0.75rem 0; border-radius: 20px 20px 0 0 }
 
   /* The focus is scrolled clear of the pictures above it, and of the note and the tools below. */
   .bench { --room-above: calc(43svh + 1rem); --room-for-note: 0rem }
   .game:has(.note) .bench { --room-for-note: 7.75rem; margin-bottom: var(--room-for-note) }
   .bench * { scroll-margin-block: var(--room-above) calc(4.5rem + var(--room-for-note)) }
+}
+
+/* The links have a row of their own, unless the window is short. */
+@media (width < 36rem), (width <= 44rem) and (height > 36rem) {
+  .places { order: 1; flex-basis: 100% }
 }
 
 /* On a phone, either way up, this leaves room for a loose cloud on the first screen. */
@@ -130,7 +137,7 @@
   .game > main { gap: 0.25rem }
   .brief h2 { font-size: 1.2rem; line-height: 1.2 }
   .brief p { font-size: 0.82rem; line-height: 1.3 }
-  .workshop { padding-top: 0.5rem }
+  .workbench { padding-top: 0.5rem }
 }
 
 /* A short screen has no room for the pictures above the lists, so they stay in view beside them. */
@@ -141,7 +148,7 @@
 
   .game > main {
     display: grid;
-    grid-template: "pictures brief" auto "pictures workshop" 1fr / minmax(0, 1fr) 22.5rem;
+    grid-template: "pictures brief" auto "pictures workbench" 1fr / minmax(0, 1fr) 22.5rem;
   }
 
   .pictures {

@@ -8,13 +8,14 @@ import ./scene/scene
 import ./sky { Sky }
 import ./status
 import ./tower_links { TowerLinks }
+import ./workshop { WorkshopLink }
 
 view Page() {
   <div class="game light" on.keydown={help.press(event)}>
     <Sky/>
     <header class="masthead">
       <h1>"Spiral Stair of Clouds"</h1>
-      <TowerLinks/>
+      <div class="places"><TowerLinks/><WorkshopLink/></div>
       <SoundSwitch/>
       <Help/>
     </header>
@@ -27,9 +28,13 @@ view Page() {
         <div class="stage"><scene.Scene/><status.Notice/></div>
         <div class="panel plan"><chart.Chart/></div>
       </div>
-      <div class="panel workshop">
+      <div class="panel workbench">
         <bench.Bench key={game.id}/>
-        <bench.Tools><status.SendButton/></bench.Tools>
+        if game.draft is not none { <workshop.CopyButton/> }
+        <bench.Tools>
+          view above() { if game.draft is not none { <workshop.WaysUp/> } }
+          <status.SendButton/>
+        </bench.Tools>
       </div>
     </main>
     <tooltips.Tooltips/>

@@ -111,7 +111,7 @@ fn finish() {
   @phase = :finished
   game.drop_refusal()
   if @outcome is :delivered(_) {
-    progress.mark_solved(game.id)
+    if game.id is some(id) { progress.mark_solved(id) }
     chimes.won()
   } else {
     chimes.lost()

@@ -70,7 +70,7 @@ section { position: relative; outline: none }
   pointer-events: none;
 }
 
-.tools { display: flex }
+.tools { display: flex; flex-wrap: wrap }
 .tools .ghost:not(.icon) { padding-inline: 0.6rem }
 
 @media (max-width: 66rem) {

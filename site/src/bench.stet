@@ -39,7 +39,7 @@ pub view Bench() {
   tested claim game.shown == (@planned_stair else game.stair)
 
   task preview_move {
-    restart on @planned_stair, game.stair
+    restart on @planned_stair, game.stair, game.playing
 
     game.propose(@planned_stair)
   }
@@ -151,8 +151,9 @@ view Shape(cloud: Cloud) {
   </svg>
 }
 
-pub view Tools(children: view()) {
+pub view Tools(above: view(), children: view()) {
   <div class="tools">
+    above()
     <button
       class="icon ghost"
       aria-label="Undo"

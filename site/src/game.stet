@@ -3,6 +3,7 @@ import router
 import extra/undo
 import ./ascent
 import ./made/code
+import ./made/design { Design }
 import ./progress
 import ./rules/path { Span }
 import ./rules/solver { Hint }
@@ -12,12 +13,21 @@ import ./towers/catalog { Number }
 import ./venue { Venue }
 import ./words { Report }
 
-type Request = tower(Venue) | bad_code | nothing
+type Request = tower(Venue) | workshop | bad_code | nothing
+
+// What Undo brings back, and what two tabs share. Only in the workshop can the puzzle change.
+data Setup { venue: Venue, stair: Stair }
 
 live in_address = read_address()
 
-pub var playing: Venue = if @in_address is :tower(wanted) { wanted } else { last_played() }
+pub var playing: Venue = match @in_address {
+  :tower(wanted) => wanted
+  :workshop => kept_draft()
+  :bad_code | :nothing => last_played()
+}
+
 pub live id = @playing.id()
+pub live draft: Design? = if @playing is :workshop(made) { made } else { none }
 pub live level = @playing.level()
 pub live tower = @level.tower
 pub var stair = opening_stair()
@@ -25,12 +35,13 @@ pub var stair = opening_stair()
 // The rules take the stair on trust, so it has to be built from the open tower's clouds.
 tested claim @stair.clouds == @tower.clouds
 
-live saved_stair = progress.stair(@id, @tower.clouds)
+live setup = Setup { venue: @playing, stair: @stair }
+live saved_setup = read_saved_setup()
 
 // Each change saves the whole stair, so a tab that had fallen behind would wipe out newer work.
-tested claim if @saved_stair is some(saved) { saved == @stair }
+tested claim if @saved_setup is some(saved) { saved == @setup }
 
-pub var history = undo.History<Stair>.new()
+pub var history = undo.History<Setup>.new()
 
 pub var hint: Hint? = none
 
@@ -69,20 +80,35 @@ fn read_address() -> Request {
     return :tower(:shared(made))
   }
 
+  if router.query("workshop") is not none { return :workshop }
   number = router.query("tower")?.to_int() else return :nothing
   :tower(:numbered(Number.of(number) else return :nothing))
 }
 
 fn write_address() {
   match @id {
-    :numbered(number) => router.replace("?tower={number}")
-    :shared(text) => router.replace("?made={text}")
+    some(:numbered(number)) => router.replace("?tower={number}")
+    some(:shared(text)) => router.replace("?made={text}")
+    none => router.replace("?workshop")
   }
 }
 
 fn last_played() -> Venue {
   if progress.last_shared() is some(text) and code.open(text) is some(made) { return :shared(made) }
   :numbered(progress.last_number())
+}
+
+fn kept_draft() -> Venue {
+  :workshop(if progress.draft() is some((made, _)) { made } else { last_played().design() })
+}
+
+fn read_saved_setup() -> Setup? {
+  if @id is some(known) {
+    return Setup { venue: @playing, stair: try progress.stair(known, @tower.clouds) }
+  }
+
+  (made, built) = try progress.draft()
+  Setup { venue: :workshop(made), stair: built }
 }
 
 // The address always names the open tower, so that it can be shared and Back works.
@@ -92,7 +118,13 @@ task follow_address {
   match @in_address {
     :tower(wanted) => {
       if wanted != @playing { open(wanted) }
-      progress.mark_opened(@id)
+      mark_played()
+    }
+    :workshop => {
+      // The tower that's being left is the one to copy, whatever another tab has opened since.
+      mark_played()
+      open(kept_draft())
+      if progress.draft() is none { save() }
     }
     :bad_code => {
       open(last_played())
@@ -105,9 +137,13 @@ task follow_address {
 
 // Opening the tower again clears Undo, which would otherwise take back the other tab's work.
 task follow_other_tabs {
-  restart on @saved_stair
+  restart on @saved_setup
 
-  if @saved_stair is some(saved) and saved != @stair { open(@playing) }
+  if @saved_setup is some(saved) and saved != @setup { open(saved.venue) }
+}
+
+fn mark_played() {
+  if @id is some(known) { progress.mark_opened(known) }
 }
 
 fn open(wanted: Venue) {
@@ -118,7 +154,7 @@ fn open(wanted: Venue) {
 }
 
 fn opening_stair() -> Stair {
-  if progress.stair(@id, @tower.clouds) is some(saved) { return saved }
+  if read_saved_setup() is some(saved) { return saved.stair }
   var begun = Stair(@tower.clouds)
   for cloud in @tower.clouds[..@level.head_start] { begun.thread(Step { cloud }) }
   begun
@@ -130,16 +166,29 @@ fn change(make_change: fn(edit Stair)) {
   rebuild(changed)
 }
 
-pub fn rebuild(take changed: Stair) {
-  if changed == @stair { return }
-  @history.record(@stair)
-  @stair = changed
-  after_change()
+pub fn rebuild(take changed: Stair) { move_on(Setup { venue: @playing, stair: changed }) }
+
+pub fn copy_last_played() {
+  made = last_played().design()
+  move_on(Setup { venue: :workshop(made), stair: Stair(made.tower().clouds) })
 }
 
-fn after_change() {
-  progress.save_stair(@id, @stair.steps)
+fn move_on(take changed: Setup) {
+  if changed == @setup { return }
+  @history.record(@setup)
+  adopt(changed)
+}
+
+fn adopt(take changed: Setup) {
+  if changed.venue != @playing { @playing = changed.venue }
+  @stair = changed.stair
+  save()
   start_afresh()
+}
+
+fn save() {
+  if @id is some(known) { progress.save_stair(known, @stair.steps) }
+  if @draft is some(made) { progress.save_draft(made, @stair.steps) }
 }
 
 // Drops whatever was only true of the stair as it stood.
@@ -167,18 +216,21 @@ pub fn flip(cloud: Cloud) { change(it => it.flip(cloud)) }
 pub fn clear() { change(it => it.keep_lowest(0)) }
 
 pub fn undo() {
-  if @history.undo(edit @stair) { after_change() }
+  var earlier = @setup
+  if @history.undo(edit earlier) { adopt(earlier) }
 }
 
 pub fn redo() {
-  if @history.redo(edit @stair) { after_change() }
+  var later = @setup
+  if @history.redo(edit later) { adopt(later) }
 }
 
 pub fn ask_for_hint() {
   if @is_mid_move { return }
   ascent.reset()
-  @refusal = none
-  @hint = solver.hint(@tower, @stair) else panic("the tower can't be solved")
+  @hint = solver.hint(@tower, @stair)
+  if @hint is none and @draft is none { panic("the tower can't be solved") }
+  @refusal = if @hint is none { words.no_hint } else { none }
 }
 
 // A hint that's behind a verdict goes too, or holding a step would bring it back.

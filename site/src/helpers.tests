@@ -27,6 +27,8 @@ pub fn follow_hints(tab: BrowserTab) {
   expect note(tab) == "Hint / This stair will do. Send Pip up!"
 }
 
+pub fn ways_up(tab: BrowserTab) -> Text { tab.texts(css(".ways p")).join("") }
+
 // The title and the sentence of the note under the tower.
 pub fn note(tab: BrowserTab) -> Text { tab.texts(css(".note h3, .note p")).join(" / ") }
 

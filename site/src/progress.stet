@@ -1,6 +1,7 @@
 // What the browser remembers between visits.
 import json { Json }
 import storage
+import ./made/design { Design }
 import ./rules/stair { Stair, Step }
 import ./rules/tower { Cloud, Tint }
 import ./towers/catalog { Number }
@@ -80,22 +81,44 @@ pub fn last_shared() -> Text? { @saved.value.last_shared }
 
 pub fn is_solved(id: Id) -> Bool { @saved.value.has_solved(id) }
 
-// The stair is threaded afresh, so a step that the rules don't allow is left out.
-pub fn stair(id: Id, clouds: [Cloud]) -> Stair? {
-  var restored = Stair(clouds)
-  for pick in try @saved.value.picks(id) {
-    cloud = clouds.first_where(it => it.tint == pick.tint) else continue
-    restored.thread(Step { cloud, is_flipped: pick.is_flipped })
-  }
-
-  restored
-}
+pub fn stair(id: Id, clouds: [Cloud]) -> Stair? { restore(try @saved.value.picks(id), clouds) }
 
 pub fn save_stair(id: Id, steps: [Step]) {
-  picks = steps.map(step => Pick { tint: step.cloud.tint, is_flipped: step.is_flipped })
+  picks = picks_of(steps)
   @saved.change(it => it.set_picks(id, picks))
 }
 
 pub fn mark_opened(id: Id) { @saved.change(it => it.open(id)) }
 
 pub fn mark_solved(id: Id) { @saved.change(it => it.solve(id)) }
+
+data Draft { design: Design, picks: List<Pick> }
+
+Draft is Json
+
+// The draft is saved apart, so that if either it or the progress is damaged, the other is kept.
+live saved_draft = storage.slot<Draft?>("spiral-stair-draft", none)
+
+pub fn draft() -> (Design, Stair)? {
+  Draft { design: made, picks } = try @saved_draft.value
+  (made, restore(picks, made.tower().clouds))
+}
+
+pub fn save_draft(made: Design, steps: [Step]) {
+  @saved_draft.set(Draft { design: made, picks: picks_of(steps) })
+}
+
+fn picks_of(steps: [Step]) -> List<Pick> {
+  steps.map(step => Pick { tint: step.cloud.tint, is_flipped: step.is_flipped })
+}
+
+// The stair is threaded afresh, so a step that the rules don't allow is left out.
+fn restore(picks: [Pick], clouds: [Cloud]) -> Stair {
+  var restored = Stair(clouds)
+  for pick in picks {
+    cloud = clouds.first_where(it => it.tint == pick.tint) else continue
+    restored.thread(Step { cloud, is_flipped: pick.is_flipped })
+  }
+
+  restored
+}

@@ -14,7 +14,7 @@ pub view Introduction() {
   } else {
     <h2 class="name">{game.level.title}</h2>
     <p>
-      if progress.is_solved(game.id) { <b class="solved">"Solved"</b> " " }
+      if game.id is some(id) and progress.is_solved(id) { <b class="solved">"Solved"</b> " " }
       {game.level.advice}
     </p>
   }

@@ -29,8 +29,3 @@ a {
 a:hover { background: white }
 a.solved { background: var(--gold) }
 a[aria-current] { box-shadow: 0 0 0 2.5px var(--ink) }
-
-/* A short window keeps its masthead to one row. */
-@media (width < 36rem), (width <= 44rem) and (height > 36rem) {
-  .towers { order: 1; width: 100% }
-}

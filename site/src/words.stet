@@ -1,5 +1,6 @@
 // Puts the rules' numbers and verdicts into words.
 import ./guests
+import ./made/ways
 import ./rules/climb { Outcome }
 import ./rules/path { Spot }
 import ./rules/solver { Hint }
@@ -21,6 +22,17 @@ pub data Report { title: Text, detail: Text }
 pub const bad_address = Report {
   title: "This address doesn't work",
   detail: "The page can't open that tower, so here's the last one that was played.",
+}
+
+pub const no_hint = Report {
+  title: "Hint",
+  detail: "There's no way up this tower, however the clouds are threaded.",
+}
+
+pub fn ways_up(count: Size) -> Text {
+  if count == 0 { return "No way up" }
+  if count > ways.most_counted { return "More than {ways.most_counted} ways up" }
+  "{count.with_noun("way", "ways")} up"
 }
 
 pub fn report(tower: Tower, spots: [Spot], outcome: Outcome) -> Report {

@@ -79,3 +79,8 @@ test "any stair's verdict can be put into words" (index: u8, picks: List<(u8, Bo
   // No gap, height or time is ever negative.
   expect not detail.contains(" -") and not detail.contains(":-")
 }
+
+test "ways up are counted to 20" {
+  expect [0, 1, 2, 20, 21].map(count => ways_up(count))
+    == ["No way up", "1 way up", "2 ways up", "20 ways up", "More than 20 ways up"]
+}

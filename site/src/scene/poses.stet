@@ -13,7 +13,7 @@ pub fn at_rest(span: Span) -> Pose {
 // The poses when this share of the move has been made. A new step spins down from the pole's tip.
 pub fn between(before: [Pose], after: [Pose], pole_tip: F64, share: F64) -> List<Pose> {
   after.map(to => {
-    from = before.first_where(pose => pose.cloud == to.cloud)
+    from = before.first_where(pose => pose.cloud.tint == to.cloud.tint)
       else Pose { cloud: to.cloud, base: pole_tip, middle: to.middle + 1.5 }
     Pose { ..to, base: mix(from.base, to.base, share), middle: mix(from.middle, to.middle, share) }
   })

@@ -1,0 +1,73 @@
+import test_tabs { BrowserTab, css, open_tab }
+import ./helpers { climb_at_once, heading, loose, note, on_pole, thread, ways_up }
+import ./made/samples { address_of, tea }
+
+with test_tabs
+
+const copy_button = "Copy the tower last played"
+
+fn balconies(tab: BrowserTab) -> Text { tab.texts(css(".orders b")).reversed().join(" ") }
+
+test "the draft begins as a copy of the tower last played, and then stays until it's replaced" {
+  tab = open_tab("/")
+  tab.click("Make a tower")
+  expect heading(tab) == "The workshop" and tab.address() == "/?workshop"
+  expect on_pole(tab) == "" and ways_up(tab) == "18 ways up" and tab.is_disabled("Undo")
+  tab.click("Tower 6")
+  tab.click("Make a tower")
+  expect ways_up(tab) == "18 ways up"
+  thread(tab, "Sky Rose")
+  tab.reload()
+  expect on_pole(tab) == "Sky Rose" and loose(tab) == "Apricot Butter Violet"
+
+  tab.click(copy_button)
+  expect on_pole(tab) == "" and ways_up(tab) == "1 way up"
+  tab.click("Undo")
+  expect on_pole(tab) == "Sky Rose" and ways_up(tab) == "18 ways up"
+  tab.click("Redo")
+  expect on_pole(tab) == "" and ways_up(open_tab("/?workshop")) == "1 way up"
+
+  // The workshop isn't a tower that's played.
+  expect heading(open_tab("/")) == "6. Overslept"
+}
+
+test "an endless or a shared tower can be copied too" {
+  tab = open_tab(address_of(tea()))
+  thread(tab, "Mint")
+  tab.click("Make a tower")
+  expect on_pole(tab) == "" and ways_up(tab) == "8 ways up"
+  tab.visit("/?tower=354")
+  tab.visit("/?workshop")
+  tab.click(copy_button)
+  expect ways_up(tab) == "More than 20 ways up" and balconies(tab) == "Cat Rabbit Bear"
+}
+
+test "the tower that's copied is the one that this tab left, or one that's been opened since" {
+  tab = open_tab("/?tower=6")
+  other = open_tab("/?tower=2")
+  tab.click("Make a tower")
+  expect loose(tab) == "Rose Apricot Butter Mint Sky Violet"
+  other.click("Tower 1")
+  tab.click(copy_button)
+  expect ways_up(tab) == "18 ways up"
+}
+
+test "a win in the workshop solves no tower, and leaves the original's stair alone" {
+  tab = open_tab("/")
+  tab.click("Make a tower")
+  before = tab.stored(:local, "spiral-stair")
+  thread(tab, "Rose Apricot Butter Violet Sky")
+  climb_at_once(tab)
+  expect note(tab).starts_with("Breakfast is served!") and not tab.is_visible("Next tower")
+  expect tab.count(css(".solved")) == 0 and tab.stored(:local, "spiral-stair") == before
+  tab.back()
+  expect on_pole(tab) == "Rose Apricot Butter" and note(tab) == "" and tab.is_disabled("Undo")
+}
+
+test "a damaged draft starts afresh, and takes no progress with it" {
+  tab = open_tab("/?tower=6")
+  thread(tab, "Mint")
+  tab.store(:local, "spiral-stair-draft", `{"design": {"gap": 9`)
+  tab.visit("/?workshop")
+  expect ways_up(tab) == "1 way up" and on_pole(open_tab("/")) == "Mint"
+}
