@@ -121,9 +121,14 @@
   .workbench { padding: 0.75rem 0.75rem 0; border-radius: 20px 20px 0 0 }
 
   /* The focus is scrolled clear of the pictures above it, and of the note and the tools below. */
-  .bench { --room-above: calc(43svh + 1rem); --room-for-note: 0rem }
-  .game:has(.note) .bench { --room-for-note: 7.75rem; margin-bottom: var(--room-for-note) }
-  .bench * { scroll-margin-block: var(--room-above) calc(4.5rem + var(--room-for-note)) }
+  .game { --room-above: calc(43svh + 1rem); --room-for-ways: 0rem; --room-for-note: 0rem }
+  .game:has(.ways) { --room-for-ways: 2.75rem }
+  .game:has(.note) { --room-for-note: 7.75rem }
+  .game:has(.note) :is(.bench, .editor) { margin-bottom: var(--room-for-note) }
+
+  :is(.bench, .editor, .sides) * {
+    scroll-margin-block: var(--room-above) calc(4.5rem + var(--room-for-ways) + var(--room-for-note));
+  }
 }
 
 /* The links have a row of their own, unless the window is short. */
@@ -159,5 +164,5 @@
       / minmax(0, 1fr) min(45svh, 65%);
   }
 
-  .bench { --room-above: 0.5rem }
+  .game { --room-above: 0.5rem }
 }

@@ -29,10 +29,15 @@ view Page() {
         <div class="panel plan"><chart.Chart/></div>
       </div>
       <div class="panel workbench">
-        <bench.Bench key={game.id}/>
-        if game.draft is not none { <workshop.CopyButton/> }
+        if game.draft is some(made) {
+          <workshop.Desk made={made}/>
+        } else {
+          <bench.Bench key={game.id}/>
+        }
         <bench.Tools>
-          view above() { if game.draft is not none { <workshop.WaysUp/> } }
+          view above() {
+            if game.draft is not none { <workshop.WaysUp/> }
+          }
           <status.SendButton/>
         </bench.Tools>
       </div>

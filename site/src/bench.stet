@@ -139,7 +139,7 @@ view Facts(cloud: Cloud, children: view()) {
 }
 
 // The cloud unrolled, with a square for each slice and each unit of thickness.
-view Shape(cloud: Cloud) {
+pub view Shape(cloud: Cloud) {
   <svg
     class="shape"
     viewBox="{F64(cloud.width) / 2.0 - 2.1} {F64(cloud.thickness) / 2.0 - 2.1} 4.2 4.2"

@@ -2,6 +2,7 @@
 import router
 import extra/undo
 import ./ascent
+import ./made/changes { Change }
 import ./made/code
 import ./made/design { Design }
 import ./progress
@@ -167,6 +168,17 @@ fn change(make_change: fn(edit Stair)) {
 }
 
 pub fn rebuild(take changed: Stair) { move_on(Setup { venue: @playing, stair: changed }) }
+
+pub fn redesign(asked: Change) {
+  before = @draft else panic("only the draft can be changed")
+  made = changes.apply(asked, before) catch reason {
+    @refusal = words.refusal(reason, @tower)
+    return
+  }
+
+  carried = changes.carry_over(asked, @stair, made.tower().clouds)
+  move_on(Setup { venue: :workshop(made), stair: carried })
+}
 
 pub fn copy_last_played() {
   made = last_played().design()

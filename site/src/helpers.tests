@@ -1,4 +1,4 @@
-import test_tabs { BrowserTab, css }
+import test_tabs { BrowserTab, css, open_tab }
 
 pub fn heading(tab: BrowserTab) -> Text { tab.texts(css("h2")).join("") }
 
@@ -25,6 +25,12 @@ pub fn follow_hints(tab: BrowserTab) {
   }
 
   expect note(tab) == "Hint / This stair will do. Send Pip up!"
+}
+
+pub fn open_copy_of(number: Int) -> BrowserTab {
+  tab = open_tab("/?tower={number}")
+  tab.click("Make a tower")
+  tab
 }
 
 pub fn ways_up(tab: BrowserTab) -> Text { tab.texts(css(".ways p")).join("") }

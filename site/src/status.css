@@ -61,7 +61,7 @@
 @media (max-width: 66rem) {
   .conditions { gap: 0.25rem; margin-top: 0.3rem }
   .conditions li { gap: 0.25rem; padding: 0.15rem 0.55rem 0.15rem 0.4rem; font-size: 0.78rem }
-  .notice { position: fixed; inset: auto 0.6rem 4.4rem }
+  .notice { position: fixed; inset: auto 0.6rem calc(4.4rem + var(--room-for-ways)) }
   .note { grid-template: "title close" "detail action" / minmax(0, 1fr) auto; padding-block: 0.3rem 0.6rem }
 }
 

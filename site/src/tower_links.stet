@@ -7,7 +7,11 @@ import ./towers/catalog { Number, handmade_count }
 live current = game.playing.number()
 
 // The last link stands for all of the endless towers.
-live endless = if @current is some(number) and number > handmade_count { number } else { first_unsolved_endless() }
+live endless = if @current is some(number) and number > handmade_count {
+  number
+} else {
+  first_unsolved_endless()
+}
 
 fn is_solved(number: Int) -> Bool {
   Number.of(number) is some(known) and progress.is_solved(:numbered(known))

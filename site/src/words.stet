@@ -1,5 +1,7 @@
 // Puts the rules' numbers and verdicts into words.
 import ./guests
+import ./made/changes { Refusal }
+import ./made/design
 import ./made/ways
 import ./rules/climb { Outcome }
 import ./rules/path { Spot }
@@ -17,6 +19,8 @@ pub fn minute_hand(tower: Tower, minute: Int) -> Text {
   ":{(minute - tower.noon).floor_mod(60).zero_pad(2)}"
 }
 
+pub fn past_eleven(minutes: Int) -> Text { "11:{minutes}" }
+
 pub data Report { title: Text, detail: Text }
 
 pub const bad_address = Report {
@@ -27,6 +31,23 @@ pub const bad_address = Report {
 pub const no_hint = Report {
   title: "Hint",
   detail: "There's no way up this tower, however the clouds are threaded.",
+}
+
+pub fn refusal(reason: Refusal, tower: Tower) -> Report {
+  detail: Text = match reason {
+    :bad_name => "A name has 1 to {design.longest_name} characters, and can't be all spaces."
+    :too_many_clouds => "A tower has at most {design.most_clouds} clouds."
+    :last_cloud => "A tower needs at least one cloud."
+    :tint_taken(tint) => "Another cloud is {tint.label}, and each needs its own tint."
+    :too_many_balconies => "A tower has at most {design.most_balconies} balconies."
+    :last_balcony => "A tower needs at least one balcony."
+    :too_high => "No balcony can be higher than {design.highest_balcony}."
+    :level_with(balcony) =>
+      "{guests.living_on(tower, balcony).label} is at height {balcony.height}, "
+        + "and no two balconies can be level."
+  }
+
+  Report { title: "That change wasn't made", detail }
 }
 
 pub fn ways_up(count: Size) -> Text {

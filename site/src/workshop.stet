@@ -1,6 +1,10 @@
 // What the page adds to a tower while it's the maker's draft.
 import icons { Icon }
+import widgets/tabs
+import ./bench { Bench }
+import ./editor { Editor }
 import ./game
+import ./made/design { Design }
 import ./made/ways
 import ./words
 
@@ -11,8 +15,38 @@ pub view WorkshopLink() {
   </a>
 }
 
-pub view CopyButton() {
-  <button on.click={game.copy_last_played()}>"Copy the tower last played"</button>
+table Side | label: Str {
+  puzzle   | "Puzzle"
+  stair    | "Stair"
+}
+
+pub view Desk(made: Design) {
+  var side = Side.puzzle
+
+  // A step that's being held goes back when its list does.
+  fn turn_to(chosen: Side) {
+    if chosen != @side { game.propose(none) }
+    @side = chosen
+  }
+
+  <div class="sides">
+    <tabs.Tabs
+      id="desk"
+      aria-label="Workshop"
+      items={Side.all}
+      selected={@side}
+      on.select={turn_to(value)}
+    >
+      view label(tab) { {tab.label} }
+    </tabs.Tabs>
+    <button class="small" on.click={game.copy_last_played()}>"Copy the tower last played"</button>
+  </div>
+  <tabs.Panel id="desk" class="desk">
+    match @side {
+      :puzzle => <Editor made={made}/>
+      :stair => <Bench/>
+    }
+  </tabs.Panel>
 }
 
 // The count is worked out from the tower as it's drawn, so it can't be out of date.

@@ -11,13 +11,16 @@ fn balconies(tab: BrowserTab) -> Text { tab.texts(css(".orders b")).reversed().j
 test "the draft begins as a copy of the tower last played, and then stays until it's replaced" {
   tab = open_tab("/")
   tab.click("Make a tower")
+  tab.click("Stair")
   expect heading(tab) == "The workshop" and tab.address() == "/?workshop"
   expect on_pole(tab) == "" and ways_up(tab) == "18 ways up" and tab.is_disabled("Undo")
   tab.click("Tower 6")
   tab.click("Make a tower")
   expect ways_up(tab) == "18 ways up"
+  tab.click("Stair")
   thread(tab, "Sky Rose")
   tab.reload()
+  tab.click("Stair")
   expect on_pole(tab) == "Sky Rose" and loose(tab) == "Apricot Butter Violet"
 
   tab.click(copy_button)
@@ -35,6 +38,7 @@ test "an endless or a shared tower can be copied too" {
   tab = open_tab(address_of(tea()))
   thread(tab, "Mint")
   tab.click("Make a tower")
+  tab.click("Stair")
   expect on_pole(tab) == "" and ways_up(tab) == "8 ways up"
   tab.visit("/?tower=354")
   tab.visit("/?workshop")
@@ -46,6 +50,7 @@ test "the tower that's copied is the one that this tab left, or one that's been 
   tab = open_tab("/?tower=6")
   other = open_tab("/?tower=2")
   tab.click("Make a tower")
+  tab.click("Stair")
   expect loose(tab) == "Rose Apricot Butter Mint Sky Violet"
   other.click("Tower 1")
   tab.click(copy_button)
@@ -55,6 +60,7 @@ test "the tower that's copied is the one that this tab left, or one that's been 
 test "a win in the workshop solves no tower, and leaves the original's stair alone" {
   tab = open_tab("/")
   tab.click("Make a tower")
+  tab.click("Stair")
   before = tab.stored(:local, "spiral-stair")
   thread(tab, "Rose Apricot Butter Violet Sky")
   climb_at_once(tab)

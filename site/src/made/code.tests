@@ -1,4 +1,3 @@
-import random
 import ./samples { copy_of_tower, tea }
 
 // These two were worked out apart from this program. If either fails, so has every address that

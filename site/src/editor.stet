@@ -1,0 +1,165 @@
+// The fields that set the draft's puzzle. Each shows the draft, so it goes back if it's refused.
+import icons { Icon }
+import ./ascent
+import ./bench { Shape }
+import ./game
+import ./guests { Face }
+import ./made/changes
+import ./made/design { Design, Recipe }
+import ./rules/tower { Balcony, Direction, Tint }
+import ./words
+
+pub view Editor(made: Design) {
+  <div class="editor">
+    <section class="settings">
+      <label class="name">
+        "Name"
+        <input
+          autocomplete="off"
+          value={Text(made.name)}
+          on.change={game.redesign(:rename(value))}
+        />
+      </label>
+      <label>
+        "Pip's gap"
+        <select value={made.gap} on.change={game.redesign(:set_gap(value))}>
+          for gap in design.least_gap..=design.most_gap { <option value={gap}>"{gap}"</option> }
+        </select>
+      </label>
+      <label>
+        "Pip's start"
+        <select value={made.start} on.change={game.redesign(:set_start(value))}>
+          for start in design.earliest_time..=design.latest_start {
+            <option value={start}>{words.past_eleven(start)}</option>
+          }
+        </select>
+      </label>
+    </section>
+    <Balconies made={made}/>
+    <section tabindex="-1">
+      <h3>"Clouds"</h3>
+      <ul aria-label="Clouds">
+        for at, recipe in made.clouds key at { <CloudRow made={made} recipe={recipe}/> }
+      </ul>
+      <button on.click={game.redesign(:add_cloud)}><Icon name={icons.plus}/>"Add a cloud"</button>
+    </section>
+  </div>
+}
+
+view Balconies(made: Design) {
+  // A balcony that's moved past another takes its row along, and so keeps the focus.
+  var row_keys = List.filled_by(design.most_balconies, at => at)
+
+  fn move(at: Size, to: Balcony) {
+    game.redesign(:move_balcony(made.balconies[at], to))
+    now_at = game.tower.balconies.find(to) else return
+    if game.refusal is none { @row_keys.insert(now_at, @row_keys.remove(at)) }
+  }
+
+  <section tabindex="-1">
+    <h3>"Balconies " <small>"from the lowest up"</small></h3>
+    <ul aria-label="Balconies to change">
+      for at, balcony in made.balconies key @row_keys[at] {
+        <BalconyRow balcony={balcony} guest={guests.Guest.all[at]} on.move={move(at, value)}/>
+      }
+    </ul>
+    <button
+      on.click={game.redesign(:add_balcony(changes.place_for_balcony(made, game.stair.steps)))}
+    >
+      <Icon name={icons.plus}/>
+      "Add a balcony"
+    </button>
+  </section>
+}
+
+view BalconyRow(balcony: Balcony, guest: guests.Guest, on.move: Balcony) {
+  <li class="balcony">
+    <svg viewBox="-13 -17 26 27" aria-hidden="true"><Face guest={guest} is_happy={true}/></svg>
+    <b>{guest.label}</b>
+    <small>"height"</small>
+    <select
+      aria-label="{guest.label}'s height"
+      value={balcony.height}
+      on.change={on.move(Balcony { ..balcony, height: value })}
+    >
+      for height in 1..=design.highest_balcony { <option value={height}>"{height}"</option> }
+    </select>
+    <select
+      aria-label="{guest.label}'s direction"
+      value={balcony.direction}
+      on.change={on.move(Balcony { ..balcony, direction: value })}
+    >
+      for direction in Direction.all {
+        <option value={direction.name}>{direction.letters}</option>
+      }
+    </select>
+    <RemoveButton name={guest.label} on.remove={game.redesign(:remove_balcony(balcony))}/>
+  </li>
+}
+
+view CloudRow(made: Design, recipe: Recipe) {
+  live name = recipe.tint.label
+  live tints = Tint.all.filter(tint => tint == recipe.tint or changes.free_tints(made).has(tint))
+
+  fn set(to: Recipe) { game.redesign(:set_cloud(recipe.tint, to)) }
+
+  <li class="recipe tint-{recipe.tint.name}" class.blamed={ascent.culprit?.tint == recipe.tint}>
+    <div>
+      <Shape cloud={recipe.cloud(made.start)}/>
+      <select
+        aria-label="{@name}'s tint"
+        value={recipe.tint}
+        on.change={set(Recipe { ..recipe, tint: value })}
+      >
+        for tint in @tints key tint { <option value={tint.name}>{tint.label}</option> }
+      </select>
+      <label>
+        <input
+          type="checkbox"
+          aria-label="{@name} is lopsided"
+          checked={recipe.is_lopsided}
+          on.change={set(Recipe { ..recipe, is_lopsided: checked })}
+        />
+        "lopsided"
+      </label>
+      <RemoveButton name={@name} on.remove={game.redesign(:remove_cloud(recipe.tint))}/>
+    </div>
+    <div>
+      <select
+        aria-label="{@name}'s thickness"
+        value={recipe.thickness}
+        on.change={set(Recipe { ..recipe, thickness: value })}
+      >
+        for thickness in 1..=4 { <option value={thickness}>"{thickness} thick"</option> }
+      </select>
+      <select
+        aria-label="{@name}'s width"
+        value={recipe.width}
+        on.change={set(Recipe { ..recipe, width: value })}
+      >
+        for width in 1..=4 { <option value={width}>"{width} wide"</option> }
+      </select>
+      <select
+        aria-label="{@name}'s melting time"
+        value={recipe.lasts_till}
+        on.change={set(Recipe { ..recipe, lasts_till: value })}
+      >
+        <option value="">"never melts"</option>
+        for time in design.earliest_time..=design.latest_melting {
+          <option value={time}>"till {words.past_eleven(time)}"</option>
+        }
+      </select>
+    </div>
+  </li>
+}
+
+view RemoveButton(name: Str, on.remove) {
+  <button
+    class="icon small ghost remove"
+    aria-label="Remove {name}"
+    data-tip="Remove"
+    on.click={on.remove()}
+  >
+    <Icon name={icons.trash_2}/>
+  </button>
+}

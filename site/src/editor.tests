@@ -1,0 +1,190 @@
+import test_tabs { BrowserTab, css, open_tab }
+import ./helpers { climb_at_once, note, on_pole, open_copy_of, thread, ways_up }
+
+with test_tabs
+
+fn balconies(tab: BrowserTab) -> List<Text> { tab.texts(css(".orders li")).reversed() }
+
+fn ways_with(tab: BrowserTab, field: Str, choice: Str) -> Text {
+  tab.type(field, choice)
+  ways_up(tab)
+}
+
+fn rename(tab: BrowserTab, name: Str) {
+  tab.type("Name", name)
+  tab.press("enter")
+}
+
+fn expect_refused(tab: BrowserTab, why: Str) {
+  expect note(tab) == "That change wasn't made / {why}"
+  tab.click("Close")
+  expect note(tab) == ""
+}
+
+test "the gap and the balconies can be changed, and the original is left as it was" {
+  tab = open_copy_of(1)
+  expect ways_with(tab, "Pip's gap", "3") == "12 ways up" and tab.is_visible("Pip needs a gap of 3")
+  expect ways_with(tab, "Pip's gap", "4") == "8 ways up"
+  for _ in 0..2 { tab.click("Undo") }
+  expect ways_up(tab) == "18 ways up" and tab.value("Pip's gap") == "2"
+
+  tab.type("Rabbit's height", "4")
+  expect_refused(tab, "Cat is at height 4, and no two balconies can be level.")
+  expect tab.value("Rabbit's height") == "7" and tab.is_disabled("Undo") and tab.is_enabled("Redo")
+  tab.click("Remove Cat")
+  for _ in 0..2 {
+    expect balconies(tab) == ["Cat height 7, SE"] and ways_up(tab) == "More than 20 ways up"
+    expect tab.value("Cat's height") == "7" and tab.value("Name") == "First Light"
+    tab.reload()
+  }
+
+  tab.click("Tower 1")
+  expect on_pole(tab) == "Rose Apricot Butter"
+  expect balconies(tab) == ["Cat height 4, W lined up", "Rabbit height 7, SE"]
+}
+
+test "a start that's too late leaves no way up, and Hint says so" {
+  tab = open_copy_of(6)
+  expect tab.texts(css(".clock b")) == ["11:52"] and ways_up(tab) == "1 way up"
+  expect ways_with(tab, "Pip's start", "11:53") == "No way up"
+  tab.click("Hint")
+  expect note(tab) == "Hint / There's no way up this tower, however the clouds are threaded."
+  expect ways_with(tab, "Pip's start", "11:50") == "8 ways up" and note(tab) == ""
+  expect ways_with(tab, "Pip's start", "11:15") == "8 ways up"
+  tab.click("Stair")
+  expect tab.count(css(".loose .cloud")) == 6 and tab.count(css(".melts")) == 0
+}
+
+test "moving the start leaves the melting times as they read" {
+  tab = open_copy_of(3)
+  expect tab.texts(css(".clock b")) == ["11:42"]
+  expect ways_with(tab, "Pip's start", "11:38") == "18 ways up"
+  expect ways_with(tab, "Pip's start", "11:35") == "More than 20 ways up"
+  expect ways_with(tab, "Pip's start", "11:40") == "6 ways up"
+  tab.click("Stair")
+  expect tab.texts(css(".melts")) == ["till 11:54", "till 11:48"]
+
+  tab.click("Puzzle")
+  tab.type("Rose's melting time", "never melts")
+  tab.type("Sky's melting time", "till 11:15")
+  tab.type("Violet's melting time", "till 11:59")
+  tab.click("Stair")
+  expect tab.texts(css(".melts")) == ["till 11:48", "till 11:15", "till 11:59"]
+  thread(tab, "Sky")
+  climb_at_once(tab)
+  expect note(tab) == "Sky has melted / It lasts till 11:15, but Pip needs it at 11:41."
+}
+
+test "a cloud that stops being lopsided loses its flip, and one Undo brings both back" {
+  tab = open_copy_of(4)
+  tab.click("Stair")
+  thread(tab, "Rose Sky Violet Butter")
+  tab.click("Flip Rose")
+  climb_at_once(tab)
+  expect note(tab).contains("The last plate arrived at 11:55") and tab.count(css(".solved")) == 0
+
+  tab.click("Puzzle")
+  tab.click("Rose is lopsided")
+  expect note(tab) == "" and ways_up(tab) == "No way up"
+  climb_at_once(tab)
+  expect note(tab).starts_with("Cat's balcony is missed")
+  expect tab.value(css(".blamed [aria-label$=tint]")) == "violet"
+  tab.click("Stair")
+  expect on_pole(tab) == "Rose Sky Violet Butter" and tab.texts(css(".culprit b")) == ["Violet"]
+  expect tab.texts(css(".threaded .tint-butter .place")) == ["10 W at 11:55"]
+
+  tab.click("Undo")
+  expect tab.attribute("Flip Rose", "aria-pressed") == "true" and ways_up(tab) == "1 way up"
+}
+
+test "both pictures follow a cloud that's changed or removed while it's on the pole" {
+  tab = open_copy_of(2)
+  tab.set_reduced_motion(true)
+  tab.click("Stair")
+  thread(tab, "Butter Rose Violet")
+  tab.click("Hint")
+  tab.click("Puzzle")
+  tab.type("Rose's width", "4 wide")
+  expect note(tab) == ""
+  tab.type("Rose's thickness", "3 thick")
+  tab.type("Rose's tint", "Mint")
+  tab.click("Remove Butter")
+  expect tab.count(css(".chart .tint-mint .slice")) == 4 and tab.count(css(".chart .slice")) == 5
+  expect tab.count(css(".tower .tint-mint .layer")) == 12 and tab.count(css(".cloud-slice")) == 5
+
+  tab.click("Add a balcony")
+  expect balconies(tab)[0] == "Cat height 5, NW lined up" and tab.count(css(".terrace")) == 3
+  tab.click("Stair")
+  expect tab.texts(css(".threaded b, .threaded .place"))
+    == ["Violet", "5 NW at 11:51", "Mint", "3 N at 11:50"]
+}
+
+test "a change that's outside the limits isn't made, and the page says why" {
+  tab = open_copy_of(12)
+  tab.click("Add a cloud")
+  expect_refused(tab, "A tower has at most 10 clouds.")
+  tab.click("Add a balcony")
+  expect_refused(tab, "A tower has at most 4 balconies.")
+  for name in ["", "   ", "W".repeat(31)] {
+    rename(tab, name)
+    expect_refused(tab, "A name has 1 to 30 characters, and can't be all spaces.")
+    expect tab.value("Name") == "High Noon"
+  }
+
+  expect tab.is_disabled("Undo")
+  for _ in 0..4 { tab.click("Remove Cat") }
+  expect_refused(tab, "A tower needs at least one balcony.")
+  for tint in Tint.all { tab.click("Remove {tint.label}") }
+  expect_refused(tab, "A tower needs at least one cloud.")
+  expect tab.count(css(".recipe")) == 1 and balconies(tab) == ["Cat height 20, NE"]
+}
+
+test "a name is kept just as it's typed, and can be undone" {
+  tab = open_copy_of(1)
+  rename(tab, "  two  spaces ")
+  expect open_tab("/?workshop").value("Name") == "  two  spaces "
+  tab.click("Undo")
+  expect tab.value("Name") == "First Light"
+}
+
+test "a balcony that's moved past another by the keys keeps the focus, and changes its guest" {
+  tab = open_copy_of(1)
+  tab.focus("Cat's height")
+  tab.type("Cat's height", "9")
+  expect balconies(tab) == ["Cat height 7, SE", "Rabbit height 9, W"]
+  expect tab.is_focused("Rabbit's height") and tab.value("Rabbit's height") == "9"
+  tab.type("Rabbit's height", "2")
+  expect tab.is_focused("Cat's height") and tab.value("Cat's height") == "2"
+  tab.press("ctrl+z")
+  expect balconies(tab) == ["Cat height 7, SE", "Rabbit height 9, W"]
+}
+
+test "a step that's being held can't outlast its list or its cloud" {
+  tab = open_copy_of(1)
+  tab.click("Add a cloud")
+  tab.click("Stair")
+  thread(tab, "Rose Sky")
+  tab.press_in("Move Rose", "space")
+  tab.press("up")
+  tab.click("Puzzle")
+  tab.click("Hint")
+  expect note(tab).starts_with("Hint")
+
+  tab.click("Stair")
+  tab.press_in("Move Lime", "space")
+  tab.press("right")
+  other = open_tab("/?workshop")
+  other.type("Pip's gap", "3")
+  other.click("Remove Lime")
+  tab.press("escape")
+  expect on_pole(tab) == "Rose Sky" and tab.count(css(".cloud")) == 5
+}
+
+test "two tabs have the same draft, and a change in one clears the other's Undo" {
+  (first, second) = (open_copy_of(1), open_tab("/?workshop"))
+  first.type("Pip's gap", "3")
+  expect ways_up(second) == "12 ways up" and first.is_enabled("Undo")
+  second.click("Remove Sky")
+  expect first.count(css(".recipe")) == 4 and first.value("Pip's gap") == "3"
+  expect first.is_disabled("Undo") and ways_up(first) == ways_up(second)
+}
