@@ -36,7 +36,7 @@ view Page() {
         }
         <bench.Tools>
           view above() {
-            if game.draft is not none { <workshop.WaysUp/> }
+            if game.draft is some(made) { <workshop.WaysUp made={made}/> }
           }
           <status.SendButton/>
         </bench.Tools>

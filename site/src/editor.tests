@@ -1,5 +1,5 @@
 import test_tabs { BrowserTab, css, open_tab }
-import ./helpers { climb_at_once, note, on_pole, open_copy_of, thread, ways_up }
+import ./helpers { climb_at_once, note, on_pole, open_copy_of, rename, thread, ways_up }
 
 with test_tabs
 
@@ -8,11 +8,6 @@ fn balconies(tab: BrowserTab) -> List<Text> { tab.texts(css(".orders li")).rever
 fn ways_with(tab: BrowserTab, field: Str, choice: Str) -> Text {
   tab.type(field, choice)
   ways_up(tab)
-}
-
-fn rename(tab: BrowserTab, name: Str) {
-  tab.type("Name", name)
-  tab.press("enter")
 }
 
 fn expect_refused(tab: BrowserTab, why: Str) {

@@ -33,7 +33,12 @@ pub fn open_copy_of(number: Int) -> BrowserTab {
   tab
 }
 
-pub fn ways_up(tab: BrowserTab) -> Text { tab.texts(css(".ways p")).join("") }
+pub fn rename(tab: BrowserTab, name: Str) {
+  tab.type("Name", name)
+  tab.press("enter")
+}
+
+pub fn ways_up(tab: BrowserTab) -> Text { tab.texts(css(".ways > p")).join("") }
 
 // The title and the sentence of the note under the tower.
 pub fn note(tab: BrowserTab) -> Text { tab.texts(css(".note h3, .note p")).join(" / ") }

@@ -6,6 +6,7 @@ import ./editor { Editor }
 import ./game
 import ./made/design { Design }
 import ./made/ways
+import ./share { ShareButton }
 import ./words
 
 pub view WorkshopLink() {
@@ -50,10 +51,11 @@ pub view Desk(made: Design) {
 }
 
 // The count is worked out from the tower as it's drawn, so it can't be out of date.
-pub view WaysUp() {
+pub view WaysUp(made: Design) {
   live count = ways.count(game.tower)
 
   <div class="ways" class.blocked={@count == 0}>
     <p role="status">{words.ways_up(@count)}</p>
+    <ShareButton made={made} has_way_up={@count > 0}/>
   </div>
 }

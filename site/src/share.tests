@@ -1,0 +1,141 @@
+import test_tabs { BrowserTab, css, open_blank_tab, open_tab, role, wait }
+import ./helpers {
+  climb_at_once, follow_hints, heading, note, on_pole, open_copy_of, rename, thread, ways_up,
+}
+import ./made/samples { address_of, tallest, tea, tea_name, ten_clouds }
+import ./rules/tower { Balcony }
+
+with test_tabs
+
+// The address that's showing, from its path on.
+fn shown_address(tab: BrowserTab) -> Text {
+  whole = tab.value("Address")
+  expect whole.starts_with("http")
+  "/?{whole.cut_text("/?").1 else panic("{whole} has no query")}"
+}
+
+fn shared_address(tab: BrowserTab) -> Text {
+  tab.click("Share")
+  address = shown_address(tab)
+  tab.click("Done")
+  address
+}
+
+test "an address holds the puzzle, and nothing of the maker's stair or later changes" {
+  tab = open_copy_of(6)
+  tab.type("Pip's start", "11:50")
+  rename(tab, tea_name)
+  address = shared_address(tab)
+  expect address == address_of(tea())
+  tab.click("Stair")
+  thread(tab, "Butter Mint Violet Sky Rose")
+  tab.click("Flip Violet")
+  expect shared_address(tab) == address
+
+  // A win with the very same puzzle isn't a win on the shared tower.
+  climb_at_once(tab)
+  expect note(tab).starts_with("Breakfast is served!")
+  tab.click("Puzzle")
+  tab.type("Pip's start", "11:51")
+  expect shared_address(tab) != address
+  for opened in [open_tab(address), open_tab(address, browser: "friend")] {
+    expect heading(opened) == tea_name and opened.texts(css(".clock b")) == ["11:50"]
+    expect on_pole(opened) == "" and opened.count(css(".solved")) == 0
+  }
+}
+
+test "a draft can be shared only while it has a way up" {
+  tab = open_copy_of(6)
+  expect tab.is_enabled("Share")
+  tab.type("Pip's start", "11:53")
+  expect tab.is_disabled("Share")
+  tab.click("Undo")
+  expect tab.is_enabled("Share")
+}
+
+test "the address can be copied by the keys, and stays put while another tab changes the draft" {
+  tab = open_copy_of(6)
+  tab.press_in("Share", "enter")
+  address = tab.value("Address")
+  open_tab("/?workshop").type("Pip's start", "11:53")
+  tab.press("enter")
+  expect tab.copied() == address and tab.is_visible("Copied.")
+  tab.press("escape")
+  expect not tab.is_visible(role(:dialog, "Share this tower")) and tab.is_disabled("Share")
+}
+
+// Turns a copy of the first tower into one with these ten clouds, in the order of their tints.
+fn make_clouds(tab: BrowserTab, made: Design, press: fn(Str)) {
+  for name in ["Sky", "Violet"] { press("Remove {name}") }
+  for _ in 0..7 { press("Add a cloud") }
+  for recipe in made.clouds {
+    name = recipe.tint.label
+    tab.type("{name}'s thickness", "{recipe.thickness} thick")
+    tab.type("{name}'s width", "{recipe.width} wide")
+    if recipe.is_lopsided { press("{name} is lopsided") }
+  }
+}
+
+test "ten lopsided clouds are counted and shared, and their hints lead to a win" {
+  set_time_limit(240s)
+  made = ten_clouds(Balcony { height: 31, direction: :south_east }, 40)
+  tab = open_copy_of(1)
+  tab.set_reduced_motion(true)
+  rename(tab, made.name)
+  make_clouds(tab, made, control => tab.click(control))
+  tab.type("Pip's start", "11:40")
+  tab.click("Remove Rabbit")
+  tab.type("Cat's height", "31")
+  tab.type("Cat's direction", "S")
+  expect ways_up(tab) == "No way up"
+  tab.type("Cat's direction", "SE")
+  expect ways_up(tab) == "More than 20 ways up"
+  address = shared_address(tab)
+  expect address == address_of(made)
+  tab.type("Pip's start", "11:41")
+  expect ways_up(tab) == "No way up"
+
+  tab.visit(address)
+  follow_hints(tab)
+  climb_at_once(tab)
+  expect note(tab).starts_with("Breakfast is served!")
+}
+
+// With no time between them, two taps in one place would be taken for a double tap.
+fn tap(tab: BrowserTab, control: Str) {
+  tab.tap(control)
+  wait(1s)
+}
+
+// A page test picks from a list with `type`, where a phone would show its own picker.
+test "a finger can make and share the tallest tower on a small phone" {
+  set_time_limit(240s)
+  tab = open_blank_tab()
+  tab.add_touch_screen()
+  tab.resize(360, 640)
+  tab.set_reduced_motion(true)
+  tab.visit("/")
+  tab.tap("Make a tower")
+  tab.tap("Name")
+  tab.type("Name", "W".repeat(30))
+  make_clouds(tab, tallest(), control => tap(tab, control))
+  tab.type("Pip's start", "11:40")
+  for _ in 0..2 { tap(tab, "Add a balcony") }
+  for (guest, height, direction) in [
+    ("Owl", 40, "E"), ("Bear", 36, "SE"), ("Rabbit", 8, "E"), ("Cat", 4, "SE"),
+  ] {
+    tab.type("{guest}'s height", "{height}")
+    tab.type("{guest}'s direction", direction)
+  }
+
+  expect ways_up(tab) == "More than 20 ways up" and not tab.overflows_horizontally(css("html"))
+  tab.tap("Share")
+  expect shown_address(tab) == address_of(tallest())
+  for part in tab.bounding_boxes(css(".share, .share :is(h2, textarea, button)")) {
+    expect 0.0 <= part.x and part.x + part.width <= 360.0
+    expect 0.0 <= part.y and part.y + part.height <= 640.0
+  }
+
+  tab.tap("Copy the address")
+  expect tab.copied() == tab.value("Address")
+}
