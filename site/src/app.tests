@@ -42,7 +42,7 @@ fn fullest_tower_in(window: (Int, Int)) -> BrowserTab {
 }
 
 fn expect_focus_in_sight(tab: BrowserTab, window: (Int, Int)) {
-  focused = tab.bounding_box(css(".bench :focus"))
+  focused = tab.bounding_box(css(":is(.bench, .editor) :focus"))
   expect 0.0 <= focused.y and focused.y + focused.height <= F64(window.1)
   expect not tab.bounding_boxes(css(".stage, .plan, .note, .tools")).any(it => it.overlaps(focused))
 }
@@ -69,6 +69,30 @@ test "in any window, the focus stays in sight all through the lists" {
       expect_focus_in_sight(tab, window)
     }
   }
+}
+
+test "in any window, the workshop fits, and the focus stays in sight all through its fields" {
+  set_time_limit(240s)
+  window = each(phones + windows)
+  tab = open_blank_tab()
+  tab.add_touch_screen()
+  tab.resize(window.0, window.1)
+  tab.set_reduced_motion(true)
+  tab.visit("/?workshop")
+  expect not tab.overflows_horizontally(css("html"))
+    and not tab.overflows_horizontally(css(".editor"))
+  for has_note in [false, true] {
+    if has_note { tab.tap("Hint") }
+    tab.focus("Pip's gap")
+    for key in ["tab", "shift+tab"] {
+      for _ in 0..20 {
+        tab.press(key)
+        expect_focus_in_sight(tab, window)
+      }
+    }
+  }
+
+  expect not tab.bounding_box(css(".note")).overlaps(tab.bounding_box(css(".tools")))
 }
 
 test "in any window, the chart can be read, and the verdict doesn't hide the place that it names" {
@@ -231,4 +255,14 @@ test "no run of clicks and keys breaks the page" {
   tab = open_tab("/?tower=9")
   tab.set_frame_rate(4)
   tab.run_random_steps(150)
+}
+
+test "no run of clicks and keys breaks the workshop" {
+  set_time_limit(240s)
+  tab = open_tab("/?tower=4")
+  tab.set_frame_rate(4)
+  for _ in 0..8 {
+    tab.visit("/?workshop")
+    tab.run_random_steps(20)
+  }
 }

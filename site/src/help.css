@@ -2,6 +2,8 @@
 
 h2 { font: 700 1.5rem var(--font-heading); outline: none }
 
+h3 { font: 700 1.15rem var(--font-heading) }
+
 .rules { display: grid; grid-template-columns: auto 1fr; gap: 0.5rem 1rem }
 .rules dt { color: var(--primary-text); font-weight: 700 }
 .rules dd { margin: 0 }

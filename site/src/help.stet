@@ -56,6 +56,29 @@ pub view Help() {
           "first step, the one below has to be one slice wide, and thick enough to leave headroom."
         </dd>
       </dl>
+      <h3>"Making a tower"</h3>
+      <dl class="rules">
+        <dt>"The draft"</dt>
+        <dd>
+          "“Make a tower” opens the workshop, with a draft that begins as a copy of the tower you "
+          "last played. It's kept in this browser, and Undo takes back any change."
+        </dd>
+        <dt>"Changing it"</dt>
+        <dd>
+          "Under Puzzle, set its name, up to ten clouds and four balconies, and Pip's gap and "
+          "start. Under Stair, build and climb as on any tower. A new balcony hangs on your stair."
+        </dd>
+        <dt>"Ways up"</dt>
+        <dd>
+          "The workshop counts the winning stairs that have no step to spare. The fewer there "
+          "are, the harder the tower."
+        </dd>
+        <dt>"Sharing"</dt>
+        <dd>
+          "Once there's a way up, Share gives you an address to send to a friend. It holds the "
+          "whole tower and nothing of your stair, and later changes don't alter it."
+        </dd>
+      </dl>
       <shortcuts.Sheet commands={@commands}/>
       <footer>
         <button class="primary" on.click={@is_open = false}>"Back to the tower"</button>

@@ -82,7 +82,7 @@ fn with_balcony(made: Design, others: [Balcony], added: Balcony) -> Design {
   Design { ..made, balconies: others[..below] + [added] + others[below..] }
 }
 
-// A new balcony goes where the highest step that hasn't got one ends, or else as low as it can.
+// A new balcony goes where the highest step that hasn't got one ends, or else above the others.
 pub fn place_for_balcony(made: Design, steps: [Step]) -> Balcony {
   for span in path.spans(steps).reversed() {
     if is_free(made, span.top) {
@@ -90,8 +90,8 @@ pub fn place_for_balcony(made: Design, steps: [Step]) -> Balcony {
     }
   }
 
-  var height = 1
-  while not is_free(made, height) { height += 1 }
+  var height = made.balconies[made.balconies.size - 1].height
+  while not is_free(made, height) { height = height % design.highest_balcony + 1 }
   Balcony { height, direction: :south_east }
 }
 

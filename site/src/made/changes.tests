@@ -70,5 +70,6 @@ test "a new balcony hangs on the highest step that hasn't got one" {
   fourth = copy_of_tower(4)
   expect place_for_balcony(fourth, built().steps) == at(8, :north)
   expect place_for_balcony(apply(:add_balcony(at(8, :east)), fourth), built().steps) == at(5, :west)
-  expect place_for_balcony(apply(:add_balcony(at(1, :east)), fourth), []) == at(2, :south_east)
+  expect place_for_balcony(fourth, []) == at(11, :south_east)
+  expect place_for_balcony(apply(:add_balcony(at(40, :east)), fourth), []) == at(1, :south_east)
 }
