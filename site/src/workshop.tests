@@ -1,6 +1,7 @@
-import test_tabs { BrowserTab, css, open_tab }
-import ./helpers { climb_at_once, heading, loose, note, on_pole, thread, ways_up }
-import ./made/samples { address_of, tea }
+import json
+import test_tabs { BrowserTab, css, open_blank_tab, open_tab }
+import ./helpers { climb_at_once, follow_hints, heading, loose, note, on_pole, thread, ways_up }
+import ./made/samples { address_of, hardest, tea }
 
 with test_tabs
 
@@ -76,4 +77,25 @@ test "a damaged draft starts afresh, and takes no progress with it" {
   tab.store(:local, "spiral-stair-draft", `{"design": {"gap": 9`)
   tab.visit("/?workshop")
   expect ways_up(tab) == "1 way up" and on_pole(open_tab("/")) == "Mint"
+}
+
+// A test's clock doesn't count work. To time these steps, run `stet profile` on this test.
+test "the hardest tower that's known gets its count and its hints" {
+  set_time_limit(120s)
+  tab = open_blank_tab()
+  tab.set_reduced_motion(true)
+  picks = hardest().clouds.map(it => `{"tint": "` + it.tint.name + `", "is_flipped": false}`)
+  draft = `{"design": ` + json.encode(hardest()) + `, "picks": [` + picks.join(",") + `]}`
+  tab.store(:local, "spiral-stair-draft", draft)
+  tab.visit("/?workshop")
+  expect ways_up(tab) == "No way up"
+  tab.type("Pip's start", "11:16")
+  expect ways_up(tab) == "No way up"
+  tab.click("Hint")
+  expect note(tab).starts_with("Hint / There's no way up")
+  tab.type("Cat's height", "21")
+  expect ways_up(tab) == "More than 20 ways up"
+  follow_hints(tab)
+  climb_at_once(tab)
+  expect note(tab).starts_with("Breakfast is served!")
 }

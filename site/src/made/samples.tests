@@ -9,19 +9,27 @@ pub fn copy_of_tower(number: Number) -> Design {
   Design.copy_of(level.title, level.tower)
 }
 
-// All ten are lopsided, and none melts.
 pub fn ten_clouds(balcony: Balcony, start: Start) -> Design {
   shapes: List<(Thickness, Width)> = [
     (2, 1), (3, 1), (4, 1), (2, 2), (3, 2), (4, 2), (2, 3), (3, 3), (4, 3), (4, 4),
   ]
-  clouds = List.filled_by(10, at => Recipe {
+  Design { name: "Ten", clouds: all_lopsided(shapes), balconies: [balcony], gap: 2, start }
+}
+
+// No clouds were found that have more ways for a stair to end, and they have to be tried in full.
+pub fn hardest() -> Design {
+  shapes: List<(Thickness, Width)> = [(4, 1), (4, 1), (4, 1), (1, 1), (1, 1), (2, 1), (1, 2), (1, 2), (2, 2), (1, 3)]
+  balconies = [Balcony { height: 40, direction: :south }]
+  Design { name: "Hardest", clouds: all_lopsided(shapes), balconies, gap: 4, start: 15 }
+}
+
+fn all_lopsided(shapes: [(Thickness, Width)]) -> List<Recipe> {
+  List.filled_by(shapes.size, at => Recipe {
     tint: Tint.all[at],
     thickness: shapes[at].0,
     width: shapes[at].1,
     is_lopsided: true,
   })
-
-  Design { name: "Ten", clouds, balconies: [balcony], gap: 2, start }
 }
 
 // As tall as a tower can be, with a name that's as wide.

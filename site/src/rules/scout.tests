@@ -1,8 +1,9 @@
 import random { Rng }
+import ../made/samples
 import ./climb
 import ./path
 import ./solver
-import ./tower { Balcony, Direction, Thickness, Tint, Width }
+import ./tower { Balcony, Direction, Tint }
 
 // Its balconies stand beside a stair, which may still melt, be late or be cramped. Narrow clouds
 // make room for flips, and thin ones for low ceilings.
@@ -58,33 +59,18 @@ test "the scout rules out just the stairs that trying everything does" {
   expect 60 <= solvable <= 240
 }
 
-fn all_lopsided(shapes: [(Thickness, Width)], balcony: Balcony, headroom: Int, noon: Int) -> Tower {
-  clouds = List.filled_by(shapes.size, index => Cloud {
-    tint: Tint.all[index],
-    thickness: shapes[index].0,
-    width: shapes[index].1,
-    lasts_until: noon,
-    is_lopsided: true,
-  })
-
-  Tower { clouds, balconies: [balcony], headroom, noon }
-}
-
-// A search over the clouds' shapes found none with more ways for a stair to end.
-test "the hardest tower that's known has a few ends to try, and not billions of stairs" {
-  shapes: List<(Thickness, Width)> = [
-    (4, 1), (4, 1), (4, 1), (1, 1), (1, 1), (2, 1), (1, 2), (1, 2), (2, 2), (1, 3),
-  ]
-  tower = all_lopsided(shapes, Balcony { height: 40, direction: :south }, 4, 45)
+test "the hardest tower that's known has some thousands of ends to try, and not billions of stairs" {
+  tower = samples.hardest().tower()
   var lookout = Scout(tower)
   expect lookout.rules_out(tower, Stair(tower.clouds))
   expect lookout.dead_ends.size == 140_395
 }
 
 test "ten clouds that could go in any order and be flipped anywhere still get an answer" {
-  shapes: List<(Thickness, Width)> = List.filled(10, (4, 1))
+  clouds =
+    Tint.all.map(tint => Cloud { tint, thickness: 4, width: 1, lasts_until: 45, is_lopsided: true })
   for (direction, ways) in [(Direction.east, 21), (Direction.south_east, 0)] {
-    tower = all_lopsided(shapes, Balcony { height: 40, direction }, 2, 45)
+    tower = Tower { clouds, balconies: [Balcony { height: 40, direction }], headroom: 2, noon: 45 }
     var stair = Stair(tower.clouds)
     expect solver.solutions(tower, stair, 21).size == ways
     for cloud in tower.clouds { stair.thread(Step { cloud }) }
