@@ -18,7 +18,9 @@ pub fn ten_clouds(balcony: Balcony, start: Start) -> Design {
 
 // No clouds were found that have more ways for a stair to end, and they have to be tried in full.
 pub fn hardest() -> Design {
-  shapes: List<(Thickness, Width)> = [(4, 1), (4, 1), (4, 1), (1, 1), (1, 1), (2, 1), (1, 2), (1, 2), (2, 2), (1, 3)]
+  shapes: List<(Thickness, Width)> = [
+    (4, 1), (4, 1), (4, 1), (1, 1), (1, 1), (2, 1), (1, 2), (1, 2), (2, 2), (1, 3),
+  ]
   balconies = [Balcony { height: 40, direction: :south }]
   Design { name: "Hardest", clouds: all_lopsided(shapes), balconies, gap: 4, start: 15 }
 }

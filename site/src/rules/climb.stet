@@ -174,6 +174,20 @@ pub proof fn longer_fails_too(tower: Tower, spots: [Spot], longer: [Spot]) {
   }
 }
 
+// Pip gets safely as far as each balcony, so nothing has melted, struck or hung too low by then.
+pub proof fn is_safe_until_served(tower: Tower, spots: [Spot], balcony: Balcony) {
+  require wins(tower, spots), tower.balconies.has(balcony)
+  claim any met in 0..spots.size {
+    spots[met].height == balcony.height
+      and spots[met].bearing.floor_mod(8) == Int(balcony.direction)
+      and is_safe_until(tower, spots, met)
+  }
+}
+
+pub spec fn is_safe_until(tower: Tower, spots: [Spot], last: Int) -> Bool {
+  last < spots.size and every minute in 0..=last { is_safe(tower, spots, minute) }
+}
+
 // A path that rises and meets every balcony has met each one before it's past it.
 pub proof fn wins_by_the_top(tower: Tower, spots: [Spot]) {
   require 0 < spots.size <= tower.noon,

@@ -22,7 +22,7 @@ pub fn width(step: Step) -> Int { step.cloud.width }
 pub fn thickness(step: Step) -> Int { step.cloud.thickness }
 
 // Which way the stair winds on the last of these steps. Every flip on the way up turns it back.
-spec fn winding_after(steps: [Step]) -> Int {
+pub spec fn winding_after(steps: [Step]) -> Int {
   if steps.count(step => step.is_flipped) % 2 == 0 { 1 } else { -1 }
 }
 
@@ -104,6 +104,39 @@ pub proof fn taller_goes_on(lower: [Step], taller: [Step]) {
   prove every minute, spot in along(lower) { along(taller)[minute] == spot } by {
     agree_at(lower, taller, along(lower), along(taller), minute)
   }
+}
+
+// The path is no higher than the lowest `count` steps until it has crossed them, and then it is.
+pub proof fn crosses_in_order(steps: [Step], count: Size) {
+  require count <= steps.size
+  claim steps[..count].sum(width) < along(steps).size
+  claim every minute, spot in along(steps) {
+    (spot.height <= steps[..count].sum(thickness)) == (minute <= steps[..count].sum(width))
+  }
+
+  prove every minute, spot in along(steps) {
+    (spot.height <= steps[..count].sum(thickness)) == (minute <= steps[..count].sum(width))
+  } by {
+    if minute > 0 { prove follows(steps, along(steps)[minute - 1], spot, minute) }
+  }
+}
+
+// Each of a step's slices is one further round than the one before it.
+pub proof fn slice_of_step(steps: [Step], below: Size, slice: Size) {
+  require below < steps.size, 1 <= slice <= steps[below].cloud.width
+
+  spec start = steps[..below].sum(width)
+  claim start + slice < along(steps).size
+  claim along(steps)[start + slice].cloud == some(steps[below].cloud)
+  claim along(steps)[start + slice].height
+    == steps[..below].sum(thickness) + thickness(steps[below])
+  claim along(steps)[start + slice].bearing
+    == along(steps)[start].bearing
+      + if winding_after(steps[..below + 1]) == 1 { slice } else { -slice }
+
+  slices_of_step(steps, along(steps), below)
+  prove follows(steps, along(steps)[start + slice - 1], along(steps)[start + slice], start + slice)
+  if slice > 1 { slice_of_step(steps, below, slice - 1) }
 }
 
 // The steps differ at most in their names, in when they melt and in whether they could be flipped.

@@ -3,7 +3,7 @@ import ../made/samples
 import ./climb
 import ./path
 import ./solver
-import ./tower { Balcony, Direction, Tint }
+import ./tower { Balcony, Cloud, Direction, Tint }
 
 // Its balconies stand beside a stair, which may still melt, be late or be cramped. Narrow clouds
 // make room for flips, and thin ones for low ceilings.
