@@ -29,19 +29,72 @@ pub fn share(made: Design) -> Text? {
 // Anyone can write a code by hand, so the way up is looked for again.
 pub fn open(code: Str) -> Design? {
   claim if result is some(made) { code == written(made) and solver.can_be_solved(made.tower()) }
-  claim if read_code(code) is some(made) and solver.can_be_solved(made.tower()) { result == made }
+  claim every made: Design {
+    if code == written(made) and solver.can_be_solved(made.tower()) { result == made }
+  }
+
+  // A code that's cut short opens nothing, since no other is the beginning of it.
+  claim every made: Design {
+    if code.size < written(made).size and code.is_prefix_of(written(made)) { result is none }
+  }
 
   made = try read_code(code)
   if ways.has_any(made.tower()) { made } else { none }
 }
 
 pub fn written(made: Design) -> Text {
+  claim never panics
+  claim terminates
+  claim result.size > 0 and result[result.size - 1] == 'z'
+  claim every at in 0..result.size - 1 { result[at] != 'z' }
+  claim codec.from_hex(result[..result.size - 1]) is some(bytes)
+    and bytes.size >= checksum_size
+    and holds(bytes[..bytes.size - checksum_size], made)
+
   var bytes = contents(made)
   bytes.put_be32(crc.crc32(0, bytes))
+  proof codec.hex_digits_match_bytes(bytes)
   codec.hex(bytes) + end_mark
 }
 
+spec fn holds_cloud(bytes: [u8], at: Int, recipe: Recipe) -> Bool {
+  0 <= at <= bytes.size - 5
+    and bytes[at] == Int(recipe.tint)
+    and bytes[at + 1] == recipe.thickness
+    and bytes[at + 2] == recipe.width
+    and (bytes[at + 3] == 1) == recipe.is_lopsided
+    and bytes[at + 4] == (recipe.lasts_till else 0)
+}
+
+spec fn holds_balcony(bytes: [u8], at: Int, balcony: Balcony) -> Bool {
+  0 <= at <= bytes.size - 2
+    and bytes[at] == balcony.height
+    and bytes[at + 1] == Int(balcony.direction)
+}
+
+spec fn holds_header(bytes: [u8], made: Design) -> Bool {
+  bytes.size >= 5
+    and bytes[1] == made.gap
+    and bytes[2] == made.start
+    and bytes[3] == made.clouds.size
+    and bytes[4] == made.balconies.size
+}
+
+spec fn holds(bytes: [u8], made: Design) -> Bool {
+  balconies_at = 5 + 5 * made.clouds.size
+  name_at = balconies_at + 2 * made.balconies.size
+  holds_header(bytes, made)
+    and (every at, recipe in made.clouds { holds_cloud(bytes, 5 + 5 * at, recipe) })
+    and (every at, balcony in made.balconies {
+      holds_balcony(bytes, balconies_at + 2 * at, balcony)
+    })
+    and name_at <= bytes.size
+    and bytes[name_at..] == made.name.bytes
+}
+
 fn contents(made: Design) -> List<u8> {
+  claim holds(result, made) and result.size <= 200
+
   var bytes: List<u8> = [
     version,
     u8(made.gap),
@@ -49,7 +102,10 @@ fn contents(made: Design) -> List<u8> {
     u8(made.clouds.size),
     u8(made.balconies.size),
   ]
-  for recipe in made.clouds {
+  for done, recipe in made.clouds {
+    invariant bytes.size == 5 + 5 * done and holds_header(bytes, made)
+    invariant every at in 0..done { holds_cloud(bytes, 5 + 5 * at, made.clouds[at]) }
+
     bytes.extend([
       u8(Int(recipe.tint)),
       u8(recipe.thickness),
@@ -59,7 +115,13 @@ fn contents(made: Design) -> List<u8> {
     ])
   }
 
-  for balcony in made.balconies {
+  for done, balcony in made.balconies {
+    invariant bytes.size == 5 + 5 * made.clouds.size + 2 * done and holds_header(bytes, made)
+    invariant every at, recipe in made.clouds { holds_cloud(bytes, 5 + 5 * at, recipe) }
+    invariant every at in 0..done {
+      holds_balcony(bytes, 5 + 5 * made.clouds.size + 2 * at, made.balconies[at])
+    }
+
     bytes.extend([u8(balcony.height), u8(Int(balcony.direction))])
   }
 
@@ -69,6 +131,12 @@ fn contents(made: Design) -> List<u8> {
 
 // Writing the tower out again checks the version and the checksum, and gives each tower one code.
 fn read_code(code: Str) -> Design? {
+  claim never panics
+  claim if result is some(made) { code == written(made) }
+  claim every made: Design {
+    if code == written(made) { result == made }
+  }
+
   bytes = try codec.from_hex(try code.strip_suffix(end_mark))
   if bytes.size < checksum_size { return none }
   made = try read_contents(bytes[..bytes.size - checksum_size])
@@ -76,6 +144,10 @@ fn read_code(code: Str) -> Design? {
 }
 
 fn read_contents(bytes: [u8]) -> Design? {
+  claim every made: Design {
+    if holds(bytes, made) { result == made }
+  }
+
   [_, gap, start, cloud_count, balcony_count, ..] = bytes else return none
   balconies_at = header_size + Int(cloud_count) * cloud_size
   name_at = balconies_at + Int(balcony_count) * balcony_size
@@ -83,11 +155,19 @@ fn read_contents(bytes: [u8]) -> Design? {
 
   var clouds = List<Recipe>(), balconies = List<Balcony>()
   for at in 0..Int(cloud_count) {
-    clouds.push(try read_cloud(bytes[header_size + at * cloud_size..]))
+    invariant every made: Design {
+      if holds(bytes, made) { clouds == made.clouds[..at] }
+    }
+
+    clouds.push(try read_cloud(bytes, header_size + at * cloud_size))
   }
 
   for at in 0..Int(balcony_count) {
-    balconies.push(try read_balcony(bytes[balconies_at + at * balcony_size..]))
+    invariant every made: Design {
+      if holds(bytes, made) { balconies == made.balconies[..at] }
+    }
+
+    balconies.push(try read_balcony(bytes, balconies_at + at * balcony_size))
   }
 
   Design {
@@ -99,8 +179,13 @@ fn read_contents(bytes: [u8]) -> Design? {
   }
 }
 
-fn read_cloud(bytes: [u8]) -> Recipe? {
-  [tint, thickness, width, lopsided, time, ..] = bytes else return none
+fn read_cloud(bytes: [u8], at: Size) -> Recipe? {
+  proved require at <= bytes.size
+  claim every recipe: Recipe {
+    if holds_cloud(bytes, at, recipe) { result == recipe }
+  }
+
+  [tint, thickness, width, lopsided, time, ..] = bytes[at..] else return none
   Recipe {
     tint: try Tint.all.get(tint),
     thickness: try Thickness.of(thickness),
@@ -110,8 +195,13 @@ fn read_cloud(bytes: [u8]) -> Recipe? {
   }
 }
 
-fn read_balcony(bytes: [u8]) -> Balcony? {
-  [height, direction, ..] = bytes else return none
+fn read_balcony(bytes: [u8], at: Size) -> Balcony? {
+  proved require at <= bytes.size
+  claim every balcony: Balcony {
+    if holds_balcony(bytes, at, balcony) { result == balcony }
+  }
+
+  [height, direction, ..] = bytes[at..] else return none
   if height == 0 { return none }
   Balcony { height, direction: try Direction.all.get(direction) }
 }

@@ -23,6 +23,12 @@ spec fn solves(tower: Tower, stair: Stair, base: Stair) -> Bool {
   stair.clouds == base.clouds and begins_with(stair.steps, base.steps) and works(tower, stair.steps)
 }
 
+// It solves the tower, and would stop doing so if any of the steps above `base` came off its top.
+pub spec fn is_way(tower: Tower, stair: Stair, base: Stair) -> Bool {
+  solves(tower, stair, base)
+    and every count in base.steps.size..stair.steps.size { not works(tower, stair.steps[..count]) }
+}
+
 // Some stair that's made from the same clouds begins with these steps, and works.
 spec fn can_keep(tower: Tower, stair: Stair, lowest: [Step]) -> Bool {
   any other: Stair {
@@ -90,6 +96,15 @@ pub fn solutions(tower: Tower, stair: Stair, limit: Size) -> List<Stair> {
 
   claim if limit > 0 and works(tower, stair.steps) { result == [stair] }
 
+  // It finds every way up that it has room for, and each of them once.
+  claim every solution in result { is_way(tower, solution, stair) }
+  claim if stair.clouds.all_distinct(cloud => cloud) { result.all_distinct(solution => solution) }
+  claim if result.size < limit {
+    every other: Stair {
+      if is_way(tower, other, stair) { result.has(other) }
+    }
+  }
+
   var found = List<Stair>(), lookout = Scout(tower)
   search(tower, stair, limit, edit found, edit lookout)
   found
@@ -121,6 +136,13 @@ fn search(tower: Tower, stair: Stair, limit: Size, edit found: List<Stair>, edit
   }
 
   claim if (old found).size < limit and works(tower, stair.steps) { found == old found + [stair] }
+  claim every at in (old found).size..found.size { is_way(tower, found[at], stair) }
+  claim if stair.clouds.all_distinct(cloud => cloud) { differ_from(found, (old found).size) }
+  claim if found.size < limit {
+    every other: Stair {
+      if is_way(tower, other, stair) { found.has(other) }
+    }
+  }
 
   if found.size >= limit or lookout.rules_out(tower, stair) { return }
   match climb.judge(tower, path.along(stair.steps)) {
@@ -137,11 +159,32 @@ fn search(tower: Tower, stair: Stair, limit: Size, edit found: List<Stair>, edit
           }
         }
 
+        invariant (old found).size <= found.size and every at in (old found).size..found.size {
+          is_way(tower, found[at], stair)
+            and found[at].steps.size > stair.steps.size
+            and steps[..tried].has(found[at].steps[stair.steps.size])
+        }
+
+        invariant if stair.clouds.all_distinct(cloud => cloud) {
+          differ_from(found, (old found).size)
+        }
+
+        invariant if found.size < limit {
+          every other: Stair {
+            if is_way(tower, other, stair)
+                and other.steps.size > stair.steps.size
+                and steps[..tried].has(other.steps[stair.steps.size]) {
+              found.has(other)
+            }
+          }
+        }
+
         var taller = stair
         taller.thread(step)
 
         // A stair can't have more steps than there are clouds, so the search ends.
         proof pigeonhole(taller.steps, it => it.cloud, taller.clouds)
+        proof ways_go_on(tower, stair, taller, step)
         search(tower, taller, limit, edit found, edit lookout)
       }
     }
@@ -156,8 +199,27 @@ fn search(tower: Tower, stair: Stair, limit: Size, edit found: List<Stair>, edit
   }
 }
 
+// No two of the stairs from this position on are the same.
+spec fn differ_from(found: [Stair], first: Size) -> Bool {
+  every later in first..found.size {
+    every earlier in first..later { found[earlier] != found[later] }
+  }
+}
+
+proof fn ways_go_on(tower: Tower, stair: Stair, taller: Stair, step: Step) {
+  require taller.clouds == stair.clouds, taller.steps == stair.steps + [step]
+  require not works(tower, stair.steps)
+  claim every other: Stair {
+    is_way(tower, other, taller)
+      == (is_way(tower, other, stair)
+        and other.steps.size > stair.steps.size
+        and other.steps[stair.steps.size] == step)
+  }
+}
+
 fn next_steps(stair: Stair) -> List<Step> {
   claim every step: Step { result.has(step) == stair.can_take(step) }
+  claim if stair.clouds.all_distinct(cloud => cloud) { result.all_distinct(step => step) }
 
   loose = stair.loose()
   flipped = loose.filter(cloud => cloud.is_lopsided).map(cloud => Step { cloud, is_flipped: true })
