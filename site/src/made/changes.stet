@@ -116,12 +116,33 @@ fn tint_after(change: Change, tint: Tint) -> Tint {
 
 // The same stair, built from the clouds as they are after a change.
 pub fn carry_over(change: Change, built: Stair, clouds: [Cloud]) -> Stair {
+  spec are_told_apart = built.steps.all_distinct(step => tint_after(change, step.cloud.tint))
   claim result.clouds == clouds
+  claim if are_told_apart {
+    result.steps == built.steps.filter_map(step => step_after(change, step, clouds))
+  }
 
   var carried = Stair(clouds)
-  for step in built.steps {
+  for below, step in built.steps {
+    invariant carried.clouds == clouds
+    invariant every kept in carried.steps {
+      any at in 0..below {
+        kept.cloud.tint == tint_after(change, built.steps[at].cloud.tint)
+      }
+    }
+
+    invariant if are_told_apart {
+      carried.steps == built.steps[..below].filter_map(it => step_after(change, it, clouds))
+    }
+
     if step_after(change, step, clouds) is some(after) { carried.thread(after) }
   }
 
   carried
+}
+
+// No change that's allowed could get two of the draft's steps mixed up.
+pub proof fn keeps_steps_apart(change: Change, made: Design, built: Stair) {
+  require built.clouds == made.tower().clouds, apply(change, made) succeeds
+  claim built.steps.all_distinct(step => tint_after(change, step.cloud.tint))
 }

@@ -75,6 +75,10 @@ pub fn Design.tower(self) -> Tower {
 
 // Every numbered tower is within the limits. A cloud that lasts till noon is one that never melts.
 pub fn Design.copy_of(name: Name, original: Tower) -> Design {
+  claim if every cloud in original.clouds { cloud.lasts_until <= original.noon } {
+    result.tower() == original
+  }
+
   start = noon - original.noon
   clouds = original.clouds.map(cloud => Recipe {
     tint: cloud.tint,
