@@ -123,18 +123,7 @@ pub fn carry_over(change: Change, built: Stair, clouds: [Cloud]) -> Stair {
   }
 
   var carried = Stair(clouds)
-  for below, step in built.steps {
-    invariant carried.clouds == clouds
-    invariant every kept in carried.steps {
-      any at in 0..below {
-        kept.cloud.tint == tint_after(change, built.steps[at].cloud.tint)
-      }
-    }
-
-    invariant if are_told_apart {
-      carried.steps == built.steps[..below].filter_map(it => step_after(change, it, clouds))
-    }
-
+  for step in built.steps {
     if step_after(change, step, clouds) is some(after) { carried.thread(after) }
   }
 

@@ -53,7 +53,6 @@ pub fn written(made: Design) -> Text {
 
   var bytes = contents(made)
   bytes.put_be32(crc.crc32(0, bytes))
-  proof codec.hex_digits_match_bytes(bytes)
   codec.hex(bytes) + end_mark
 }
 
@@ -103,7 +102,6 @@ fn contents(made: Design) -> List<u8> {
     u8(made.balconies.size),
   ]
   for done, recipe in made.clouds {
-    invariant bytes.size == 5 + 5 * done and holds_header(bytes, made)
     invariant every at in 0..done { holds_cloud(bytes, 5 + 5 * at, made.clouds[at]) }
 
     bytes.extend([
@@ -117,7 +115,6 @@ fn contents(made: Design) -> List<u8> {
 
   for done, balcony in made.balconies {
     invariant bytes.size == 5 + 5 * made.clouds.size + 2 * done and holds_header(bytes, made)
-    invariant every at, recipe in made.clouds { holds_cloud(bytes, 5 + 5 * at, recipe) }
     invariant every at in 0..done {
       holds_balcony(bytes, 5 + 5 * made.clouds.size + 2 * at, made.balconies[at])
     }

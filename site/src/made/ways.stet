@@ -22,7 +22,6 @@ pub fn count(tower: Tower) -> Size {
   claim any found: List<Stair> { found.size == result and are_the_ways(tower, found) }
 
   found = solver.solutions(tower, Stair(tower.clouds), most_counted + 1)
-  prove are_the_ways(tower, found)
   found.size
 }
 

@@ -113,12 +113,6 @@ pub proof fn crosses_in_order(steps: [Step], count: Size) {
   claim every minute, spot in along(steps) {
     (spot.height <= steps[..count].sum(thickness)) == (minute <= steps[..count].sum(width))
   }
-
-  prove every minute, spot in along(steps) {
-    (spot.height <= steps[..count].sum(thickness)) == (minute <= steps[..count].sum(width))
-  } by {
-    if minute > 0 { prove follows(steps, along(steps)[minute - 1], spot, minute) }
-  }
 }
 
 // Each of a step's slices is one further round than the one before it.
@@ -135,7 +129,6 @@ pub proof fn slice_of_step(steps: [Step], below: Size, slice: Size) {
       + if winding_after(steps[..below + 1]) == 1 { slice } else { -slice }
 
   slices_of_step(steps, along(steps), below)
-  prove follows(steps, along(steps)[start + slice - 1], along(steps)[start + slice], start + slice)
   if slice > 1 { slice_of_step(steps, below, slice - 1) }
 }
 

@@ -165,10 +165,6 @@ fn search(tower: Tower, stair: Stair, limit: Size, edit found: List<Stair>, edit
             and steps[..tried].has(found[at].steps[stair.steps.size])
         }
 
-        invariant if stair.clouds.all_distinct(cloud => cloud) {
-          differ_from(found, (old found).size)
-        }
-
         invariant if found.size < limit {
           every other: Stair {
             if is_way(tower, other, stair)

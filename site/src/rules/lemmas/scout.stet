@@ -38,8 +38,6 @@ spec fn passes(tower: Tower, steps: [Step], top: Top) -> Bool {
 proof fn starts_at_the_door(tower: Tower, steps: [Step]) {
   require climb.wins(tower, path.along(steps))
   claim passes(tower, steps, doorstep(tower))
-
-  prove is_at(path.along(steps)[0], 0, 0)
 }
 
 // The next step's slices are in just the columns that it covers.
@@ -55,8 +53,6 @@ proof fn covered_slices(steps: [Step], top: Top, step: Step) {
       and top.distance(step, spots[minute].bearing.floor_mod(8)) == minute - top.minute
   }
 
-  path.slice_of_step(steps, top.count, step.cloud.width)
-  prove (path.winding_after(steps[..top.count + 1]) == 1) == (top.is_backward == step.is_flipped)
   prove every minute in top.minute + 1..=top.minute + step.cloud.width {
     spots[minute].height == height
       and spots[minute].cloud == some(step.cloud)
@@ -76,8 +72,6 @@ proof fn slice_in_column(steps: [Step], top: Top, step: Step, column: Column) {
   claim path.along(steps)[minute].cloud == some(step.cloud)
 
   covered_slices(steps, top, step)
-  prove top.distance(step, path.along(steps)[minute].bearing.floor_mod(8))
-    == top.distance(step, column)
 }
 
 // A spot that's above the top is on the next step, or above that too.
@@ -96,7 +90,6 @@ proof fn spot_above(steps: [Step], top: Top, minute: Size) {
   }
 
   path.crosses_in_order(steps, top.count)
-  path.crosses_in_order(steps, top.count + 1)
   covered_slices(steps, top, steps[top.count])
 }
 
@@ -146,8 +139,6 @@ proof fn misses_no_balcony(tower: Tower, steps: [Step], top: Top) {
       spot_above(steps, top, minute)
     }
   }
-
-  prove every balcony in tower.balconies { climb.is_served(balcony, spots) }
 }
 
 proof fn cramps_no_floor(tower: Tower, steps: [Step], top: Top, column: Column) {
@@ -186,10 +177,6 @@ proof fn takes_next_step(tower: Tower, stair: Stair, top: Top) {
   prove not climb.is_gone(path.along(steps)[last], last) and last < tower.noon
 }
 
-proof fn one_more_bit(tints: u16, added: Tint, tint: Tint) {
-  claim (((tints | bit(added)) & bit(tint)) == 0) == ((tints & bit(tint)) == 0 and tint != added)
-}
-
 proof fn passes_next_top(tower: Tower, steps: [Step], top: Top) {
   require passes(tower, steps, top), top.count < steps.size, top.count < tower.clouds.size
   claim passes(tower, steps, top.after(tower, steps[top.count]))
@@ -197,13 +184,9 @@ proof fn passes_next_top(tower: Tower, steps: [Step], top: Top) {
   step = steps[top.count]
   next = top.after(tower, step)
   covered_slices(steps, top, step)
-  prove top.distance(step, path.along(steps)[next.minute].bearing.floor_mod(8)) == step.cloud.width
-  prove ends_at(steps, next)
   prove has_tints(steps, next) by {
     prove every tint: Tint {
       (next.tints & bit(tint)) == 0 or (top.tints & bit(tint)) != 0 or tint == step.cloud.tint
-    } by {
-      one_more_bit(top.tints, step.cloud.tint, tint)
     }
   }
 
