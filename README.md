@@ -8,7 +8,8 @@ Click a loose cloud to thread it, drag the steps to reorder them, and flip the l
 chart shows the tower unrolled, with the minute at which Pip will reach each slice. Then send her
 up. If she can't get through, the page points to the first place where it goes wrong. There are
 hints and undo, and it can all be played by keyboard or by touch. Your stairs are kept in the
-browser, and each tower has an address to share, such as `?tower=40`.
+browser, and each tower has an address to share, such as `?tower=40`. In [the
+workshop](#the-workshop) you can make a tower of your own, and share that.
 
 It's written in Stet, whose pages are experimental, and it has only been tried in Chromium.
 
@@ -59,6 +60,7 @@ While a step is held away from its place, the keys for a climb and a hint do not
 "Make a tower" opens the workshop, where you set a puzzle for a friend. It has one draft, which is
 kept in the browser with its stair. The draft begins as a copy of the tower last played, with an
 empty pole, and a button replaces it with a fresh copy. A tower counts as played once it's opened.
+The Puzzle tab has the fields that change the draft, and the Stair tab has the usual lists.
 
 | The maker can change | Within these limits |
 |-|-|
@@ -69,7 +71,9 @@ empty pole, and a button replaces it with a fresh copy. A tower counts as played
 | Her start | 11:15 to 11:58. Moving it leaves every melting time as it reads on the clock, even one that's then before she starts. |
 
 - **Changes.** One that's outside the limits isn't made, and the page says why. Undo and Redo cover
-  every change, a fresh copy included. Any change to the puzzle clears a verdict or a hint.
+  every change, a fresh copy included, until you leave the workshop or another tab changes the
+  draft. Any change to the puzzle clears a verdict or a hint. A name is taken at Enter, or when you
+  leave its field. A new balcony hangs where the highest step that hasn't got one ends.
 - **The maker's stair** is built and climbed as on any tower. A changed cloud keeps its place on the
   pole, a removed one comes off, and one that stops being lopsided loses its flip. A win here marks
   no tower as solved.
@@ -78,11 +82,14 @@ empty pole, and a button replaces it with a fresh copy. A tower counts as played
   as it now is. With no way up, Hint says so. The count and any hint come within two seconds.
 - **Sharing.** A made tower can be shared or opened if and only if it has a way up. Its address
   holds the whole tower and nothing of the maker's stair, and gives exactly that puzzle for good.
+  So the pins in made/code.tests are never rewritten to fit a change.
 - **A shared tower** opens under its name with an empty pole, and plays as any other does. Its stair
   and solved mark are saved for that address alone. Coming back with no address reopens it, if it
   was the last played.
 - **A bad address** is one that's cut short, unreadable, outside the limits or has no way up. The
   page says that it can't open that tower, and shows the last one played. Nothing saved is lost.
+- **A tall chart,** of over 25 rows, numbers only its even heights, and a balcony's odd one on its
+  right.
 - **Nothing done with one tower,** or with the draft, changes another's stair or solved mark.
 
 ## Limits
@@ -90,14 +97,18 @@ empty pole, and a button replaces it with a fresh copy. A tower counts as played
 - **Some endless towers are loose,** and they stay. Of the first 1,000, seven have 100 solutions or
   more, and tower 354 has 444.
 - **A damaged save starts the game afresh.** If any of it can't be read, none is rescued, and its
-  text is kept under `spiral-stair.unread`. The page itself never writes such a save.
+  text is kept under `spiral-stair.unread`. The page itself never writes such a save. The draft is
+  saved apart, under `spiral-stair-draft`, and starts afresh by itself.
 - **Saves are one value** in local storage, so there are two ways to lose a change. A browser that's
   killed can lose the last minute, and two tabs that save within milliseconds can lose one change.
+  A tab that's still running the page from before the workshop drops shared towers' saves if it saves.
+- **The two seconds are measured,** and not proved. The hardest tower that a search over the clouds'
+  shapes could find takes 0.3 seconds in Chromium, for its count or a hint. The page waits meanwhile.
 
 ## What's proved
 
-These hold for every tower and every stair. The claims are in site/src/rules, towers/weather and
-scene/tags.
+These hold for every tower and every stair. The claims are in site/src/rules, made, progress,
+towers/weather and scene/tags.
 
 - **The stair** uses only its own clouds, none of them twice, and only lopsided ones are flipped.
   Threading, taking off, moving or flipping a step leaves the others as they were, and in order. A
@@ -120,6 +131,17 @@ scene/tags.
   off if no solution has the clouds up to there in that order, however they're flipped, and one
   keeps the steps below. It only says to flip a step if that lets more of the clouds stay where they
   are.
+- **Ways up.** Each stair that's counted wins and has no step to spare, and none is counted twice.
+  Unless there are more than 20, none is missed. The search only skips stairs that can't be finished.
+- **Codes,** which are the part of an address that holds a made tower. A tower is given one if and
+  only if it has a way up. That code opens exactly that tower, with its name, and no other code
+  does. A code that's cut short opens nothing, and none opens a tower that has no way up.
+- **A made tower's puzzle** has its maker's clouds, balconies, gap and start, and each melting time
+  as it reads on the clock. Moving the start changes nothing else in the draft. After any change
+  that's made, the steps whose clouds are left are still in order, and keep their flips if they're
+  lopsided. That the other changes do what's asked, and which ones are refused, is only tested.
+- **The saved progress.** Recording one tower's stair, win or opening leaves every other's stair and
+  solved mark as they were. That the page records them for the right tower is only tested.
 - **Endless towers.** Every one that the weather makes can be solved, has three balconies in order
   and at different heights, and has clouds of different tints. The weather redraws a stair until it
   has headroom. It isn't proved that this ends, but it did in a run of every number up to 999,999.
@@ -127,7 +149,8 @@ scene/tags.
 ## What's checked as it runs
 
 A tower's type refuses balconies that are out of order, level or not above the doorstep, and two
-clouds of one tint. The handmade towers are checked when the page is built.
+clouds of one tint. The handmade towers are checked when the page is built. A made tower's type
+refuses anything outside the workshop's limits, whether it comes from a field, an address or a save.
 
 ## What's only tested
 
@@ -136,9 +159,12 @@ clouds of one tint. The handmade towers are checked when the page is built.
 - That a number still gives the same tower. The handmade towers and 301 endless ones are pinned in
   towers/catalog.tests, in everything that the rules look at. The weather only uses the random calls
   that Stet keeps the same between releases, and the compiler refuses the four likeliest others.
-- That following one hint after another comes to an end, and that the search finds all of the
-  solutions and not just one. It's compared with trying everything, on towers of up to three
-  balconies.
+- That the first 40 towers give the hints that they did before the workshop, from 200 stairs.
+- That a code's format stays the same, which two pinned codes check, and that a code with any one
+  character wrong is refused.
+- That following one hint after another comes to an end.
+- That the search skips every dead end, which is what makes it quick. It's compared with trying
+  everything, on 300 towers of five clouds.
 - That the page gives the rules the stair that you see, built from the open tower's clouds. After
   each of a run of random moves, the lists, the chart, undo and the verdict are compared with a
   plain model. Every page test also checks, after each event, that the pictures are drawn from the
@@ -149,6 +175,8 @@ clouds of one tint. The handmade towers are checked when the page is built.
   none of the island's letters in the opening view.
 - That a tower opens with room to play, the focus stays in sight in the lists, and a finger or a key
   can close any note, in seven sizes of window. That no control is left out, in five of them.
+- The workshop's fields, its Undo, its two tabs and the Share dialog. That it fits, with the focus in
+  sight, in seven sizes of window, and that no height on a tall chart is printed over another.
 - The rest of what's on the screen: the sentences, the clock, the picture, which position a drop
   asks for, saving, and which towers are marked as solved.
 
@@ -160,12 +188,15 @@ No test listens to the sound or judges the animation.
 |-|-|
 | rules/ | The stair, the path, the verdict and the search. It has no vars or views. |
 | towers/ | The handmade towers, and the weather that makes the rest. |
+| made/ | A made tower: its limits, its changes, its count of ways and its code. It has no vars or views. |
 | rules/lemmas/, towers/lemmas/ | The inner steps of the longer proofs. |
-| game, ascent, progress | The state: the stair being built, the climb being played, and what's saved. |
+| game, venue, ascent, progress | The state: the tower that's open, the stair being built, the climb being played, and what's saved. |
 | scene/ | The tower in the round, which is plain SVG sorted from back to front. |
 | bench, chart, status, help | The lists, the unrolled chart, the verdict and the instructions. |
+| workshop, editor, share | The workshop's tabs and count, the draft's fields, and its address. |
 
-The page uses Stet's look, sortable, undo, dialog, shortcuts, tooltips and icons. It leaves out
-three parts that might seem to fit. A drag on the tower turns it and doesn't pan it, so there's no
-zoomable. A verdict has to stay until it's closed or the stair changes, so it isn't a toast. The
-steps are a list to put in order by hand, which data_table doesn't do.
+The page uses Stet's look, sortable, undo, dialog, tabs, shortcuts, tooltips and icons. It leaves
+out three parts that might seem to fit. A drag on the tower turns it and doesn't pan it, so there's
+no zoomable. A verdict has to stay until it's closed or the stair changes, so it isn't a toast, and
+a refusal is shown in the same place. The steps are a list to put in order by hand, which data_table
+doesn't do, and the draft's clouds are a form, with nothing to sort, filter or select.
