@@ -100,10 +100,11 @@ The Puzzle tab has the fields that change the draft, and the Stair tab has the u
   text is kept under `spiral-stair.unread`. The page itself never writes such a save. The draft is
   saved apart, under `spiral-stair-draft`, and starts afresh by itself.
 - **Saves are one value** in local storage, so there are two ways to lose a change. A browser that's
-  killed can lose the last minute, and two tabs that save within milliseconds can lose one change.
-  A tab that's still running the page from before the workshop drops shared towers' saves if it saves.
+  killed can lose the last minute, and two tabs that save within milliseconds can lose one change. A
+  tab that's still running the page from before the workshop drops shared towers' saves if it saves.
 - **The two seconds are measured,** and not proved. The hardest tower that a search over the clouds'
-  shapes could find takes 0.3 seconds in Chromium, for its count or a hint. The page waits meanwhile.
+  shapes could find takes 0.3 seconds in Chromium, for its count or a hint. The page waits
+  meanwhile.
 
 ## What's proved
 
@@ -132,7 +133,8 @@ towers/weather and scene/tags.
   keeps the steps below. It only says to flip a step if that lets more of the clouds stay where they
   are.
 - **Ways up.** Each stair that's counted wins and has no step to spare, and none is counted twice.
-  Unless there are more than 20, none is missed. The search only skips stairs that can't be finished.
+  Unless there are more than 20, none is missed. The search only skips stairs that can't be
+  finished.
 - **Codes,** which are the part of an address that holds a made tower. A tower is given one if and
   only if it has a way up. That code opens exactly that tower, with its name, and no other code
   does. A code that's cut short opens nothing, and none opens a tower that has no way up.
@@ -175,8 +177,8 @@ refuses anything outside the workshop's limits, whether it comes from a field, a
   none of the island's letters in the opening view.
 - That a tower opens with room to play, the focus stays in sight in the lists, and a finger or a key
   can close any note, in seven sizes of window. That no control is left out, in five of them.
-- The workshop's fields, its Undo, its two tabs and the Share dialog. That it fits, with the focus in
-  sight, in seven sizes of window, and that no height on a tall chart is printed over another.
+- The workshop's fields, its Undo, its two tabs and the Share dialog. That it fits, with the focus
+  in sight, in seven sizes of window, and that no height on a tall chart is printed over another.
 - The rest of what's on the screen: the sentences, the clock, the picture, which position a drop
   asks for, saving, and which towers are marked as solved.
 
