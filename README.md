@@ -65,6 +65,7 @@ The Puzzle tab has the fields that change the draft, and the Stair tab has the u
 | The maker can change | Within these limits |
 |-|-|
 | The name | 1 to 30 characters, not all spaces. It's shown just as typed. A character is a Unicode code point, so a flag counts as two. |
+| The advice | One line of up to 80 characters, counted as a name's are, or none. All spaces counts as none, however many there are, and empties the field. It's shown just as typed, as plain text. |
 | The clouds | 1 to 10, each of its own tint, 1 to 4 thick, 1 to 4 wide, and lopsided or not. Each never melts, or lasts till a time from 11:15 to 11:59. |
 | The balconies | 1 to 4, each with a direction and a height from 1 to 40, no two level. Guests are named from the lowest up. |
 | Pip's gap | 2 to 4. |
@@ -72,8 +73,11 @@ The Puzzle tab has the fields that change the draft, and the Stair tab has the u
 
 - **Changes.** One that's outside the limits isn't made, and the page says why. Undo and Redo cover
   every change, a fresh copy included, until you leave the workshop or another tab changes the
-  draft. Any change to the puzzle clears a verdict or a hint. A name is taken at Enter, or when you
-  leave its field. A new balcony hangs where the highest step that hasn't got one ends.
+  draft. Any change to the puzzle clears a verdict or a hint. A name or advice is taken at Enter, or
+  when you leave its field. A new balcony hangs where the highest step that hasn't got one ends.
+- **Advice** is a nudge or a greeting for whoever opens the address. Share shows it under the name,
+  and the workshop's own line stays as it is. A copy of a shared tower brings its advice along, and
+  a copy of a numbered one has none. It never changes the count, or what a verdict or a hint says.
 - **The maker's stair** is built and climbed as on any tower. A changed cloud keeps its place on the
   pole, a removed one comes off, and one that stops being lopsided loses its flip. A win here marks
   no tower as solved.
@@ -82,10 +86,12 @@ The Puzzle tab has the fields that change the draft, and the Stair tab has the u
   as it now is. With no way up, Hint says so. The count and any hint come within two seconds.
 - **Sharing.** A made tower can be shared or opened if and only if it has a way up. Its address
   holds the whole tower and nothing of the maker's stair, and gives exactly that puzzle for good.
-  So the pins in made/code.tests are never rewritten to fit a change.
+  So the pins in made/code.tests are never rewritten to fit a change. A new name or new advice makes
+  a new address, and a tower with no advice has the address that it had before there was any.
 - **A shared tower** opens under its name with an empty pole, and plays as any other does. Its stair
   and solved mark are saved for that address alone. Coming back with no address reopens it, if it
-  was the last played.
+  was the last played. Under its name is its maker's advice, after "Solved" if it's solved. With no
+  advice, it says "Someone made this tower, and there's a way up it."
 - **A bad address** is one that's cut short, unreadable, outside the limits or has no way up. The
   page says that it can't open that tower, and shows the last one played. Nothing saved is lost.
 - **A tall chart,** of over 25 rows, numbers only its even heights, and a balcony's odd one on its
