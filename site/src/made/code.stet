@@ -4,14 +4,18 @@
 // It's in hex, with a byte for each number: the version, the gap, the start, and how many clouds
 // and balconies there are. Then come the clouds, the balconies, the name and a checksum. It ends
 // with a letter that isn't a hex digit, so no code is the beginning of another.
+//
+// A tower with advice has version 2, where the name has its size in bytes before it and the advice
+// after it. One without is still written as version 1, since its saves go by its code.
 import codec
 import crc
 import ../rules/solver
 import ../rules/tower { Balcony, Direction, Thickness, Tint, Width }
-import ./design { Design, Gap, Hung, MeltingTime, Name, Recipe, Recipes, Start }
+import ./design { Advice, Design, Gap, Hung, MeltingTime, Name, Recipe, Recipes, Start }
 import ./ways
 
-const version: u8 = 1
+const plain_version: u8 = 1
+const advice_version: u8 = 2
 const header_size = 5
 const cloud_size = 5
 const balcony_size = 2
@@ -73,10 +77,19 @@ spec fn holds_balcony(bytes: [u8], at: Int, balcony: Balcony) -> Bool {
 
 spec fn holds_header(bytes: [u8], made: Design) -> Bool {
   bytes.size >= 5
+    and bytes[0] == (if made.advice is none { 1 } else { 2 })
     and bytes[1] == made.gap
     and bytes[2] == made.start
     and bytes[3] == made.clouds.size
     and bytes[4] == made.balconies.size
+}
+
+spec fn holds_words(bytes: [u8], name: Name, advice: Advice?) -> Bool {
+  line = advice else return bytes == name.bytes
+  bytes.size > name.size
+    and bytes[0] == name.size
+    and bytes[1..1 + name.size] == name.bytes
+    and bytes[1 + name.size..] == line.bytes
 }
 
 spec fn holds(bytes: [u8], made: Design) -> Bool {
@@ -88,14 +101,14 @@ spec fn holds(bytes: [u8], made: Design) -> Bool {
       holds_balcony(bytes, balconies_at + 2 * at, balcony)
     })
     and name_at <= bytes.size
-    and bytes[name_at..] == made.name.bytes
+    and holds_words(bytes[name_at..], made.name, made.advice)
 }
 
 fn contents(made: Design) -> List<u8> {
-  claim holds(result, made) and result.size <= 200
+  claim holds(result, made) and result.size <= (if made.advice is none { 200 } else { 600 })
 
   var bytes: List<u8> = [
-    version,
+    if made.advice is none { plain_version } else { advice_version },
     u8(made.gap),
     u8(made.start),
     u8(made.clouds.size),
@@ -122,8 +135,15 @@ fn contents(made: Design) -> List<u8> {
     bytes.extend([u8(balcony.height), u8(Int(balcony.direction))])
   }
 
-  bytes.extend(made.name)
+  bytes.extend(written_words(made.name, made.advice))
   bytes
+}
+
+fn written_words(name: Name, advice: Advice?) -> List<u8> {
+  claim holds_words(result, name, advice)
+
+  line = advice else return name.bytes
+  concat([[u8(name.size)], name, line])
 }
 
 // Writing the tower out again checks the version and the checksum, and gives each tower one code.
@@ -145,7 +165,7 @@ fn read_contents(bytes: [u8]) -> Design? {
     if holds(bytes, made) { result == made }
   }
 
-  [_, gap, start, cloud_count, balcony_count, ..] = bytes else return none
+  [version, gap, start, cloud_count, balcony_count, ..] = bytes else return none
   balconies_at = header_size + Int(cloud_count) * cloud_size
   name_at = balconies_at + Int(balcony_count) * balcony_size
   if name_at > bytes.size { return none }
@@ -167,13 +187,31 @@ fn read_contents(bytes: [u8]) -> Design? {
     balconies.push(try read_balcony(bytes, balconies_at + at * balcony_size))
   }
 
+  (name, advice) = try read_words(bytes[name_at..], version == advice_version)
   Design {
-    name: try Name.of(try bytes[name_at..].utf8()),
+    name,
+    advice,
     clouds: try Recipes.of(clouds),
     balconies: try Hung.of(balconies),
     gap: try Gap.of(gap),
     start: try Start.of(start),
   }
+}
+
+fn read_words(bytes: [u8], has_advice: Bool) -> (Name, Advice?)? {
+  claim every name: Name {
+    every advice: Advice? {
+      if holds_words(bytes, name, advice) and has_advice == (advice is not none) {
+        result == some((name, advice))
+      }
+    }
+  }
+
+  if not has_advice { return (try Name.of(try bytes.utf8()), none) }
+  advice_at = 1 + Int(try bytes.first())
+  if advice_at > bytes.size { return none }
+  name = try Name.of(try bytes[1..advice_at].utf8())
+  (name, some(try Advice.of(try bytes[advice_at..].utf8())))
 }
 
 fn read_cloud(bytes: [u8], at: Size) -> Recipe? {

@@ -1,6 +1,6 @@
-import ./samples { copy_of_tower, tea }
+import ./samples { copy_of_tower, overslept, tea }
 
-// These two were worked out apart from this program. If either fails, so has every address that
+// These three were worked out apart from this program. If one fails, so has every address that
 // has been shared, so mend the code. They're never rewritten to fit a change.
 test "a code gives the tower that it always has" {
   code = "0102320602000203000001030100000202040000040201000005010101000702020100060409015465612026"
@@ -30,6 +30,12 @@ test "so does one with every tint, and each limit at both ends" {
   expect written(made) == code and read_code(code) == made
 }
 
+test "so does one with advice" {
+  code = "020232060200020300000103010000020204000004020100000501010100070202010006040901094f766572"
+    + "736c657074537461727420776964652026207475726e203c623e6261636b3c2f623e2c203130302520e298952023323f658e89c9z"
+  expect share(overslept()) == code and open(code) == overslept()
+}
+
 test "a code's numbers stand for the tints and the directions that they always have" {
   expect Tint.all.map(tint => tint.name).join(" ")
     == "rose apricot butter lime mint sky iris violet cocoa pearl"
@@ -41,6 +47,16 @@ test "any name reads back, with any gap and start" (name: Text, gap: Gap, start:
   expect read_code(written(made)) == made
 }
 
+test "any advice reads back, with any name" (name: Text, advice: Text) {
+  made = Design {
+    ..tea(),
+    name: Name.of(name) else "🥐".repeat(30),
+    advice: Advice.of(advice) else "🥐".repeat(80),
+  }
+
+  expect read_code(written(made)) == made
+}
+
 test "a tower with no way up is neither shared nor opened" {
   late = Design { ..copy_of_tower(6), start: 53 }
   expect read_code(written(late)) == late
@@ -48,7 +64,7 @@ test "a tower with no way up is neither shared nor opened" {
 }
 
 test "a code that's cut short, added to or wrong in any one place is refused" {
-  code = written(tea())
+  code = written(each(tea(), overslept()))
   for at in 0..code.size {
     expect open(code[..at]) is none and open(code[at + 1..]) is none
     expect at == code.size - 1 or open(code[..at] + "z") is none
@@ -87,6 +103,22 @@ test "a code with a good checksum is refused if it's outside the limits" {
   no_name: List<u8> = good[..19]
   long_name = good + List.filled(30, u8('A'))
   for bytes in [five_balconies, no_cloud, no_balcony, long_name, no_name] {
+    expect read_code(sealed(bytes)) is none
+  }
+}
+
+test "so is one whose advice is outside the limits, or whose name has the wrong size" {
+  puzzle: List<u8> = [2, 2, 40, 1, 1, 0, 1, 1, 0, 0, 1, 1]
+  good = concat([puzzle, [1], "AGo"])
+  expect open(sealed(good))?.advice == "Go"
+  expect read_code(sealed(puzzle)) is none and read_code(sealed(good + [255])) is none
+  for advice in ["", "   ", "é".repeat(81), "Go\nup", "Go\rup"] {
+    expect read_code(sealed(concat([puzzle, [1], "A", advice]))) is none
+  }
+
+  for (at, byte) in [(0, 0), (0, 3), (12, 0), (12, 3), (12, 4), (12, 255)] {
+    var bytes = copy good
+    bytes[at] = u8(byte)
     expect read_code(sealed(bytes)) is none
   }
 }

@@ -4,6 +4,7 @@ import json { Json }
 import ../rules/tower { Balcony, Cloud, Thickness, Tint, Tower, Width, go_up }
 
 pub const longest_name = 30
+pub const longest_advice = 80
 pub const most_clouds = 10
 pub const most_balconies = 4
 pub const highest_balcony = 40
@@ -15,6 +16,13 @@ pub const latest_melting = 59
 const noon = 60
 
 pub type Name = Text where it.char_count() <= longest_name and not it.is_blank()
+
+pub type Advice = Text
+  where it.char_count() <= longest_advice
+    and not it.is_blank()
+    and not it.has('\n')
+    and not it.has('\r')
+
 pub type Gap = Int where least_gap <= it <= most_gap
 pub type Start = Int where earliest_time <= it <= latest_start
 pub type MeltingTime = Int where earliest_time <= it <= latest_melting
@@ -35,7 +43,14 @@ pub type Hung = List<Balcony>
     and go_up(it)
     and it.all(balcony => balcony.height <= highest_balcony)
 
-pub data Design { name: Name, clouds: Recipes, balconies: Hung, gap: Gap, start: Start }
+pub data Design {
+  name: Name,
+  advice: Advice? = none,
+  clouds: Recipes,
+  balconies: Hung,
+  gap: Gap,
+  start: Start,
+}
 
 Design is Json
 
@@ -74,6 +89,7 @@ pub fn Design.tower(self) -> Tower {
 }
 
 // Every numbered tower is within the limits. A cloud that lasts till noon is one that never melts.
+// Its advice is left behind, since that stops being true as the puzzle is changed.
 pub fn Design.copy_of(name: Name, original: Tower) -> Design {
   claim if every cloud in original.clouds { cloud.lasts_until <= original.noon } {
     result.tower() == original

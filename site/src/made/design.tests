@@ -43,3 +43,10 @@ test "a name has 1 to 30 characters, however many bytes they take, and isn't all
   for name in ["W", " W ", "☕".repeat(30)] { expect Name.of(name) is not none }
   for name in ["", "   ", "\u{a0}\u{3000}", "W".repeat(31)] { expect Name.of(name) is none }
 }
+
+test "advice is one line of up to 80 characters, counted as a name's are" {
+  for line in ["W", " W ", "é".repeat(80), "🇫🇷".repeat(40)] { expect Advice.of(line) is not none }
+  for line in ["", "   ", "é".repeat(81), "e\u{301}".repeat(41), "Go\nup", "Go\r"] {
+    expect Advice.of(line) is none
+  }
+}

@@ -55,3 +55,7 @@ pub fn address_of(made: Design) -> Text { "/?made={code.written(made)}" }
 pub const tea_name = "Tea & <toast> #2, 100% ☕?"
 
 pub fn tea() -> Design { Design { ..copy_of_tower(6), name: tea_name, start: 50 } }
+
+pub const nudge = "Start wide & turn <b>back</b>, 100% ☕ #2?"
+
+pub fn overslept() -> Design { Design { ..copy_of_tower(6), advice: nudge, start: 50 } }
