@@ -145,6 +145,13 @@
   .workbench { padding-top: 0.5rem }
 }
 
+/* The rest of a phone's first screen needs 20.25rem, with a name of two lines and a loose cloud. */
+@media (width < 36rem) {
+  .game:has(.advice) .pictures {
+    grid-template-rows: clamp(30svh, 100svh - 20.25rem - var(--advice-height), 43svh);
+  }
+}
+
 /* A short screen has no room for the pictures above the lists, so they stay in view beside them. */
 @media (36rem <= width <= 66rem) and (max-height: 36rem) {
   .game { --masthead-height: 3rem }

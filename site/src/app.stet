@@ -24,7 +24,7 @@ view Page() {
         <status.Introduction/>
         <status.Conditions/>
       </div>
-      <div class="pictures">
+      <div class="pictures" style.--advice-height="{status.advice_height}px">
         <div class="stage"><scene.Scene/><status.Notice/></div>
         <div class="panel plan"><chart.Chart/></div>
       </div>

@@ -1,6 +1,7 @@
 import test_tabs { BrowserTab, css, open_blank_tab, open_tab }
 import ./helpers { note, thread }
-import ./made/samples { address_of, tallest }
+import ./made/design { Advice, Design }
+import ./made/samples { address_of, nudge, tallest }
 
 with test_tabs
 
@@ -192,15 +193,31 @@ test "in any window, any tower opens with its advice, its whole chart and a clou
   expect_room_to_play(tab, window)
 }
 
-test "so does the tallest shared tower, with the widest name" {
+test "so does the tallest shared tower, with the widest name and advice" {
   set_time_limit(240s)
   window = each(phones + windows)
   tab = open_blank_tab()
   tab.add_touch_screen()
   tab.resize(window.0, window.1)
-  tab.visit(address_of(tallest()))
-  expect_room_to_play(tab, window)
-  expect not tab.overflows_horizontally(css("html")) and not tab.overflows_horizontally(css("h2"))
+  long_words = "{"W".repeat(15)} ".repeat(5)
+  all_advice: List<Advice?> = [none, "W".repeat(80), "☕".repeat(80), long_words]
+  for advice in all_advice {
+    tab.visit(address_of(Design { ..tallest(), advice }))
+    expect_room_to_play(tab, window)
+    for part in ["html", "h2", ".brief p"] { expect not tab.overflows_horizontally(css(part)) }
+  }
+}
+
+test "a small phone's pictures only give up room to advice that needs it" {
+  tab = open_tab("/")
+  tab.resize(360, 640)
+  usual = tab.bounding_box(css(".pictures")).height
+  tab.visit(address_of(Design { ..tallest(), advice: nudge }))
+  expect tab.bounding_box(css(".pictures")).height == usual
+  tab.visit(address_of(Design { ..tallest(), advice: "☕".repeat(80) }))
+  expect tab.bounding_box(css(".pictures")).height < usual
+  tab.click("Tower 1")
+  expect tab.bounding_box(css(".pictures")).height == usual
 }
 
 // From the bottom up. A mark flips the step.

@@ -2,6 +2,10 @@ import test_tabs { BrowserTab, css, open_tab }
 
 pub fn heading(tab: BrowserTab) -> Text { tab.texts(css("h2")).join("") }
 
+pub fn under_heading(tab: BrowserTab) -> Text { tab.texts(css(".brief p")).join("") }
+
+pub const no_advice = "Someone made this tower, and there's a way up it."
+
 // The names on the pole, from the bottom up.
 pub fn on_pole(tab: BrowserTab) -> Text { tab.texts(css(".threaded b")).reversed().join(" ") }
 

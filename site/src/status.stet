@@ -1,4 +1,5 @@
 // What the page says about the morning: the clock, how the climb ended, and any hint.
+import browser
 import icons { Icon }
 import ./ascent
 import ./game
@@ -12,12 +13,25 @@ pub view Introduction() {
     <h2>"{number}. {game.level.title}"</h2>
     <p>{game.level.advice}</p>
   } else {
-    <h2 class="name">{game.level.title}</h2>
-    <p>
-      if game.id is some(id) and progress.is_solved(id) { <b class="solved">"Solved"</b> " " }
-      {game.level.advice}
-    </p>
+    <h2 class="as-typed">{game.level.title}</h2>
+    if game.playing is :shared(made) and made.advice is not none {
+      <p class="advice as-typed" on.mount={measure_advice(element)}><MarkAndAdvice/></p>
+    } else {
+      <p><MarkAndAdvice/></p>
+    }
   }
+}
+
+view MarkAndAdvice() {
+  if game.id is some(id) and progress.is_solved(id) { <b class="solved">"Solved"</b> " " }
+  {game.level.advice}
+}
+
+// A maker's advice can wrap to many lines, and on a small phone the pictures make room for them.
+pub var advice_height = 0.0
+
+fn measure_advice(line: HTMLElement) {
+  ResizeObserver(_ => @advice_height = line.get_bounding_client_rect().height).observe(line)
 }
 
 pub view Conditions() {

@@ -25,7 +25,7 @@ pub fn Venue.level(self) -> Level {
     :numbered(number) => catalog.level(number)
     :shared(made) => Level {
       title: made.name,
-      advice: "Someone made this tower, and there's a way up it.",
+      advice: made.advice else "Someone made this tower, and there's a way up it.",
       tower: made.tower(),
     }
     :workshop(made) => Level {

@@ -1,6 +1,8 @@
 import test_tabs { BrowserTab, css, open_blank_tab, open_tab }
-import ./helpers { climb_at_once, follow_hints, heading, loose, note, on_pole, thread }
-import ./made/samples { address_of, copy_of_tower, tea, tea_name }
+import ./helpers {
+  climb_at_once, follow_hints, heading, loose, no_advice, note, on_pole, thread, under_heading,
+}
+import ./made/samples { address_of, copy_of_tower, nudge, overslept, tea, tea_name }
 
 with test_tabs
 
@@ -33,6 +35,32 @@ test "a shared tower opens under its name, and keeps a stair and a solved mark o
 
   tab.visit(address_of(tea()))
   expect on_pole(tab) == "Butter Mint Violet Sky Rose" and is_shown_as_solved(tab)
+}
+
+test "a shared tower shows its maker's advice as plain text, after its solved mark" {
+  tab = open_tab(address_of(overslept()))
+  expect heading(tab) == "Overslept" and on_pole(tab) == ""
+  expect tab.texts(css(".clock b")) == ["11:50"]
+  expect under_heading(tab) == nudge and tab.count(css(".brief p *")) == 0
+  solve_tea(tab)
+  tab.reload()
+  expect under_heading(tab) == "Solved {nudge}" and tab.texts(css(".brief p *")) == ["Solved"]
+}
+
+test "other advice, or none, makes a tower with a stair and a solved mark of its own" {
+  tab = open_tab(address_of(overslept()))
+  solve_tea(tab)
+  for other in [
+    Design { ..overslept(), advice: "Mind the clock." },
+    Design { ..overslept(), advice: none },
+  ] {
+    tab.visit(address_of(other))
+    expect under_heading(tab) == (other.advice else no_advice) and on_pole(tab) == ""
+    thread(tab, "Rose")
+  }
+
+  tab.visit(address_of(overslept()))
+  expect under_heading(tab) == "Solved {nudge}" and on_pole(tab) == "Butter Mint Violet Sky Rose"
 }
 
 test "coming back with no address reopens a shared tower, if it was the last played" {
