@@ -84,9 +84,9 @@ test "in any window, the workshop fits, and the focus stays in sight all through
     and not tab.overflows_horizontally(css(".editor"))
   for has_note in [false, true] {
     if has_note { tab.tap("Hint") }
-    tab.focus("Pip's gap")
+    tab.focus("Name")
     for key in ["tab", "shift+tab"] {
-      for _ in 0..20 {
+      for _ in 0..22 {
         tab.press(key)
         expect_focus_in_sight(tab, window)
       }

@@ -13,7 +13,7 @@ section { outline: none }
 
 .settings { display: grid; grid-template-columns: 1fr 1fr; gap: 0.4rem 0.5rem }
 .settings label { gap: 0.1rem; min-width: 0; margin: 0 }
-.name { grid-column: 1 / -1 }
+.wide { grid-column: 1 / -1 }
 
 ul { display: grid; gap: 3px; margin: 0 0 0.4rem; padding: 0; list-style: none }
 

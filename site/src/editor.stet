@@ -12,12 +12,20 @@ import ./words
 pub view Editor(made: Design) {
   <div class="editor">
     <section class="settings">
-      <label class="name">
+      <label class="wide">
         "Name"
         <input
           autocomplete="off"
           value={Text(made.name)}
           on.change={game.redesign(:rename(value))}
+        />
+      </label>
+      <label class="wide">
+        "Advice"
+        <input
+          autocomplete="off"
+          value={Text(made.advice else "")}
+          on.change={game.redesign(:set_advice(value))}
         />
       </label>
       <label>

@@ -1,5 +1,8 @@
 import test_tabs { BrowserTab, css, open_tab }
-import ./helpers { climb_at_once, note, on_pole, open_copy_of, rename, thread, ways_up }
+import ./helpers {
+  advise, climb_at_once, note, on_pole, open_copy_of, rename, thread, under_heading, ways_up,
+}
+import ./made/samples { nudge }
 
 with test_tabs
 
@@ -140,6 +143,62 @@ test "a name is kept just as it's typed, and can be undone" {
   expect open_tab("/?workshop").value("Name") == "  two  spaces "
   tab.click("Undo")
   expect tab.value("Name") == "First Light"
+}
+
+test "new advice leaves the stair and the count, can be undone, and is kept with the draft" {
+  tab = open_copy_of(6)
+  tab.type("Pip's start", "11:50")
+  own_line = under_heading(tab)
+  expect tab.value("Advice") == "" and ways_up(tab) == "8 ways up"
+  advise(tab, nudge)
+  expect ways_up(tab) == "8 ways up" and under_heading(tab) == own_line
+  tab.click("Stair")
+  thread(tab, "Butter Mint")
+  tab.click("Puzzle")
+  advise(tab, "Mind the clock.")
+  tab.click("Undo")
+  expect tab.value("Advice") == nudge
+  tab.click("Redo")
+  expect tab.value("Advice") == "Mind the clock."
+  expect open_tab("/?workshop").value("Advice") == "Mind the clock."
+  tab.reload()
+  expect tab.value("Advice") == "Mind the clock."
+  tab.click("Stair")
+  expect on_pole(tab) == "Butter Mint"
+}
+
+test "new advice clears a hint or a verdict, and the next says just the same" {
+  tab = open_copy_of(6)
+  tab.set_reduced_motion(true)
+  tab.click("Stair")
+  thread(tab, "Butter Mint")
+  tab.click("Puzzle")
+  for button in ["Hint", "Send Pip up"] {
+    tab.click(button)
+    said = note(tab)
+    advise(tab, "Try {button}.")
+    expect said != "" and note(tab) == ""
+    tab.click(button)
+    expect note(tab) == said
+  }
+}
+
+test "advice that's too long is refused, and spaces empty the field" {
+  tab = open_copy_of(6)
+  advise(tab, "é".repeat(80))
+  expect note(tab) == ""
+  advise(tab, "é".repeat(81))
+  expect_refused(tab, "Advice is one line of up to 80 characters.")
+  expect tab.value("Advice") == "é".repeat(80)
+
+  // The second time there's no advice to remove, and so nothing more to undo.
+  for _ in 0..2 {
+    advise(tab, "   ")
+    expect tab.value("Advice") == "" and note(tab) == ""
+  }
+
+  tab.click("Undo")
+  expect tab.value("Advice") == "é".repeat(80)
 }
 
 test "a balcony that's moved past another by the keys keeps the focus, and changes its guest" {

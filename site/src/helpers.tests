@@ -42,6 +42,11 @@ pub fn rename(tab: BrowserTab, name: Str) {
   tab.press("enter")
 }
 
+pub fn advise(tab: BrowserTab, advice: Str) {
+  tab.type("Advice", advice)
+  tab.press("enter")
+}
+
 pub fn ways_up(tab: BrowserTab) -> Text { tab.texts(css(".ways > p")).join("") }
 
 // The title and the sentence of the note under the tower.

@@ -36,6 +36,7 @@ pub const no_hint = Report {
 pub fn refusal(reason: Refusal, tower: Tower) -> Report {
   detail: Text = match reason {
     :bad_name => "A name has 1 to {design.longest_name} characters, and can't be all spaces."
+    :bad_advice => "Advice is one line of up to {design.longest_advice} characters."
     :too_many_clouds => "A tower has at most {design.most_clouds} clouds."
     :last_cloud => "A tower needs at least one cloud."
     :tint_taken(tint) => "Another cloud is {tint.label}, and each needs its own tint."

@@ -1,7 +1,7 @@
 import json
 import test_tabs { BrowserTab, css, open_blank_tab, open_tab }
 import ./helpers { climb_at_once, follow_hints, heading, loose, note, on_pole, thread, ways_up }
-import ./made/samples { address_of, hardest, tea }
+import ./made/samples { address_of, hardest, nudge, overslept, tea }
 
 with test_tabs
 
@@ -47,6 +47,18 @@ test "an endless or a shared tower can be copied too" {
   expect ways_up(tab) == "More than 20 ways up" and balconies(tab) == "Cat Rabbit Bear"
 }
 
+test "a copy of a shared tower brings its advice along, and a numbered one's has none" {
+  tab = open_tab(address_of(overslept()))
+  tab.click("Make a tower")
+  expect tab.value("Advice") == nudge and ways_up(tab) == "8 ways up"
+  tab.click("Tower 3")
+  tab.click("Make a tower")
+  tab.click(copy_button)
+  expect tab.value("Advice") == "" and ways_up(tab) == "1 way up"
+  tab.click("Undo")
+  expect tab.value("Advice") == nudge and ways_up(tab) == "8 ways up"
+}
+
 test "the tower that's copied is the one that this tab left, or one that's been opened since" {
   tab = open_tab("/?tower=6")
   other = open_tab("/?tower=2")
@@ -69,6 +81,20 @@ test "a win in the workshop solves no tower, and leaves the original's stair alo
   expect tab.count(css(".solved")) == 0 and tab.stored(:local, "spiral-stair") == before
   tab.back()
   expect on_pole(tab) == "Rose Apricot Butter" and note(tab) == "" and tab.is_disabled("Undo")
+}
+
+// The page saved drafts like this before they had advice.
+const old_draft = `{"design":{"name":"Old","clouds":[{"tint":"sky","thickness":2,"width":1,`
+  + `"is_lopsided":false,"lasts_till":50}],"balconies":[{"height":2,"direction":"south_east"}],`
+  + `"gap":2,"start":40},"picks":[{"tint":"sky","is_flipped":false}]}`
+
+test "a draft from before there was advice opens with none" {
+  tab = open_blank_tab()
+  tab.store(:local, "spiral-stair-draft", old_draft)
+  tab.visit("/?workshop")
+  expect tab.value("Name") == "Old" and tab.value("Advice") == "" and ways_up(tab) == "1 way up"
+  tab.click("Stair")
+  expect on_pole(tab) == "Sky"
 }
 
 test "a damaged draft starts afresh, and takes no progress with it" {

@@ -2,10 +2,11 @@
 import ../rules/path
 import ../rules/stair { Stair, Step }
 import ../rules/tower { Balcony, Cloud, Direction, Tint }
-import ./design { Design, Gap, Name, Recipe, Start }
+import ./design { Advice, Design, Gap, Name, Recipe, Start }
 
 pub type Change =
   | rename(Text)
+  | set_advice(Text)
   | set_gap(Gap)
   | set_start(Start)
   | add_cloud
@@ -17,6 +18,7 @@ pub type Change =
 
 pub type Refusal =
   | bad_name
+  | bad_advice
   | too_many_clouds
   | last_cloud
   | tint_taken(Tint)
@@ -31,6 +33,8 @@ pub fn apply(change: Change, made: Design) -> Design fails Refusal {
 
   match change {
     :rename(text) => Design { ..made, name: Name.of(text) else fail Refusal.bad_name }
+    :set_advice(text) if text.is_blank() => Design { ..made, advice: none }
+    :set_advice(text) => Design { ..made, advice: Advice.of(text) else fail Refusal.bad_advice }
     :set_gap(gap) => Design { ..made, gap }
     :set_start(start) => Design { ..made, start }
     :add_cloud => with_new_cloud(made)

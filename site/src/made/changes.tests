@@ -1,4 +1,4 @@
-import ./samples { copy_of_tower, tallest }
+import ./samples { copy_of_tower, overslept, tallest }
 
 fn at(height: Int, direction: Direction) -> Balcony { Balcony { height, direction } }
 
@@ -7,6 +7,7 @@ test "a change that's outside the limits is refused, with its reason" {
   least = Design { ..first, clouds: first.clouds[..1], balconies: [at(4, :west)] }
   expect apply(:rename(""), first) fails :bad_name
   expect apply(:rename("W".repeat(31)), first) fails :bad_name
+  expect apply(:set_advice("W".repeat(81)), first) fails :bad_advice
   expect apply(:add_cloud, full) fails :too_many_clouds
   expect apply(:remove_cloud(:rose), least) fails :last_cloud
   expect apply(:set_cloud(:rose, first.clouds[3]), first) fails :tint_taken(:sky)
@@ -16,6 +17,13 @@ test "a change that's outside the limits is refused, with its reason" {
   expect apply(:move_balcony(at(7, :south_east), at(4, :south_east)), first) fails :level_with(
     Balcony { height: 4, direction: :west }
   )
+}
+
+test "advice is kept as it's typed, unless it's all spaces, however many" {
+  expect apply(:set_advice("  two  spaces "), overslept()).advice == "  two  spaces "
+  for blank in ["", "   ", "\u{a0}\u{3000}", " ".repeat(81)] {
+    expect apply(:set_advice(blank), overslept()) == Design { ..overslept(), advice: none }
+  }
 }
 
 test "balconies stay in order of height, and a full tower's can still be moved" {
