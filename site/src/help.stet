@@ -68,6 +68,11 @@ pub view Help() {
           "Under Puzzle, set its name, up to ten clouds and four balconies, and Pip's gap and "
           "start. Under Stair, build and climb as on any tower. A new balcony hangs on your stair."
         </dd>
+        <dt>"Advice"</dt>
+        <dd>
+          "Under the name you can put a nudge or a greeting, of up to 80 characters. Whoever opens "
+          "your tower sees it under the title."
+        </dd>
         <dt>"Ways up"</dt>
         <dd>
           "The workshop counts the winning stairs that have no step to spare. The fewer there "

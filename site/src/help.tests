@@ -7,7 +7,7 @@ test "the rules open and close, and the game's keys wait meanwhile" {
   tab = open_tab("/")
   tab.click("How to play")
   expect tab.is_visible(role(:dialog, "How to play"))
-  expect tab.is_visible("Making a tower")
+  expect tab.is_visible("Making a tower") and tab.is_visible(css("dt", text: "Advice"))
   tab.press("h")
   tab.click("Back to the tower")
   expect not tab.is_visible(role(:dialog, "How to play")) and note(tab) == ""
@@ -45,7 +45,7 @@ test "Pip and the hints wait for a step that's being held to be put down" {
 
 test "the keys for a climb and a hint are left to a field of the workshop that has the focus" {
   tab = open_tab("/?workshop")
-  for field in ["Name", "Rose's tint"] {
+  for field in ["Name", "Advice", "Rose's tint"] {
     for key in ["h", "c"] { tab.press_in(field, key) }
     expect note(tab) == "" and not tab.is_visible("Skip ahead")
   }

@@ -2,7 +2,7 @@
 import browser
 import widgets/dialog
 import ./made/code
-import ./made/design { Design }
+import ./made/design { Advice, Design }
 
 pub view ShareButton(made: Design, has_way_up: Bool) {
   // It's a copy, so the address that's showing stays put if another tab changes the draft.
@@ -12,6 +12,7 @@ pub view ShareButton(made: Design, has_way_up: Bool) {
     text = code.share(made) else panic("a draft with no way up can't be shared")
     @offer = Offer {
       name: made.name,
+      advice: made.advice,
       address: "{window.origin}{window.location.pathname}?made={text}",
     }
   }
@@ -20,7 +21,7 @@ pub view ShareButton(made: Design, has_way_up: Bool) {
   if @offer is some(shown) { <ShareDialog offer={shown} on.close={@offer = none}/> }
 }
 
-data Offer { name: Text, address: Text }
+data Offer { name: Text, advice: Advice?, address: Text }
 
 view ShareDialog(offer: Offer, on.close) {
   var outcome = ""
@@ -38,6 +39,7 @@ view ShareDialog(offer: Offer, on.close) {
 
   <dialog.Dialog class="share" aria-label="Share this tower" on.close={on.close()}>
     <h2>{offer.name}</h2>
+    if offer.advice is some(advice) { <p class="offered-advice">{advice}</p> }
     <p>
       "This address holds the whole tower, and nothing of your stair. It stays the same puzzle, "
       "whatever you do to the draft."

@@ -1,8 +1,11 @@
 import test_tabs { BrowserTab, css, open_blank_tab, open_tab, role, wait }
 import ./helpers {
-  climb_at_once, follow_hints, heading, note, on_pole, open_copy_of, rename, thread, ways_up,
+  advise, climb_at_once, follow_hints, heading, no_advice, note, on_pole, open_copy_of, rename,
+  thread, under_heading, ways_up,
 }
-import ./made/samples { address_of, tallest, tea, tea_name, ten_clouds }
+import ./made/samples {
+  address_of, copy_of_tower, nudge, overslept, tallest, tea, tea_name, ten_clouds,
+}
 import ./rules/tower { Balcony }
 
 with test_tabs
@@ -42,6 +45,68 @@ test "an address holds the puzzle, and nothing of the maker's stair or later cha
     expect heading(opened) == tea_name and opened.texts(css(".clock b")) == ["11:50"]
     expect on_pole(opened) == "" and opened.count(css(".solved")) == 0
   }
+}
+
+test "Share shows the advice under the name, and the address holds it" {
+  tab = open_copy_of(6)
+  tab.type("Pip's start", "11:50")
+  advise(tab, nudge)
+  tab.click("Share")
+  expect tab.texts(css(".share h2, .share h2 + p")) == ["Overslept", nudge]
+  expect tab.count(css(".share p *")) == 0 and shown_address(tab) == address_of(overslept())
+  tab.click("Done")
+  advise(tab, "Mind the clock.")
+  expect shared_address(tab) == address_of(Design { ..overslept(), advice: "Mind the clock." })
+}
+
+test "a friend gets all of the longest advice, and the usual sentence if it's been emptied" {
+  set_time_limit(120s)
+  tab = open_copy_of(6)
+  for (typed, shown) in [("é".repeat(80), "é".repeat(80)), ("   ", no_advice)] {
+    advise(tab, typed)
+    expect under_heading(open_tab(shared_address(tab), browser: "friend")) == shown
+  }
+
+  expect shared_address(tab) == address_of(copy_of_tower(6))
+}
+
+// A test reads a run of spaces as one, so it goes by the room that they take.
+test "a run of spaces in advice is shown in full, to the maker and to a friend" {
+  set_time_limit(120s)
+  (maker, friend) = (open_copy_of(6), open_blank_tab(browser: "friend"))
+  for tab in [maker, friend] { tab.resize(360, 640) }
+  var heights = List<(F64, F64)>()
+  for spaces in [1, 64] {
+    advise(maker, "W".repeat(8) + " ".repeat(spaces) + "W".repeat(8))
+    maker.click("Share")
+    friend.visit(shown_address(maker))
+    heights.push(
+      (
+        maker.bounding_box(css(".offered-advice")).height,
+        friend.bounding_box(css(".brief p")).height,
+      )
+    )
+    maker.click("Done")
+  }
+
+  expect heights[1].0 > 1.5 * heights[0].0 and heights[1].1 > 1.5 * heights[0].1
+}
+
+test "typing advice sets off no shortcut, and Share takes it without Enter" {
+  is_by_finger = each(false, true)
+  tab = open_blank_tab()
+  if is_by_finger { tab.add_touch_screen() }
+  tab.visit("/?tower=2")
+  tab.click("Make a tower")
+  tab.focus("Advice")
+  for key in "which? check".chars {
+    tab.press(if key == ' ' { "space" } else { "{key}" })
+    expect note(tab) == "" and not tab.is_visible("Skip ahead")
+    expect not tab.is_visible(role(:dialog, "How to play"))
+  }
+
+  if is_by_finger { tab.tap("Share") } else { tab.click("Share") }
+  expect shown_address(tab) == address_of(Design { ..copy_of_tower(2), advice: "which? check" })
 }
 
 test "a draft can be shared only while it has a way up" {
@@ -138,4 +203,17 @@ test "a finger can make and share the tallest tower on a small phone" {
 
   tab.tap("Copy the address")
   expect tab.copied() == tab.value("Address")
+}
+
+test "Share fits a small phone with the longest address and the widest advice" {
+  made = Design { ..tallest(), name: "🥐".repeat(30), advice: "🥐".repeat(80) }
+  tab = open_tab(address_of(made))
+  tab.resize(360, 640)
+  tab.click("Make a tower")
+  tab.click("Share")
+  expect shown_address(tab) == address_of(made) and not tab.overflows_horizontally(css(".share"))
+  for part in tab.bounding_boxes(css(".share, .share :is(h2, p, textarea, button)")) {
+    expect 0.0 <= part.x and part.x + part.width <= 360.0
+    expect 0.0 <= part.y and part.y + part.height <= 640.0
+  }
 }
