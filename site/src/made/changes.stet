@@ -30,6 +30,17 @@ pub type Refusal =
 pub fn apply(change: Change, made: Design) -> Design fails Refusal {
   claim never panics
   claim if succeeds and change is :set_start(start) { result == Design { ..made, start } }
+  claim if change is :set_advice(text) {
+    is_one_line = not text.has('\n') and not text.has('\r')
+    succeeds == (text.is_blank() or text.char_count() <= 80 and is_one_line)
+  }
+
+  claim if succeeds and change is :set_advice(text) {
+    result == Design { ..made, advice: result.advice }
+      and (if result.advice is some(kept) { kept == text } else { text.is_blank() })
+  }
+
+  claim if succeeds and change is not :set_advice(_) { result.advice == made.advice }
 
   match change {
     :rename(text) => Design { ..made, name: Name.of(text) else fail Refusal.bad_name }
@@ -138,4 +149,13 @@ pub fn carry_over(change: Change, built: Stair, clouds: [Cloud]) -> Stair {
 pub proof fn keeps_steps_apart(change: Change, made: Design, built: Stair) {
   require built.clouds == made.tower().clouds, apply(change, made) succeeds
   claim built.steps.all_distinct(step => tint_after(change, step.cloud.tint))
+}
+
+// The count, the verdicts and the hints are worked out from the tower and the stair alone.
+pub proof fn advice_changes_no_puzzle(text: Text, made: Design, built: Stair) {
+  require built.clouds == made.tower().clouds, apply(:set_advice(text), made) succeeds
+
+  spec advised = apply(:set_advice(text), made).tower()
+  claim advised == made.tower()
+  claim carry_over(:set_advice(text), built, advised.clouds).steps == built.steps
 }

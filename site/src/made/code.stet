@@ -34,7 +34,9 @@ pub fn share(made: Design) -> Text? {
 pub fn open(code: Str) -> Design? {
   claim if result is some(made) { code == written(made) and solver.can_be_solved(made.tower()) }
   claim every made: Design {
-    if code == written(made) and solver.can_be_solved(made.tower()) { result == made }
+    if written(made) returns text {
+      if code == text and solver.can_be_solved(made.tower()) { result == made }
+    }
   }
 
   // A code that's cut short opens nothing, since no other is the beginning of it.
@@ -151,7 +153,9 @@ fn read_code(code: Str) -> Design? {
   claim never panics
   claim if result is some(made) { code == written(made) }
   claim every made: Design {
-    if code == written(made) { result == made }
+    if written(made) returns text {
+      if code == text { result == made }
+    }
   }
 
   bytes = try codec.from_hex(try code.strip_suffix(end_mark))

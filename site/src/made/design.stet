@@ -95,6 +95,8 @@ pub fn Design.copy_of(name: Name, original: Tower) -> Design {
     result.tower() == original
   }
 
+  claim result.advice is none
+
   start = noon - original.noon
   clouds = original.clouds.map(cloud => Recipe {
     tint: cloud.tint,
