@@ -50,7 +50,7 @@ A verdict or a hint stays until the stair changes or its note is closed. Close p
 note: the stair, Undo, the clock and the marks stay, and the next climb or hint shows a note again.
 
 On a phone of 360 by 640 or 844 by 390, a tower opens with its advice, its whole chart and a loose
-cloud in sight.
+cloud in sight. The pictures shrink a little if a maker's advice needs the room.
 
 Two tabs that have the same tower open show the same stair. A change in one clears the other's Undo.
 While a step is held away from its place, the keys for a climb and a hint do nothing.
@@ -108,6 +108,9 @@ The Puzzle tab has the fields that change the draft, and the Stair tab has the u
 - **Saves are one value** in local storage, so there are two ways to lose a change. A browser that's
   killed can lose the last minute, and two tabs that save within milliseconds can lose one change. A
   tab that's still running the page from before the workshop drops shared towers' saves if it saves.
+  One from before advice drops the draft's advice if it saves, and can't open an address with any.
+- **Advice in very wide characters** can take more room than a small phone's pictures give up, which
+  is about six lines. It's all shown, and the loose clouds are then below the first screen.
 - **The two seconds are measured,** and not proved. The hardest tower that a search over the clouds'
   shapes could find takes 0.3 seconds in Chromium, for its count or a hint. The page waits
   meanwhile.
@@ -142,12 +145,17 @@ towers/weather and scene/tags.
   Unless there are more than 20, none is missed. The search only skips stairs that can't be
   finished.
 - **Codes,** which are the part of an address that holds a made tower. A tower is given one if and
-  only if it has a way up. That code opens exactly that tower, with its name, and no other code
-  does. A code that's cut short opens nothing, and none opens a tower that has no way up.
+  only if it has a way up. That code opens exactly that tower, with its name and its advice, and no
+  other code does. A code that's cut short opens nothing, and none opens a tower that has no way up.
 - **A made tower's puzzle** has its maker's clouds, balconies, gap and start, and each melting time
   as it reads on the clock. Moving the start changes nothing else in the draft. After any change
   that's made, the steps whose clouds are left are still in order, and keep their flips if they're
-  lopsided. That the other changes do what's asked, and which ones are refused, is only tested.
+  lopsided. That the other changes, apart from advice, do what's asked, and which ones are refused,
+  is only tested.
+- **Advice** is taken if and only if it's all spaces, or one line of up to 80 characters. Spaces
+  become none, and anything else is kept exactly. No other edit to a field alters it, and a copy of
+  a numbered puzzle has none. New advice leaves the puzzle and the maker's steps as they were, and
+  those are all that the count, a verdict or a hint is given. Showing it is only tested.
 - **The saved progress.** Recording one tower's stair, win or opening leaves every other's stair and
   solved mark as they were. That the page records them for the right tower is only tested.
 - **Endless towers.** Every one that the weather makes can be solved, has three balconies in order
@@ -168,7 +176,7 @@ refuses anything outside the workshop's limits, whether it comes from a field, a
   towers/catalog.tests, in everything that the rules look at. The weather only uses the random calls
   that Stet keeps the same between releases, and the compiler refuses the four likeliest others.
 - That the first 40 towers give the hints that they did before the workshop, from 200 stairs.
-- That a code's format stays the same, which two pinned codes check, and that a code with any one
+- That a code's format stays the same, which three pinned codes check, and that a code with any one
   character wrong is refused.
 - That following one hint after another comes to an end.
 - That the search skips every dead end, which is what makes it quick. It's compared with trying
@@ -185,6 +193,8 @@ refuses anything outside the workshop's limits, whether it comes from a field, a
   can close any note, in seven sizes of window. That no control is left out, in five of them.
 - The workshop's fields, its Undo, its two tabs and the Share dialog. That it fits, with the focus
   in sight, in seven sizes of window, and that no height on a tall chart is printed over another.
+- That advice is shown as plain text with all its spaces, in Share and to a friend, that a copy of a
+  shared tower has it, and that a draft saved before there was advice still opens.
 - The rest of what's on the screen: the sentences, the clock, the picture, which position a drop
   asks for, saving, and which towers are marked as solved.
 
