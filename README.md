@@ -120,47 +120,48 @@ The Puzzle tab has the fields that change the draft, and the Stair tab has the u
 These hold for every tower and every stair. The claims are in site/src/rules, made, progress,
 towers/weather and scene/tags.
 
+The proofs cover the rules, and stop short of the page. Reading the fields and the address, giving
+the rules the right tower and stair, and showing and saving their answers are all only tested.
+
 - **The stair** uses only its own clouds, none of them twice, and only lopsided ones are flipped.
   Threading, taking off, moving or flipping a step leaves the others as they were, and in order. A
   moved step goes to the position that's asked for, or the nearer end, and keeps its flip. Cutting
   the stair down keeps just its lowest steps. The loose clouds are just those that aren't on it.
-- **The path.** Every slice of it has the height, the direction and the minute that follow from the
-  steps below it, flips included.
+- **Pip's path.** Every slice has the height, the direction and the minute that follow from the
+  steps below it, flips included. The steps are drawn from those same figures, with none left out.
 - **Success.** A climb succeeds if and only if every balcony is met in both height and direction,
   before noon, with headroom all the way to the last one and no step gone when Pip's on it.
 - **Failure.** A climb that fails names a fault that's really there, and nothing was wrong at any
-  earlier minute. Where there are several, it names the one that "The first fault" says. A missed
-  balcony is blamed on the first step that's as high as it is. A stair only runs out below the
-  next balcony that's waiting, and after any other fault no more steps on top could mend it.
-- **The figures that steps are drawn from** give each slice the height, the direction and the minute
-  that it has on the path that's judged, and leave none out. The proof stops short of the views.
-- **The places worked out for the balconies' tags** never overlap, and leave no tag out. A tag is
-  only ever moved straight down. That it's drawn there, and stays near its balcony, is only tested.
-- **Hints.** There's always one, unless the tower can't be solved. It says that a stair will do just
-  when it will. A step that it says to thread leads on to a solution. It only says to take a step
-  off if no solution has the clouds up to there in that order, however they're flipped, and one
-  keeps the steps below. It only says to flip a step if that lets more of the clouds stay where they
-  are.
+  earlier minute. Of several faults, it names the one that "The first fault" says. A missed balcony
+  is blamed on the first step that's level with it or higher. A stair only "runs out" if it ends
+  below the next balcony that's waiting. No other fault could be mended by more steps on top.
+- **Hints.** There's always one, unless the tower can't be solved.
+  - It says that a stair will do if and only if the stair wins.
+  - A step that it says to thread leads on to a win.
+  - It only says to take a step off if no flips could save it. The steps below can lead to a win.
+  - It only says to flip a step if that lets more of the clouds stay where they are.
 - **Ways up.** Each stair that's counted wins and has no step to spare, and none is counted twice.
-  Unless there are more than 20, none is missed. The search only skips stairs that can't be
-  finished.
+  Unless there are more than 20, none is missed.
 - **Codes,** which are the part of an address that holds a made tower. A tower is given one if and
   only if it has a way up. That code opens exactly that tower, with its name and its advice, and no
   other code does. A code that's cut short opens nothing, and none opens a tower that has no way up.
-- **A made tower's puzzle** has its maker's clouds, balconies, gap and start, and each melting time
-  as it reads on the clock. Moving the start changes nothing else in the draft. After any change
-  that's made, the steps whose clouds are left are still in order, and keep their flips if they're
-  lopsided. That the other changes, apart from advice, do what's asked, and which ones are refused,
-  is only tested.
-- **Advice** is taken if and only if it's all spaces, or one line of up to 80 characters. Spaces
-  become none, and anything else is kept exactly. No other edit to a field alters it, and a copy of
-  a numbered puzzle has none. New advice leaves the puzzle and the maker's steps as they were, and
-  those are all that the count, a verdict or a hint is given. Showing it is only tested.
-- **The saved progress.** Recording one tower's stair, win or opening leaves every other's stair and
-  solved mark as they were. That the page records them for the right tower is only tested.
-- **Endless towers.** Every one that the weather makes can be solved, has three balconies in order
-  and at different heights, and has clouds of different tints. The weather redraws a stair until it
-  has headroom. It isn't proved that this ends, but it did in a run of every number up to 999,999.
+- **A made tower** is played with its maker's clouds, balconies, gap and start, and each melting
+  time as it reads on the clock.
+- **Changes to the draft.** Moving the start changes nothing else. After any change, the steps that
+  stay are still in order, and keep their flips if they're lopsided. Matching each step to its cloud
+  is only tested, as when a cloud gets a new tint. Apart from advice, so is which changes are
+  refused, and that the other changes do what's asked.
+- **Advice** is taken if and only if it's all spaces, which counts as none, or one line of up to 80
+  characters, which is kept exactly. Changing another field never alters it, and a copy of a
+  numbered tower has none. New advice leaves the puzzle and the maker's steps as they were, so it
+  can't change the count, a verdict or a hint.
+- **Progress.** Recording one tower's stair, win or opening leaves every other's stair and solved
+  mark as they were. The browser's storage can still lose them, as [Limits](#limits) says.
+- **Endless towers.** Each can be solved, has three balconies in order and at different heights, and
+  has clouds of different tints. Making one means trying random stairs until one has headroom. It
+  isn't proved that this ends, but it did in a run of every number up to 999,999.
+- **The balconies' tags** in the round picture are each given a place, and no two places overlap. A
+  tag is only ever moved straight down. That it stays near its balcony is only tested.
 
 ## What's checked as it runs
 
