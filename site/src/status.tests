@@ -1,5 +1,6 @@
 import test_tabs { css, open_tab }
-import ./helpers { climb_at_once, note, on_pole, thread }
+import ./helpers { climb_at_once, heading, is_in_sight, note, on_pole, thread }
+import ./made/samples { address_of, tea }
 
 with test_tabs
 
@@ -90,4 +91,33 @@ test "closing a verdict leaves its marks and the clock, and the next climb bring
 
   tab.click("Undo")
   expect on_pole(tab) == "Apricot Rose"
+}
+
+test "on a laptop, the buttons, a hint and a verdict are in sight without scrolling" {
+  set_time_limit(120s)
+  window = each((1280, 551), (1093, 525), (1280, 585), (1920, 500))
+  tab = open_tab("/?tower=1")
+  tab.resize(window.0, window.1)
+  tab.set_reduced_motion(true)
+  expect is_in_sight(tab, ".tools button", window)
+  tab.press("h")
+  expect note(tab) == "Hint / Thread Violet next."
+  expect tab.texts(css(".note button")) == ["Do it for me", "Close"]
+  expect is_in_sight(tab, ".note, .note *", window)
+
+  tab.click("Tower 2")
+  thread(tab, "Apricot Rose Sky")
+  tab.press("c")
+  expect note(tab)
+    == "The ceiling is too low / In the south-east, Sky is only 1 above Apricot. "
+      + "Pip needs a gap of 2."
+  expect is_in_sight(tab, ".note, .note *", window)
+}
+
+test "on a laptop, the note for a bad address is in sight" {
+  address = address_of(tea())
+  tab = open_tab(address[..address.size - 3])
+  tab.resize(1280, 551)
+  expect heading(tab) == "1. First Light" and note(tab).starts_with("This address doesn't work")
+  expect is_in_sight(tab, ".note, .note *", (1280, 551))
 }
