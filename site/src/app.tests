@@ -1,5 +1,5 @@
 import test_tabs { BrowserTab, css, open_blank_tab, open_tab }
-import ./helpers { note, thread }
+import ./helpers { advise, is_in_sight, note, thread }
 import ./made/design { Advice, Design }
 import ./made/samples { address_of, nudge, tallest }
 
@@ -132,6 +132,50 @@ test "in any window, a finger or a key can close any note, and nothing else chan
         if is_by_key { tab.press_in("Close", "enter") } else { tab.tap("Close") }
         expect tab.count(css(".note")) == 0 and game_shown(tab) == before
       }
+    }
+  }
+}
+
+// From the smallest windows up, with sizes on each side of where the layout changes.
+fn all_windows() -> List<(Int, Int)> {
+  var sizes: List<(Int, Int)> = [(844, 390)]
+  for width in [360, 575, 576, 1056, 1057, 1920] {
+    for height in [390, 481, 576, 577, 640, 1100] {
+      if height >= 640 or width >= 844 { sizes.push((width, height)) }
+    }
+  }
+
+  sizes
+}
+
+type Occasion = bad_address | hint | verdict | refusal
+
+// The tallest tower, with the widest name and advice, leaves the least room.
+test "in every window, any note and the tools are wholly in sight, however it's scrolled" {
+  set_time_limit(240s)
+  tab = open_blank_tab()
+  tab.add_touch_screen()
+  tab.set_reduced_motion(true)
+  tab.visit(address_of(Design { ..tallest(), advice: "W".repeat(80) }))
+  match each(Occasion.all) {
+    :bad_address => tab.visit("/?made=01")
+    :hint => {
+      thread(tab, "Rose")
+      tab.press("h")
+    }
+    :verdict => tab.press("c")
+    :refusal => {
+      tab.click("Make a tower")
+      advise(tab, "W".repeat(81))
+    }
+  }
+
+  for window in all_windows() {
+    tab.resize(window.0, window.1)
+    for distance in [5000.0, -5000.0] {
+      tab.scroll_by(css(".tower"), 0.0, distance)
+      expect is_in_sight(tab, ".note, .note *, .tools button", window)
+      expect not tab.bounding_box(css(".note")).overlaps(tab.bounding_box(css(".tools")))
     }
   }
 }

@@ -55,8 +55,10 @@ pub fn note(tab: BrowserTab) -> Text { tab.texts(css(".note h3, .note p")).join(
 // Every match is wholly inside a window of this size.
 pub fn is_in_sight(tab: BrowserTab, selector: Str, window: (Int, Int)) -> Bool {
   tab.bounding_boxes(css(selector)).all(part => {
-    0.0 <= part.x and part.x + part.width <= F64(window.0)
-      and 0.0 <= part.y and part.y + part.height <= F64(window.1)
+    0.0 <= part.x
+      and part.x + part.width <= F64(window.0)
+      and 0.0 <= part.y
+      and part.y + part.height <= F64(window.1)
   })
 }
 
