@@ -49,6 +49,9 @@ Heights, turns and times are whole numbers. A full turn is eight slices, one for
 A verdict or a hint stays until the stair changes or its note is closed. Close puts away only the
 note: the stair, Undo, the clock and the marks stay, and the next climb or hint shows a note again.
 
+In any window of at least 360 by 640 or 844 by 390, a note is wholly in sight when it appears,
+however the page is scrolled, and a tower opens with "Hint" and "Send Pip up" in sight.
+
 On a phone of 360 by 640 or 844 by 390, a tower opens with its advice, its whole chart and a loose
 cloud in sight. The pictures shrink a little if a maker's advice needs the room.
 

@@ -31,11 +31,12 @@
   --tint-edge: color-mix(in oklab, var(--tint) 58%, #3d3878);
 }
 
+/* In a wide window, the note and the tools are at the foot of the game, so it has to fit. */
 .game {
   display: grid;
   grid-template-rows: auto minmax(0, 1fr);
   height: 100dvh;
-  min-height: 40rem;
+  min-height: 390px;
   color: var(--ink);
   isolation: isolate;
 }
@@ -55,7 +56,7 @@
 .game > main {
   display: grid;
   grid-template:
-    "brief chart workbench" auto
+    "brief chart workbench" minmax(0, auto)
     "scene chart workbench" minmax(0, 1fr)
     / minmax(0, 1fr) clamp(15rem, 22vw, 21rem) clamp(23rem, 28vw, 25rem);
   gap: 0 0.75rem;
@@ -94,6 +95,16 @@
 .stage { grid-area: scene; position: relative }
 .plan { grid-area: chart }
 .workbench { grid-area: workbench }
+
+/* In a short one the pictures need more of the room, and the tower stands clear of a note. */
+@media (width > 66rem) and (height < 40rem) {
+  .masthead { padding-block: 0.3rem }
+  .brief h2 { font-size: 1.35rem; line-height: 1.2 }
+  .brief p { font-size: 0.88rem }
+  .stage .tower { height: calc(100% - 1.5rem) }
+  .plan { gap: 0.25rem; padding-block: 0.5rem }
+  .plan h3 { display: none }
+}
 
 /* On a narrow screen the page scrolls, and the two pictures stay in view above the lists. */
 @media (max-width: 66rem) {

@@ -28,8 +28,10 @@ test "tabbing back up the lists doesn't put the focus behind the pictures" {
   expect not tab.bounding_box("Move Rose").overlaps(tab.bounding_box(css(".pictures")))
 }
 
-// A phone both ways up, a tablet both ways up, and a laptop.
-const windows: List<(Int, Int)> = [(360, 740), (740, 360), (820, 1100), (1024, 700), (1100, 700)]
+// A phone both ways up, a tablet both ways up, a laptop and a short laptop.
+const windows: List<(Int, Int)> = [
+  (360, 740), (740, 360), (820, 1100), (1024, 700), (1100, 700), (1280, 551),
+]
 
 // A short phone, and a wide one on its side.
 const phones: List<(Int, Int)> = [(360, 640), (844, 390)]

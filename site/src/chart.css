@@ -37,10 +37,14 @@ text { text-anchor: middle }
   .slice, .climber, .guest { transition: none }
 }
 
-/* The chart is small here, so its lettering is larger, and the list is left to screen readers. */
-@media (max-width: 66rem) {
+/* The chart is small here, so its lettering is larger. */
+@media (max-width: 66rem), (height < 40rem) {
   .axis { font-size: 15px }
   .axis.wanted { font-size: 17px }
   .slice text { font-size: 15px }
+}
+
+/* Where there's least room, the list is left to screen readers. */
+@media (max-width: 66rem), (height < 30rem) {
   .orders { position: absolute; clip-path: inset(50%); width: 1px; height: 1px; overflow: hidden }
 }

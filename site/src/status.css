@@ -58,6 +58,10 @@
   .note { animation: none }
 }
 
+@media (height < 40rem) {
+  .note { padding-block: 0.4rem }
+}
+
 @media (max-width: 66rem) {
   .conditions { gap: 0.25rem; margin-top: 0.3rem }
   .conditions li { gap: 0.25rem; padding: 0.15rem 0.55rem 0.15rem 0.4rem; font-size: 0.78rem }
