@@ -1,5 +1,5 @@
 import test_tabs { BrowserTab, css, open_blank_tab, wait }
-import ./helpers { advise, heading, is_in_sight, note, open_copy_of }
+import ./helpers { advise, heading, is_in_sight, note, open_copy_of, thread }
 
 with test_tabs
 
@@ -63,4 +63,132 @@ test "on a small phone, a refusal doesn't cover the field that's being typed in"
   expect is_in_sight(tab, ".note, :focus", (360, 640))
   field = tab.bounding_box("Advice")
   expect not tab.bounding_boxes(css(".note, .pictures, .tools")).any(it => it.overlaps(field))
+}
+
+table Press    | window: (Int, Int) {
+  double_click | (1280, 551)
+  click        | (820, 1400)
+  tap          | (360, 640)
+}
+
+// One of each kind that the Puzzle tab has in reach, apart from those that open something.
+const controls: List<Text> = [
+  "Send Pip up", "Hint", "Undo", "Redo", "Clear", "Add a cloud", "Add a balcony", "Remove Rose",
+  "Remove Cat", "Rose is lopsided", "Copy the tower last played", "Stair", "Name", "Tower 2",
+  "Make a tower", "Turn the view left", "Do it for me", "Close",
+]
+
+// Types in Advice, in a browser of its own, and leaves it by pressing the control.
+fn leave_by(press: Press, control: Str, typed: Str) -> BrowserTab {
+  tab = open_blank_tab(browser: "typed {typed.size}")
+  if press == :tap { tab.add_touch_screen() }
+  tab.resize(press.window.0, press.window.1)
+  tab.set_reduced_motion(true)
+  tab.set_frame_rate(4)
+  tab.visit("/?workshop")
+
+  // This gives Undo, Redo and Clear something to do.
+  tab.click("Stair")
+  thread(tab, "Rose Sky")
+  tab.click("Undo")
+  tab.click("Puzzle")
+  if control is "Do it for me" | "Close" { tab.click("Hint") }
+  tab.focus("Advice")
+  tab.paste("Advice", typed)
+
+  // On a phone, this puts a control of the lists just where the note is going to be.
+  tab.scroll_by(css(".tower"), 0.0, tab.bounding_box(control).y - 470.0)
+  match press {
+    :double_click => tab.double_click(control)
+    :click => tab.click(control)
+    :tap => tab.tap(control)
+  }
+
+  wait(1s)
+  tab
+}
+
+test "any press that leaves refused text does just what it would have, behind the refusal" {
+  set_time_limit(240s)
+  (press, control) = (each(Press.all), each(controls))
+  usual = leave_by(press, control, "").screen()
+  tab = leave_by(press, control, long_advice)
+  expect note(tab) == advice_refused and is_in_sight(tab, ".note", press.window)
+  tab.click("Close")
+  expect tab.screen() == usual
+}
+
+test "a refusal outlasts the choice in a list that the press opened, and goes at the next move" {
+  tab = typing_too_much(6)
+  click_and_wait(tab, "Cat's height")
+  tab.type("Cat's height", "12")
+  expect note(tab) == advice_refused and tab.is_focused("Rabbit's height")
+  tab.click("Undo")
+  expect note(tab) == ""
+}
+
+test "after any way of leaving the field, a later key or click is another move" {
+  (way, is_by_key) = (each("enter", "tab", "Stair", "Send Pip up"), each(false, true))
+  tab = typing_too_much(6)
+  if way is "enter" | "tab" { tab.press(way) } else { click_and_wait(tab, way) }
+  expect note(tab) == advice_refused
+  if is_by_key { tab.press_in("Share", "h") } else { tab.click("Hint") }
+  expect note(tab) == "Hint / Thread Violet next, and flip it."
+}
+
+test "a press that's itself refused gives both reasons, and one with no way up gets its hint" {
+  tab = typing_too_much(12)
+  click_and_wait(tab, "Add a cloud")
+  expect note(tab) == "{advice_refused} A tower has at most 10 clouds."
+  tab.type("Pip's start", "11:58")
+  tab.type("Advice", long_advice)
+  click_and_wait(tab, "Hint")
+  expect note(tab) == advice_refused
+  tab.click("Close")
+  expect note(tab).starts_with("Hint / There's no way up")
+}
+
+test "the end of a climb doesn't take away a refusal that came during it" {
+  tab = open_copy_of(12)
+  tab.set_frame_rate(4)
+  tab.click("Stair")
+  thread(tab, "Violet")
+  tab.click("Puzzle")
+  tab.click("Send Pip up")
+  tab.click("Add a cloud")
+  expect tab.is_visible("Skip ahead")
+  wait(10s)
+  expect note(tab) == "That change wasn't made / A tower has at most 10 clouds."
+  tab.click("Close")
+  expect note(tab).starts_with("The stair runs out")
+}
+
+test "a dialog that the press opens in front of a refusal gives it too" {
+  set_time_limit(120s)
+  (control, window) = (each("Share", "How to play"), each((360, 640), (844, 390)))
+  tab = typing_too_much(6)
+  tab.resize(window.0, window.1)
+  click_and_wait(tab, control)
+  expect tab.has_text(css("dialog"), "Advice is one line of up to 80 characters.")
+  expect is_in_sight(tab, "dialog .reason", window)
+  expect tab.bounding_box(css("dialog .reason")).y > tab.bounding_box(css("dialog")).y
+  tab.press("escape")
+  expect note(tab) == advice_refused
+}
+
+test "on a phone, a refusal never covers the field that the typing goes on in" {
+  set_time_limit(120s)
+  window = each((360, 640), (844, 390))
+  tab = open_copy_of(6)
+  tab.resize(window.0, window.1)
+  for (field, key) in [("Name", "enter"), ("Name", "tab"), ("Advice", "enter"), ("Advice", "tab")] {
+    tab.paste(field, long_advice)
+    tab.scroll_by(css(".tower"), 0.0, -5000.0)
+    tab.press(key)
+    wait(1s)
+    expect is_in_sight(tab, ".note, :focus", window)
+    focused = tab.bounding_box(css(":focus"))
+    expect not tab.bounding_boxes(css(".note, .pictures, .tools")).any(it => it.overlaps(focused))
+    tab.click("Close")
+  }
 }
