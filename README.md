@@ -78,6 +78,11 @@ The Puzzle tab has the fields that change the draft, and the Stair tab has the u
   every change, a fresh copy included, until you leave the workshop or another tab changes the
   draft. Any change to the puzzle clears a verdict or a hint. A name or advice is taken at Enter, or
   when you leave its field. A new balcony hangs where the highest step that hasn't got one ends.
+- **A refusal** stays in front of any verdict or hint until it's closed or you make another move:
+  a change, a hint, a climb, a skip or another tower. The click, double click or tap that leaves a
+  field isn't another move. It does its job, and the refusal shows when it's let go. If that job is
+  refused too, the note gives both reasons, and a dialog that it opens repeats the reason. The page
+  scrolls if the note would cover the field that's being typed in.
 - **Advice** is a nudge or a greeting for whoever opens the address. Share shows it under the name,
   and the workshop's own line stays as it is. A copy of a shared tower brings its advice along, and
   a copy of a numbered one has none. It never changes the count, or what a verdict or a hint says.

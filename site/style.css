@@ -10,6 +10,7 @@
   --soft-ink: #565f8a;
   --good: #17794f;
   --bad: #c8283f;
+  --caution: #9a5c08;
   --gold: #ffc94a;
 }
 
@@ -132,10 +133,19 @@
   .workbench { padding: 0.75rem 0.75rem 0; border-radius: 20px 20px 0 0 }
 
   /* The focus is scrolled clear of the pictures above it, and of the note and the tools below. */
-  .game { --room-above: calc(43svh + 1rem); --room-for-ways: 0rem; --room-for-note: 0rem }
+  .game {
+    --note-height: 7.75rem;
+    --room-above: calc(43svh + 1rem);
+    --room-for-ways: 0rem;
+    --room-for-note: 0rem;
+  }
+
   .game:has(.ways) { --room-for-ways: 2.75rem }
-  .game:has(.note) { --room-for-note: 7.75rem }
-  .game:has(.note) :is(.bench, .editor) { margin-bottom: var(--room-for-note) }
+  .game:has(.note) { --room-for-note: var(--note-height) }
+  .game:has(.note) .bench { margin-bottom: var(--room-for-note) }
+
+  /* Leaving a field can bring a note or clear one, and nothing may move under the press. */
+  .game .editor { margin-bottom: var(--note-height) }
 
   :is(.bench, .editor, .sides) * {
     scroll-margin-block: var(--room-above) calc(4.5rem + var(--room-for-ways) + var(--room-for-note));

@@ -4,6 +4,7 @@ import ./chart
 import ./chimes { SoundSwitch }
 import ./game
 import ./help { Help }
+import ./refusals
 import ./scene/scene
 import ./sky { Sky }
 import ./status
@@ -11,7 +12,14 @@ import ./tower_links { TowerLinks }
 import ./workshop { WorkshopLink }
 
 view Page() {
-  <div class="game light" on.keydown={help.press(event)}>
+  <div
+    class="game light"
+    on.keydown={
+      refusals.end_press()
+      help.press(event)
+    }
+    on.mousedown={refusals.follow_press(event.click_count)}
+  >
     <Sky/>
     <header class="masthead">
       <h1>"Spiral Stair of Clouds"</h1>

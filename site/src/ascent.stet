@@ -3,6 +3,7 @@ import ./chimes
 import ./game
 import ./motion
 import ./progress
+import ./refusals
 import ./rules/climb { Outcome }
 import ./rules/tower { Balcony, Cloud, Direction }
 
@@ -91,13 +92,13 @@ pub fn reset() {
 pub fn close_note() { @is_note_closed = true }
 
 pub fn start_or_skip() {
+  if game.is_mid_move { return }
+  refusals.make_way()
   if @phase == :climbing { skip() } else { start() }
 }
 
 fn start() {
-  if game.is_mid_move { return }
   reset()
-  game.drop_refusal()
   if motion.is_reduced() { finish() } else { walk() }
 }
 
@@ -109,7 +110,6 @@ fn skip() {
 fn finish() {
   @minutes = F64(@final_minute)
   @phase = :finished
-  game.drop_refusal()
   if @outcome is :delivered(_) {
     if game.id is some(id) { progress.mark_solved(id) }
     chimes.won()

@@ -1,4 +1,5 @@
 // The fields that set the draft's puzzle. Each shows the draft, so it goes back if it's refused.
+import browser
 import icons { Icon }
 import ./ascent
 import ./bench { Shape }
@@ -6,10 +7,22 @@ import ./game
 import ./guests { Face }
 import ./made/changes
 import ./made/design { Design, Recipe }
+import ./refusals
 import ./rules/tower { Balcony, Direction, Tint }
 import ./words
 
 pub view Editor(made: Design) {
+  // In a narrow window the note lies over the fields, and their scroll margins leave room for it.
+  task keep_typing_in_sight {
+    run while refusals.shown is not none
+    restart on refusals.times_given
+
+    await next_draw()
+    if document.query_selector(".settings input:focus") is some(field) {
+      field.scroll_into_view(block: :nearest)
+    }
+  }
+
   <div class="editor">
     <section class="settings">
       <label class="wide">
@@ -59,9 +72,9 @@ view Balconies(made: Design) {
   var row_keys = List.filled_by(design.most_balconies, at => at)
 
   fn move(at: Size, to: Balcony) {
-    game.redesign(:move_balcony(made.balconies[at], to))
+    if not game.redesign(:move_balcony(made.balconies[at], to)) { return }
     now_at = game.tower.balconies.find(to) else return
-    if game.refusal is none { @row_keys.insert(now_at, @row_keys.remove(at)) }
+    @row_keys.insert(now_at, @row_keys.remove(at))
   }
 
   <section tabindex="-1">

@@ -6,13 +6,14 @@ import ./made/changes { Change }
 import ./made/code
 import ./made/design { Design }
 import ./progress
+import ./refusals
 import ./rules/path { Span }
 import ./rules/solver { Hint }
 import ./rules/stair { Stair, Step }
 import ./rules/tower { Cloud }
 import ./towers/catalog { Number }
 import ./venue { Venue }
-import ./words { Report }
+import ./words
 
 type Request = tower(Venue) | workshop | bad_code | nothing
 
@@ -44,10 +45,10 @@ tested claim if @saved_setup is some(saved) { saved == @setup }
 
 pub var history = undo.History<Setup>.new()
 
-pub var hint: Hint? = none
+// Only a draft can have no way up.
+pub type Answer = given(Hint) | no_way_up
 
-// Why something that was asked for can't be done. It's shown in front of any verdict or hint.
-pub var refusal: Report? = none
+pub var hint: Answer? = none
 
 // The loose cloud that the player is pointing at.
 var considered: Cloud? = none
@@ -129,7 +130,7 @@ task follow_address {
     }
     :bad_code => {
       open(last_played())
-      @refusal = words.bad_address
+      refusals.give(words.bad_address)
       write_address()
     }
     :nothing => write_address()
@@ -169,15 +170,17 @@ fn change(make_change: fn(edit Stair)) {
 
 pub fn rebuild(take changed: Stair) { move_on(Setup { venue: @playing, stair: changed }) }
 
-pub fn redesign(asked: Change) {
+// Returns false if the change is refused.
+pub fn redesign(asked: Change) -> ignorable Bool {
   before = @draft else panic("only the draft can be changed")
   made = changes.apply(asked, before) catch reason {
-    @refusal = words.refusal(reason, @tower)
-    return
+    refusals.give(words.refusal(reason, @tower))
+    return false
   }
 
   carried = changes.carry_over(asked, @stair, made.tower().clouds)
   move_on(Setup { venue: :workshop(made), stair: carried })
+  true
 }
 
 pub fn copy_last_played() {
@@ -206,9 +209,9 @@ fn save() {
 // Drops whatever was only true of the stair as it stood.
 fn start_afresh() {
   @hint = none
-  @refusal = none
   @proposal = none
   @considered = none
+  refusals.make_way()
   ascent.reset()
 }
 
@@ -240,9 +243,10 @@ pub fn redo() {
 pub fn ask_for_hint() {
   if @is_mid_move { return }
   ascent.reset()
-  @hint = solver.hint(@tower, @stair)
-  if @hint is none and @draft is none { panic("the tower can't be solved") }
-  @refusal = if @hint is none { words.no_hint } else { none }
+  refusals.make_way()
+  found = solver.hint(@tower, @stair)
+  if found is none and @draft is none { panic("the tower can't be solved") }
+  @hint = if found is some(given) { :given(given) } else { :no_way_up }
 }
 
 // A hint that's behind a verdict goes too, or holding a step would bring it back.
@@ -251,9 +255,7 @@ pub fn close_note() {
   ascent.close_note()
 }
 
-pub fn drop_refusal() { @refusal = none }
-
 pub fn follow_hint() {
-  given = @hint else return
+  some(:given(given)) = @hint else return
   change(it => given.follow(edit it))
 }

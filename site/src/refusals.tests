@@ -1,5 +1,5 @@
 import test_tabs { BrowserTab, css, open_blank_tab, wait }
-import ./helpers { advise, heading, is_in_sight, note, open_copy_of, thread }
+import ./helpers { advise, heading, is_in_sight, note, on_pole, open_copy_of, thread }
 
 with test_tabs
 
@@ -114,7 +114,7 @@ test "any press that leaves refused text does just what it would have, behind th
   usual = leave_by(press, control, "").screen()
   tab = leave_by(press, control, long_advice)
   expect note(tab) == advice_refused and is_in_sight(tab, ".note", press.window)
-  tab.click("Close")
+  tab.press_in("Close", "enter")
   expect tab.screen() == usual
 }
 
@@ -134,6 +134,23 @@ test "after any way of leaving the field, a later key or click is another move" 
   expect note(tab) == advice_refused
   if is_by_key { tab.press_in("Share", "h") } else { tab.click("Hint") }
   expect note(tab) == "Hint / Thread Violet next, and flip it."
+}
+
+test "so is a drag, by the mouse or by a finger" {
+  tab = typing_too_much(6)
+  click_and_wait(tab, "Stair")
+  expect note(tab) == advice_refused
+  if each(false, true) {
+    tab.finger_down("Move Rose", 5.0, 5.0)
+    wait(1s)
+    tab.finger_move(css(".threaded"), 100.0, 100.0)
+    wait(1s)
+    tab.finger_up()
+  } else {
+    tab.drag("Move Rose", css(".threaded"))
+  }
+
+  expect on_pole(tab) == "Rose" and note(tab) == ""
 }
 
 test "a press that's itself refused gives both reasons, and one with no way up gets its hint" {

@@ -39,7 +39,7 @@
 }
 
 .won { --accent-color: var(--good) }
-.hinted, .refused { --accent-color: #9a5c08 }
+.hinted, .refused { --accent-color: var(--caution) }
 .lost { --accent-color: var(--bad) }
 
 .note h3 { margin: 0; color: var(--accent-color); font: 700 1.2rem var(--font-heading) }

@@ -4,6 +4,7 @@ import icons { Icon }
 import ./ascent
 import ./game
 import ./progress
+import ./refusals
 import ./towers/catalog { Number }
 import ./words
 
@@ -53,11 +54,11 @@ pub view Conditions() {
 // The tabindex keeps the keyboard's place when a note goes.
 pub view Notice() {
   <div class="notice" role="status" tabindex="-1">
-    if game.refusal is some(refusal) {
+    if refusals.shown is some(refusal) {
       <div class="note refused">
         <h3>{refusal.title}</h3>
         <p>{refusal.detail}</p>
-        <button class="ghost close" on.click={game.drop_refusal()}>"Close"</button>
+        <button class="ghost close" on.click={refusals.close()}>"Close"</button>
       </div>
     } else if ascent.verdict is some(outcome) and not ascent.is_note_closed {
       report = words.report(game.tower, game.spots, outcome)
@@ -69,12 +70,16 @@ pub view Notice() {
         }
         <CloseButton/>
       </div>
-    } else if ascent.phase == :building and game.hint is some(hint) {
+    } else if ascent.phase == :building and game.hint is some(answer) {
       <div class="note hinted">
         <h3>"Hint"</h3>
-        <p>{words.hint(hint)}</p>
-        if hint != :ready {
-          <button on.click={game.follow_hint()}>"Do it for me"</button>
+        if answer is :given(hint) {
+          <p>{words.hint(hint)}</p>
+          if hint != :ready {
+            <button on.click={game.follow_hint()}>"Do it for me"</button>
+          }
+        } else {
+          <p>{words.no_hint}</p>
         }
         <CloseButton/>
       </div>

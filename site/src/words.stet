@@ -28,10 +28,7 @@ pub const bad_address = Report {
   detail: "The page can't open that tower, so here's the last one that was played.",
 }
 
-pub const no_hint = Report {
-  title: "Hint",
-  detail: "There's no way up this tower, however the clouds are threaded.",
-}
+pub const no_hint = "There's no way up this tower, however the clouds are threaded."
 
 pub fn refusal(reason: Refusal, tower: Tower) -> Report {
   detail: Text = match reason {
