@@ -1,4 +1,4 @@
-import test_tabs { BrowserTab, css, open_tab }
+import test_tabs { BrowserTab, css, open_tab, wait }
 import ./helpers {
   advise, climb_at_once, note, on_pole, open_copy_of, rename, thread, under_heading, ways_up,
 }
@@ -241,4 +241,56 @@ test "two tabs have the same draft, and a change in one clears the other's Undo"
   second.click("Remove Sky")
   expect first.count(css(".recipe")) == 4 and first.value("Pip's gap") == "3"
   expect first.is_disabled("Undo") and ways_up(first) == ways_up(second)
+}
+
+fn clouds(tab: BrowserTab) -> Text {
+  Tint.all.map(tint => tint.label).filter(name => tab.count("Remove {name}") == 1).join(" ")
+}
+
+// Presses one place on the screen twice, whatever has come to be there by the second time.
+fn tap_twice(tab: BrowserTab, control: Str, pause: Duration) {
+  tab.focus(control)
+  place = tab.bounding_box(control)
+  for _ in 0..2 {
+    game = tab.bounding_box(css(".game"))
+    tab.finger_down(css(".game"), place.x + 10.0 - game.x, place.y + 10.0 - game.y)
+    tab.finger_up()
+    wait(pause)
+  }
+}
+
+fn press_double(tab: BrowserTab, control: Str, is_by_finger: Bool) {
+  if is_by_finger { tap_twice(tab, control, 100ms) } else { tab.double_click(control) }
+  wait(1s)
+}
+
+test "a double click or tap on Remove removes one cloud, which one Undo brings back" {
+  tab = open_copy_of(1)
+  press_double(tab, "Remove Rose", each(false, true))
+  expect clouds(tab) == "Apricot Butter Sky Violet"
+  tab.click("Undo")
+  expect clouds(tab) == "Rose Apricot Butter Sky Violet"
+  tab.click("Redo")
+  tab.reload()
+  expect clouds(tab) == "Apricot Butter Sky Violet"
+}
+
+test "a double click on Remove removes one balcony" {
+  tab = open_copy_of(12)
+  tab.double_click("Remove Cat")
+  expect balconies(tab) == ["Cat height 13, E", "Rabbit height 16, N", "Bear height 20, NE"]
+}
+
+test "two clicks or taps in one place, a second apart, remove two" {
+  tab = open_copy_of(1)
+  if each(false, true) {
+    tap_twice(tab, "Remove Rose", 1s)
+  } else {
+    tab.click("Remove Rose")
+    wait(1s)
+    tab.pointer_down()
+    tab.pointer_up()
+  }
+
+  expect clouds(tab) == "Butter Sky Violet"
 }
