@@ -294,3 +294,31 @@ test "two clicks or taps in one place, a second apart, remove two" {
 
   expect clouds(tab) == "Butter Sky Violet"
 }
+
+test "a double press on anything that takes a row away does just what a single one does" {
+  set_time_limit(240s)
+  (is_by_finger, side) = (each(true, false), each("Puzzle", "Stair"))
+  tab = open_copy_of(11)
+  if is_by_finger { tab.resize(360, 640) }
+  tab.set_reduced_motion(true)
+  tab.set_frame_rate(4)
+  tab.click("Stair")
+  thread(tab, "Rose Mint Sky")
+  tab.click(side)
+  names: List<Text> = if side == "Puzzle" {
+    ["Remove Cat", "Remove Rabbit", "Remove Bear", "Remove Rose", "Remove Lime", "Remove Violet"]
+  } else {
+    ["Take off Rose", "Take off Mint", "Take off Sky", "Thread Apricot", "Thread Violet"]
+  }
+
+  for control in names {
+    before = tab.stored(:local, "spiral-stair-draft")
+    tab.press_in(control, "enter")
+    after_one = tab.stored(:local, "spiral-stair-draft")
+    tab.click("Undo")
+    press_double(tab, control, is_by_finger)
+    expect after_one != before and tab.stored(:local, "spiral-stair-draft") == after_one
+    tab.click("Undo")
+    expect tab.stored(:local, "spiral-stair-draft") == before
+  }
+}
