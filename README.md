@@ -78,6 +78,8 @@ The Puzzle tab has the fields that change the draft, and the Stair tab has the u
   every change, a fresh copy included, until you leave the workshop or another tab changes the
   draft. Any change to the puzzle clears a verdict or a hint. A name or advice is taken at Enter, or
   when you leave its field. A new balcony hangs where the highest step that hasn't got one ends.
+  A double click or tap on Remove removes only the cloud or balcony that was chosen. Two taps
+  within half a second are a double tap.
 - **A refusal** stays in front of any verdict or hint until it's closed or you make another move:
   a change, a hint, a climb, a skip or another tower. The click, double click or tap that leaves a
   field isn't another move. It does its job, and the refusal shows when it's let go. If that job is

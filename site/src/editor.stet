@@ -174,12 +174,24 @@ view CloudRow(made: Design, recipe: Recipe) {
   </li>
 }
 
+// A browser counts a mouse's clicks in a row, but can't be relied on to count a finger's taps.
+const double_tap_ms = 500.0
+
+// The next row takes over this button, so the rest of a double click would remove that too.
 view RemoveButton(name: Str, on.remove) {
+  var last_tap: F64? = none
+
+  fn press(click: PointerEvent) {
+    follows_a_tap = @last_tap is some(earlier) and click.time_stamp - earlier < double_tap_ms
+    @last_tap = if click.touch { click.time_stamp } else { none }
+    if click.click_count <= 1 and not follows_a_tap { on.remove() }
+  }
+
   <button
     class="icon small ghost remove"
     aria-label="Remove {name}"
     data-tip="Remove"
-    on.click={on.remove()}
+    on.click={press(event)}
   >
     <Icon name={icons.trash_2}/>
   </button>

@@ -1,4 +1,4 @@
-import test_tabs { BrowserTab, css, open_tab, wait }
+import test_tabs { BrowserTab, css, open_tab, role, wait }
 import ./helpers {
   advise, climb_at_once, note, on_pole, open_copy_of, rename, thread, under_heading, ways_up,
 }
@@ -315,10 +315,10 @@ test "a double press on anything that takes a row away does just what a single o
     before = tab.stored(:local, "spiral-stair-draft")
     tab.press_in(control, "enter")
     after_one = tab.stored(:local, "spiral-stair-draft")
-    tab.click("Undo")
+    tab.click(role(:button, "Undo"))
     press_double(tab, control, is_by_finger)
     expect after_one != before and tab.stored(:local, "spiral-stair-draft") == after_one
-    tab.click("Undo")
+    tab.click(role(:button, "Undo"))
     expect tab.stored(:local, "spiral-stair-draft") == before
   }
 }
