@@ -1,4 +1,4 @@
-import test_tabs { css, open_tab }
+import test_tabs { BrowserTab, css, open_tab }
 import ./helpers { climb_at_once, heading, is_in_sight, note, on_pole, thread }
 import ./made/samples { address_of, tea }
 
@@ -120,4 +120,32 @@ test "on a laptop, the note for a bad address is in sight" {
   tab.resize(1280, 551)
   expect heading(tab) == "1. First Light" and note(tab).starts_with("This address doesn't work")
   expect is_in_sight(tab, ".note, .note *", (1280, 551))
+}
+
+fn expect_low_ceiling(tab: BrowserTab, has_note: Bool) {
+  expect note(tab).starts_with("The ceiling is too low") == has_note
+  expect tab.texts(css(".culprit b")) == ["Sky"] and tab.texts(css(".clock b")) == ["11:46"]
+  expect tab.count(css(".trouble")) == 1 and tab.count(css(".pointer")) == 1
+}
+
+test "a verdict is back after a move that's called off, and a closed note stays closed" {
+  tab = open_tab("/?tower=2")
+  thread(tab, "Apricot Rose Sky")
+  climb_at_once(tab)
+  for has_note in [true, false] {
+    if not has_note { tab.click("Close") }
+    for ending in ["escape", "down space"] {
+      tab.press_in("Move Rose", "space")
+      tab.press("up")
+      expect tab.count(css(".note, .culprit, .trouble, .pointer")) == 0
+      for key in ending.split(' ') { tab.press(key) }
+      expect_low_ceiling(tab, has_note)
+    }
+  }
+
+  climb_at_once(tab)
+  tab.press_in("Move Rose", "space")
+  for key in ["up", "space"] { tab.press(key) }
+  expect on_pole(tab) == "Apricot Sky Rose"
+  expect tab.count(css(".note, .culprit, .trouble, .pointer")) == 0
 }
