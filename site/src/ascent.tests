@@ -351,3 +351,78 @@ test "for every kind of fault, the sentence, the red row and both rings agree" {
 
   expect wordings.filter(wording => not told.contains(wording)) == []
 }
+
+// All that a climb leaves on the page, and the angle that the tower is seen from.
+fn aftermath(tab: BrowserTab) -> List<Text> {
+  tab.texts(css(".note, .clock, .culprit b, .orders li, .tag.served, .send"))
+    + [".trouble", ".pointer", ".gone", ".breakfast", ".balloon"].map(it => "{tab.count(css(it))}")
+    + [".tower .climber", ".tower .doorstep"].map(it => "{tab.bounding_box(css(it))}")
+}
+
+type Trial = key_escape | key_back | mouse_escape | mouse_back | finger_cancel | finger_back
+
+// Holds Sky one place higher, looks, and then calls the move off or puts the step back.
+fn try_moving_sky(tab: BrowserTab, trial: Trial, while_held: fn()) {
+  tab.focus("Move Sky")
+  (handle, game) = (tab.bounding_box("Move Sky"), tab.bounding_box(css(".game")))
+  (x, home) = (handle.x - game.x + 10.0, handle.y - game.y + handle.height / 2.0)
+  match trial {
+    :key_escape | :key_back => for key in ["space", "up"] { tab.press(key) }
+    :mouse_escape | :mouse_back => {
+      tab.point_at(css(".game"), x, home)
+      tab.pointer_down()
+      tab.point_at(css(".game"), x, home - 46.0)
+    }
+    :finger_cancel | :finger_back => {
+      tab.finger_down(css(".game"), x, home)
+      wait(1s)
+      tab.finger_move(css(".game"), x, home - 46.0)
+    }
+  }
+
+  wait(1s)
+  while_held()
+  match trial {
+    :key_escape | :mouse_escape => tab.press("escape")
+    :key_back => for key in ["down", "space"] { tab.press(key) }
+    :mouse_back => tab.point_at(css(".game"), x, home)
+    :finger_cancel => tab.cancel_touch()
+    :finger_back => tab.finger_move(css(".game"), x, home)
+  }
+
+  wait(1s)
+  if trial is :mouse_escape | :mouse_back { tab.pointer_up() }
+  if trial == :finger_back { tab.finger_up() }
+  wait(1s)
+}
+
+// The first stair wins, the second misses a balcony after serving one, and the third melts.
+test "however a move is tried and given up, the page is left just as the climb left it" {
+  set_time_limit(240s)
+  (number, stair) = each(
+    (2, "Butter Violet Sky Apricot Rose"),
+    (1, "Rose Apricot Butter Sky Violet"),
+    (3, "Butter Apricot Sky Rose"),
+  )
+  tab = open_tab("/?tower={number}")
+  tab.resize(each(1280, 390), 800)
+  tab.set_reduced_motion(true)
+  tab.set_frame_rate(4)
+  climb_only(tab, stair)
+  wait(1s)
+  for _ in 0..3 { tab.click("Turn the view left") }
+  wait(1s)
+  for is_closed in [false, true] {
+    if is_closed { tab.click("Close") }
+    for trial in Trial.all {
+      tab.scroll_by(css(".tower"), 0.0, 5000.0)
+      tab.focus("Move Sky")
+      before = aftermath(tab)
+      try_moving_sky(tab, trial, () => {
+        expect tab.count(css(".note, .culprit, .trouble, .pointer, .gone, .served")) == 0
+      })
+
+      expect aftermath(tab) == before
+    }
+  }
+}
