@@ -56,7 +56,10 @@ On a phone of 360 by 640 or 844 by 390, a tower opens with its advice, its whole
 cloud in sight. The pictures shrink a little if a maker's advice needs the room.
 
 Two tabs that have the same tower open show the same stair. A change in one clears the other's Undo.
-While a step is held away from its place, the keys for a climb and a hint do nothing.
+
+While a step is held away from its place, no verdict shows, and the keys for a climb and a hint do
+nothing. If the move is cancelled, or the step is dropped where it was, a finished climb is back as
+it stood, and a note that was closed stays closed. A climb that was still under way is called off.
 
 ## The workshop
 

@@ -141,8 +141,10 @@
   }
 
   .game:has(.ways) { --room-for-ways: 2.75rem }
-  .game:has(.note) { --room-for-note: var(--note-height) }
-  .game:has(.note) .bench { margin-bottom: var(--room-for-note) }
+
+  /* A note that's set aside keeps its room, or the list would move under the step that's held. */
+  .game:has(.note, .set-aside) { --room-for-note: var(--note-height) }
+  .game:has(.note, .set-aside) .bench { margin-bottom: var(--room-for-note) }
 
   /* Leaving a field can bring a note or clear one, and nothing may move under the press. */
   .game .editor { margin-bottom: var(--note-height) }

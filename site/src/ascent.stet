@@ -12,7 +12,11 @@ const serving_time = 600ms
 
 pub type Phase = building | climbing | finished
 
-pub var phase = Phase.building
+pub var stage = Phase.building
+
+// While a step is held elsewhere, a finished climb is set aside, and the page shows none of it.
+pub live is_set_aside = @stage == :finished and game.is_mid_move
+pub live phase: Phase = if @is_set_aside { :building } else { @stage }
 
 // Pip only ever climbs the stair that's on the pole, and never one that a drop would make.
 tested claim @phase == :building or game.shown == game.stair
@@ -21,7 +25,8 @@ tested claim @phase == :building or game.shown == game.stair
 pub var is_note_closed = false
 
 // How long it is since Pip set out, by the tower's clock.
-pub var minutes = 0.0
+var elapsed = 0.0
+pub live minutes = if @is_set_aside { 0.0 } else { @elapsed }
 
 live outcome = climb.judge(game.tower, game.spots)
 pub live verdict: Outcome? = if @phase == :finished { @outcome } else { none }
@@ -84,8 +89,8 @@ pub fn is_gone(cloud: Cloud) -> Bool { cloud.lasts_until < @minute }
 
 pub fn reset() {
   walk.stop()
-  @phase = :building
-  @minutes = 0.0
+  @stage = :building
+  @elapsed = 0.0
   @is_note_closed = false
 }
 
@@ -108,8 +113,8 @@ fn skip() {
 }
 
 fn finish() {
-  @minutes = F64(@final_minute)
-  @phase = :finished
+  @elapsed = F64(@final_minute)
+  @stage = :finished
   if @outcome is :delivered(_) {
     if game.id is some(id) { progress.mark_solved(id) }
     chimes.won()
@@ -121,7 +126,7 @@ fn finish() {
 action walk() {
   restart if running
 
-  @phase = :climbing
+  @stage = :climbing
   for next in 1..=@final_minute {
     await walk_to(F64(next))
     if next > @furthest { break }
@@ -137,11 +142,11 @@ action walk() {
 
 fn walk_to(goal: F64) {
   var last_frame = await Window.next_frame()
-  while @minutes < goal {
+  while @elapsed < goal {
     now = await Window.next_frame()
 
     // A hidden tab gets no frames, so a long gap counts as a short one.
-    @minutes = min(@minutes + min(now - last_frame, 100.0) / ms_per_minute, goal)
+    @elapsed = min(@elapsed + min(now - last_frame, 100.0) / ms_per_minute, goal)
     last_frame = now
   }
 }

@@ -217,7 +217,7 @@ fn start_afresh() {
 
 pub fn propose(proposed: Stair?) {
   @proposal = if proposed == @stair { none } else { proposed }
-  if @proposal is not none { ascent.reset() }
+  if @proposal is not none and ascent.stage == :climbing { ascent.reset() }
 }
 
 pub fn consider(cloud: Cloud?) { @considered = cloud }

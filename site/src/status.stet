@@ -53,7 +53,12 @@ pub view Conditions() {
 
 // The tabindex keeps the keyboard's place when a note goes.
 pub view Notice() {
-  <div class="notice" role="status" tabindex="-1">
+  <div
+    class="notice"
+    class.set-aside={ascent.is_set_aside and not ascent.is_note_closed}
+    role="status"
+    tabindex="-1"
+  >
     if refusals.shown is some(refusal) {
       <div class="note refused">
         <h3>{refusal.title}</h3>

@@ -25,11 +25,12 @@ task return_to_the_door {
 
 // After the climb, the camera turns to whatever stopped Pip. Turning it by hand takes it back.
 task follow {
-  run while ascent.phase != :building
-  restart on ascent.phase
+  run while ascent.stage != :building
+  restart on ascent.stage
 
   var last_frame = await Window.next_frame()
   loop {
+    await until not ascent.is_set_aside
     subject = ascent.trouble.map(place => F64(Int(place.direction))) else ascent.position.bearing
     away = @lens.turn_toward(subject)
     turn = away - away.clamp(-slack, slack)
