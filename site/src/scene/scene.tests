@@ -115,6 +115,16 @@ test "the tags of a near balcony and a far one don't overlap" {
   expect not far.overlaps(tab.bounding_box(css(".tag", text: "9 SE")))
 }
 
+test "two tags that hang one above the other show whose they are" {
+  tab = open_tab("/?tower=6")
+  for (width, height) in [(1366, 768), (360, 640), (844, 390)] {
+    tab.resize(width, height)
+    (cat, rabbit) = (css(".tag:has(.face.cat)"), css(".tag:has(.face.rabbit)"))
+    expect tab.texts(cat) == ["6 N"] and tab.texts(rabbit) == ["9 SE"]
+    expect not tab.bounding_box(cat).overlaps(tab.bounding_box(rabbit))
+  }
+}
+
 test "the kitchen doesn't cover SW in the opening view" {
   tab = open_tab("/")
   letters = tab.bounding_box(css(".compass", text: "SW"))
