@@ -1,5 +1,7 @@
-import test_tabs { BrowserTab, css, open_tab, wait }
+import test_tabs { BoundingBox, BrowserTab, css, open_tab, wait }
 import ../helpers { climb_at_once, thread }
+import ../made/design { Design }
+import ../made/samples { address_of, tallest }
 
 with test_tabs
 
@@ -151,6 +153,37 @@ test "wherever the view is left, no two tags overlap, and each stays by its balc
     tab.pointer_down()
     tab.point_at(css(".tower"), 28.0 * 70.0 / tags[0].width, -100.0)
     tab.pointer_up()
+  }
+}
+
+fn holds(outer: BoundingBox, inner: BoundingBox) -> Bool {
+  outer.x <= inner.x
+    and inner.x + inner.width <= outer.x + outer.width
+    and outer.y <= inner.y
+    and inner.y + inner.height <= outer.y + outer.height
+}
+
+// The shared tower has the widest lettering that a tag can.
+test "from any side, each tag has the face of the guest who's listed there, beside its lettering" {
+  set_time_limit(240s)
+  widest = Design { ..tallest(), balconies: [Balcony { height: 20, direction: :north_west }] }
+  tab = open_tab(each("/?tower=6", "/?tower=12", "/?tower=13", address_of(widest)))
+  tab.set_reduced_motion(true)
+  tab.set_frame_rate(4)
+  for _ in 0..slices {
+    listed = tab.texts(css(".orders li"))
+    expect tab.count(css(".tag")) == listed.size
+    for row in listed {
+      [name, _, height, letters] = row.replace(",", "").words().list() else panic("{row} is odd")
+      tag = ".tag:has(.face.{name.lower_ascii()})"
+      expect tab.texts(css(tag)) == ["{height} {letters}"]
+      [plate, face, lettering] =
+        tab.bounding_boxes(css("{tag} :is(rect, .face, text)")) else panic("a tag has three parts")
+      expect holds(plate, face) and holds(plate, lettering) and not face.overlaps(lettering)
+    }
+
+    tab.click("Turn the view left")
+    wait(1s)
   }
 }
 
