@@ -46,6 +46,8 @@ Heights, turns and times are whole numbers. A full turn is eight slices, one for
 - **Numbers.** A tower's number keeps its puzzle for good, since links and saves go by it. So the
   pins in towers/catalog.tests are never rewritten to fit a change.
 
+In the round picture, each balcony has a tag with its guest's face, its height and its direction.
+
 A verdict or a hint stays until the stair changes or its note is closed. Close puts away only the
 note: the stair, Undo, the clock and the marks stay, and the next climb or hint shows a note again.
 

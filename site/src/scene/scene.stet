@@ -105,7 +105,11 @@ pub view Scene() {
     <scenery.Island camera={viewpoint.lens}/>
     for piece in pieces() { <Drawing thing={piece.thing}/> }
     for tag in scenery.tag_places(viewpoint.lens, game.tower.balconies) key tag.balcony.height {
-      <scenery.Tag placed={tag} is_served={ascent.is_served(tag.balcony)}/>
+      <scenery.Tag
+        placed={tag}
+        guest={guests.living_on(game.tower, tag.balcony)}
+        is_served={ascent.is_served(tag.balcony)}
+      />
     }
     if ascent.trouble is some(place) { <Pointer camera={viewpoint.lens} place={place}/> }
     if ascent.verdict is some(:delivered(_)) { <Confetti y={-@pole_height * rise}/> }

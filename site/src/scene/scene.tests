@@ -134,7 +134,7 @@ test "the kitchen doesn't cover SW in the opening view" {
 }
 
 // A drag can leave the view at any angle. One of 28 pixels turns it by a third of a slice, and
-// a tag is 70 of the picture's units wide.
+// a tag is 94 of the picture's units wide.
 test "wherever the view is left, no two tags overlap, and each stays by its balcony" {
   set_time_limit(240s)
   tab = open_tab("/?tower={each(2, 6, 11, 12, 13)}")
@@ -151,7 +151,7 @@ test "wherever the view is left, no two tags overlap, and each stays by its balc
 
     tab.point_at(css(".tower"), 0.0, -100.0)
     tab.pointer_down()
-    tab.point_at(css(".tower"), 28.0 * 70.0 / tags[0].width, -100.0)
+    tab.point_at(css(".tower"), 28.0 * 94.0 / tags[0].width, -100.0)
     tab.pointer_up()
   }
 }

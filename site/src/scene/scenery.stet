@@ -129,15 +129,17 @@ pub view Terrace(camera: Camera, balcony: Balcony, guest: Guest, is_served: Bool
 pub fn tag_places(camera: Camera, balconies: [Balcony]) -> List<Placed> {
   tags.spread(balconies.map(balcony => {
     seat = camera.point(F64(Int(balcony.direction)), seat_radius, F64(balcony.height))
-    Placed { balcony, x: seat.x.round().to_int_clamped(), y: seat.y.round().to_int_clamped() + 33 }
+    Placed { balcony, x: seat.x.round().to_int_clamped(), y: seat.y.round().to_int_clamped() + 35 }
   }))
 }
 
 // A balcony's height and direction. It's drawn over the stair, so a hidden balcony isn't forgotten.
-pub view Tag(placed: Placed, is_served: Bool) {
+// It can end up nearer to another balcony than its own, so it has its guest's face.
+pub view Tag(placed: Placed, guest: Guest, is_served: Bool) {
   <g class="tag" class.served={is_served} transform="translate({placed.x} {placed.y})">
     <rect x={-tags.width / 2} y={-tags.height / 2} width={tags.width} height={tags.height} rx="12"/>
-    <text y="6">"{placed.balcony.height} {placed.balcony.direction.letters}"</text>
+    <g transform="translate(-31 3.5)"><Face guest={guest} is_happy={is_served}/></g>
+    <text x="12" y="6">"{placed.balcony.height} {placed.balcony.direction.letters}"</text>
   </g>
 }
 

@@ -2,8 +2,8 @@
 // at the front.
 import ../rules/tower { Balcony }
 
-pub const width = 70
-pub const height = 24
+pub const width = 94
+pub const height = 28
 const gap = 2
 
 // The middle of a balcony's tag, in the picture's own units.
