@@ -48,11 +48,14 @@ Heights, turns and times are whole numbers. A full turn is eight slices, one for
 
 In the round picture, each balcony has a tag with its guest's face, its height and its direction.
 
-A verdict or a hint stays until the stair changes or its note is closed. Close puts away only the
-note: the stair, Undo, the clock and the marks stay, and the next climb or hint shows a note again.
+A verdict or a hint stays until the stair changes, its note is closed, or you ask for another. Close
+puts away only the note: the stair, Undo, the clock and the marks stay, and the next climb or hint
+shows a note again.
 
 In any window of at least 360 by 640 or 844 by 390, a note is wholly in sight when it appears,
-however the page is scrolled, and a tower opens with "Hint" and "Send Pip up" in sight.
+however the page is scrolled, and a tower opens with "Hint" and "Send Pip up" in sight. In a wide
+window under 640 high, the pictures shrink to fit and the chart loses its heading. Under 480, the
+list below it is left to screen readers, as on a phone.
 
 On a phone of 360 by 640 or 844 by 390, a tower opens with its advice, its whole chart and a loose
 cloud in sight. The pictures shrink a little if a maker's advice needs the room.
@@ -117,18 +120,26 @@ The Puzzle tab has the fields that change the draft, and the Stair tab has the u
 
 - **Some endless towers are loose,** and they stay. Of the first 1,000, seven have 100 solutions or
   more, and tower 354 has 444.
-- **A damaged save starts the game afresh.** If any of it can't be read, none is rescued, and its
-  text is kept under `spiral-stair.unread`. The page itself never writes such a save. The draft is
-  saved apart, under `spiral-stair-draft`, and starts afresh by itself.
+- **A fresh copy replaces the draft without asking.** Undo brings it back, while Undo lasts.
+- **Text that's still being typed is lost** at a reload or Back.
+- **A bad tower number** opens the last tower played, with no note.
+- **A damaged save starts the game afresh,** with no note. If any of it can't be read, none is
+  rescued, and its text is kept under `spiral-stair.unread`. The page itself never writes such a
+  save. The draft is saved apart, under `spiral-stair-draft`, and a damaged one starts afresh by
+  itself, also with no note.
 - **Saves are one value** in local storage, so there are two ways to lose a change. A browser that's
   killed can lose the last minute, and two tabs that save within milliseconds can lose one change. A
   tab that's still running the page from before the workshop drops shared towers' saves if it saves.
   One from before advice drops the draft's advice if it saves, and can't open an address with any.
 - **Advice in very wide characters** can take more room than a small phone's pictures give up, which
-  is about six lines. It's all shown, and the loose clouds are then below the first screen.
+  is about six lines. It's all shown, and the loose clouds are then below the first screen. A very
+  wide name takes room from the advice. If the two came to some 14 lines, which takes rare letters
+  that are several times as wide as a W, the buttons would be below the first screen too.
+- **In a narrow window, the towers' links scroll sideways,** with no scrollbar.
+- **High contrast** hides the red row and the links' solved marks.
 - **The two seconds are measured,** and not proved. The hardest tower that a search over the clouds'
   shapes could find takes 0.3 seconds in Chromium, for its count or a hint. The page waits
-  meanwhile.
+  meanwhile, so a held key can keep the hardest drafts busy.
 
 ## What's proved
 
@@ -204,11 +215,16 @@ refuses anything outside the workshop's limits, whether it comes from a field, a
 - That the verdict's sentence, the red row and the marks in both pictures agree. They're read back
   from the page for every kind of fault.
 - That the tags on the screen are apart, on five towers from 24 angles, and that the kitchen covers
-  none of the island's letters in the opening view.
+  none of the island's letters in the opening view. That each tag has its own guest's face.
 - That a tower opens with room to play, the focus stays in sight in the lists, and a finger or a key
-  can close any note, in seven sizes of window. That no control is left out, in five of them.
+  can close any note, in eight sizes of window. That no control is left out, in six of them.
+- That each kind of note and the tools are wholly in sight in 25 sizes, scrolled to either end.
+- That a press that leaves refused text does what it would have done anyway, behind the refusal.
+  It's tried on 18 controls, by a click, a double click and a tap.
+- That a double click or tap on a row's Remove, Take off or Thread does just what one press does.
+- That a move that's given up leaves a finished climb as it stood, by keys, mouse and finger.
 - The workshop's fields, its Undo, its two tabs and the Share dialog. That it fits, with the focus
-  in sight, in seven sizes of window, and that no height on a tall chart is printed over another.
+  in sight, in eight sizes of window, and that no height on a tall chart is printed over another.
 - That advice is shown as plain text with all its spaces, in Share and to a friend, that a copy of a
   shared tower has it, and that a draft saved before there was advice still opens.
 - The rest of what's on the screen: the sentences, the clock, the picture, which position a drop
@@ -225,6 +241,7 @@ No test listens to the sound or judges the animation.
 | made/ | A made tower: its limits, its changes, its count of ways and its code. It has no vars or views. |
 | rules/lemmas/, towers/lemmas/ | The inner steps of the longer proofs. |
 | game, venue, ascent, progress | The state: the tower that's open, the stair being built, the climb being played, and what's saved. |
+| refusals | Why something can't be done, and which move puts that note away. |
 | scene/ | The tower in the round, which is plain SVG sorted from back to front. |
 | bench, chart, status, help | The lists, the unrolled chart, the verdict and the instructions. |
 | workshop, editor, share | The workshop's tabs and count, the draft's fields, and its address. |
