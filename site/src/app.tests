@@ -182,6 +182,23 @@ test "in every window, any note and the tools are wholly in sight, however it's 
   }
 }
 
+// A run of vowel signs counts as one letter, so it can't be wrapped.
+test "a name or advice that can't be wrapped doesn't push a note or the tools off a phone" {
+  tab = open_blank_tab()
+  tab.add_touch_screen()
+  tab.resize(360, 640)
+  tab.set_reduced_motion(true)
+  tab.visit(address_of(Design {
+    ..tallest(),
+    name: "\u{0bcc}".repeat(30),
+    advice: "\u{0bcc}".repeat(80),
+  }))
+
+  tab.press("h")
+  expect not tab.overflows_horizontally(css("html"))
+  expect is_in_sight(tab, ".note, .tools button", (360, 640))
+}
+
 test "no window leaves out a button or a link" {
   set_time_limit(120s)
   tab = fullest_tower_in((1280, 800))
