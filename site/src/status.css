@@ -1,4 +1,4 @@
-.as-typed { white-space: pre-wrap; overflow-wrap: anywhere }
+.as-typed { white-space: pre-wrap; overflow-wrap: anywhere; overflow-x: clip }
 .solved { padding: 0.05rem 0.55rem; border-radius: 1rem; background: var(--gold) }
 
 .conditions { display: flex; flex-wrap: wrap; gap: 0.4rem; margin: 0.55rem 0 0; padding: 0 }
