@@ -134,7 +134,8 @@ The Puzzle tab has the fields that change the draft, and the Stair tab has the u
 - **Advice in very wide characters** can take more room than a small phone's pictures give up, which
   is about six lines. It's all shown, and the loose clouds are then below the first screen. A very
   wide name takes room from the advice. If the two came to some 14 lines, which takes rare letters
-  that are several times as wide as a W, the buttons would be below the first screen too.
+  that are several times as wide as a W, the buttons would be below the first screen too. A long
+  run of marks that can't be wrapped is cut off at the edge.
 - **In a narrow window, the towers' links scroll sideways,** with no scrollbar.
 - **High contrast** hides the red row and the links' solved marks.
 - **The two seconds are measured,** and not proved. The hardest tower that a search over the clouds'
