@@ -1,5 +1,7 @@
 import test_tabs { BrowserTab, css, open_blank_tab, wait }
 import ../helpers { heading, is_in_sight, note, thread }
+import ../made/design { Design }
+import ../made/samples { address_of, copy_of_tower, tallest }
 
 with test_tabs
 
@@ -65,4 +67,68 @@ test "on a short laptop, a verdict is in sight and clear of the turn buttons" {
       + "Pip needs a gap of 2."
   expect tab.is_visible("Close") and is_in_sight(tab, ".note, .note *", window)
   expect are_apart(tab, turners, ".note")
+}
+
+// From the smallest up, with heights on each side of where the layout changes.
+fn wide_windows() -> List<(Int, Int)> {
+  var sizes = List<(Int, Int)>()
+  for width in [1057, 1100, 1140, 1280, 1920] {
+    for height in [390, 480, 639, 640, 1100] { sizes.push((width, height)) }
+  }
+
+  sizes
+}
+
+// The page's own longest advice and title, and a maker's that leave the least room below them.
+fn crowded_address() -> Text {
+  match each(0..5) {
+    0 => "/?tower=1"
+    1 => "/?tower=2"
+    2 => "/?workshop"
+    3 => address_of(Design { ..tallest(), advice: "{"W".repeat(15)} ".repeat(5) })
+    else =>
+      address_of(Design { ..copy_of_tower(6), name: "☕".repeat(30), advice: "☕".repeat(80) })
+  }
+}
+
+test "in every wide window, no control covers the brief, and nothing covers a turn button" {
+  set_time_limit(240s)
+  has_touch = each(false, true)
+  tab = open_in((1057, 390), crowded_address(), has_touch: has_touch)
+  side = if has_touch { 44.0 } else { 32.0 }
+  for window in wide_windows() {
+    tab.resize(window.0, window.1)
+    expect_brief_uncovered(tab, window)
+    expect are_apart(tab, "a, button", brief) and are_apart(tab, turners, ".masthead, .panel")
+    expect tab.bounding_boxes(css(turners)).map(it => (it.width, it.height)) == [(side, side); 2]
+  }
+}
+
+test "in every wide window, the tallest notes are in sight and clear of the turn buttons" {
+  set_time_limit(240s)
+  tab = open_in((1057, 390), crowded_address(), has_touch: true)
+  if tab.is_visible("Puzzle") { tab.click("Stair") }
+  if tab.is_enabled("Clear") { tab.click("Clear") }
+  thread(tab, "Apricot Rose Sky")
+  for key in ["h", "c"] {
+    tab.press(key)
+    for window in wide_windows() {
+      tab.resize(window.0, window.1)
+      expect is_in_sight(tab, ".note, .note *, {turners}", window)
+      expect are_apart(tab, turners, ".note")
+    }
+  }
+}
+
+test "in a narrow window, the turn buttons are in the picture's bottom corners" {
+  set_time_limit(120s)
+  tab = open_in((360, 640), "/?tower=5", has_touch: each(false, true))
+  for (width, height) in [(360, 640), (844, 390), (820, 1100), (1056, 390), (1056, 700)] {
+    tab.resize(width, height)
+    stage = tab.bounding_box(css(".stage"))
+    (left, right) =
+      (tab.bounding_box("Turn the view left"), tab.bounding_box("Turn the view right"))
+    expect left.x == stage.x and right.x + right.width == stage.x + stage.width - 4.0
+    expect left.y == right.y and left.y + left.height == stage.y + stage.height
+  }
 }
