@@ -57,6 +57,10 @@ however the page is scrolled, and a tower opens with "Hint" and "Send Pip up" in
 window under 640 high, the pictures shrink to fit and the chart loses its heading. Under 480, the
 list below it is left to screen readers, as on a phone.
 
+In any window of at least 1057 by 390, the buttons that turn the view are beside the title. They're
+wholly in sight, and clear of the title, the advice, the clock, the gap and any note. In a narrower
+window they're in the round picture's bottom corners.
+
 On a phone of 360 by 640 or 844 by 390, a tower opens with its advice, its whole chart and a loose
 cloud in sight. The pictures shrink a little if a maker's advice needs the room.
 
@@ -220,6 +224,8 @@ refuses anything outside the workshop's limits, whether it comes from a field, a
 - That a tower opens with room to play, the focus stays in sight in the lists, and a finger or a key
   can close any note, in eight sizes of window. That no control is left out, in six of them.
 - That each kind of note and the tools are wholly in sight in 25 sizes, scrolled to either end.
+- That the turn buttons keep their size, and are clear of the title, the advice, the clock, the gap,
+  a hint and a verdict, in 25 wide sizes and with the widest names and advice.
 - That a press that leaves refused text does what it would have done anyway, behind the refusal.
   It's tried on 18 controls, by a click, a double click and a tap.
 - That a double click or tap on a row's Remove, Take off or Thread does just what one press does.

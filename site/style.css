@@ -97,6 +97,21 @@
 .plan { grid-area: chart }
 .workbench { grid-area: workbench }
 
+/* In a wide window the title leaves room for the turn buttons, which are larger for a finger. */
+@media (width > 66rem) {
+  .brief { --turner-size: 2rem }
+
+  .brief h2 {
+    align-content: center;
+    min-height: var(--turner-size);
+    margin-right: calc(2 * var(--turner-size) + 0.6rem);
+  }
+
+  @media (any-pointer: coarse) {
+    .brief { --turner-size: 2.75rem }
+  }
+}
+
 /* In a short one the pictures need more of the room, and the tower stands clear of a note. */
 @media (width > 66rem) and (height < 40rem) {
   .masthead { padding-block: 0.3rem }

@@ -6,6 +6,7 @@ import ./game
 import ./help { Help }
 import ./refusals
 import ./scene/scene
+import ./scene/viewpoint
 import ./sky { Sky }
 import ./status
 import ./tower_links { TowerLinks }
@@ -33,7 +34,9 @@ view Page() {
         <status.Conditions/>
       </div>
       <div class="pictures" style.--advice-height="{status.advice_height}px">
-        <div class="stage"><scene.Scene/><status.Notice/></div>
+        <div class="stage"><scene.Scene/></div>
+        <viewpoint.TurnButtons/>
+        <status.Notice/>
         <div class="panel plan"><chart.Chart/></div>
       </div>
       <div class="panel workbench">

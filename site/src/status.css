@@ -16,8 +16,9 @@
 }
 
 .notice {
-  position: absolute;
-  inset: auto 0 0;
+  position: relative;
+  grid-area: scene;
+  align-self: end;
   display: grid;
   justify-items: center;
   outline: none;

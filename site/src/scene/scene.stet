@@ -114,7 +114,6 @@ pub view Scene() {
     if ascent.trouble is some(place) { <Pointer camera={viewpoint.lens} place={place}/> }
     if ascent.verdict is some(:delivered(_)) { <Confetti y={-@pole_height * rise}/> }
   </svg>
-  <viewpoint.TurnButtons/>
 }
 
 view Drawing(thing: Thing) {

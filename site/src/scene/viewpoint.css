@@ -1,6 +1,13 @@
-.turners { position: absolute; top: -1.9rem; right: 0; display: flex; gap: 0.3rem }
+/* In a wide window they're beside the title, since a short one's note can fill the whole picture. */
+.turners { grid-area: brief; place-self: start end; display: flex; gap: 0.3rem }
 .turners button { background: rgb(255 255 255 / 0.62) }
 
 @media (max-width: 66rem) {
-  .turners { inset: auto 0.25rem 0 0; justify-content: space-between }
+  .turners {
+    position: relative;
+    grid-area: scene;
+    place-self: end stretch;
+    justify-content: space-between;
+    margin-right: 0.25rem;
+  }
 }
