@@ -209,3 +209,29 @@ test "on a phone, a refusal never covers the field that the typing goes on in" {
     tab.click("Close")
   }
 }
+
+test "a refusal doesn't follow the maker Back, or Forward again" {
+  set_time_limit(120s)
+  (target, is_tap) = (each("Name", "Stair", css("h2")), each(false, true))
+  tab = open_blank_tab()
+  if is_tap { tab.add_touch_screen() }
+  tab.set_frame_rate(4)
+  tab.visit("/?tower=6")
+  tab.click("Make a tower")
+  tab.type("Advice", long_advice)
+  if is_tap { tab.tap(target) } else { tab.click(target) }
+  wait(1s)
+  expect note(tab) == advice_refused
+  tab.back()
+  expect heading(tab) == "6. Overslept" and note(tab) == ""
+  tab.forward()
+  expect heading(tab) == "The workshop" and note(tab) == "" and tab.value("Advice") == ""
+}
+
+test "a refusal that a tower's link brought along doesn't come Back to the workshop" {
+  tab = typing_too_much(6)
+  click_and_wait(tab, "Tower 2")
+  expect heading(tab) == "2. Two Orders of Toast" and note(tab) == advice_refused
+  tab.back()
+  expect heading(tab) == "The workshop" and note(tab) == ""
+}
