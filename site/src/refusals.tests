@@ -1,4 +1,4 @@
-import test_tabs { BrowserTab, css, open_blank_tab, wait }
+import test_tabs { BrowserTab, css, open_blank_tab, open_tab, wait }
 import ./helpers { advise, heading, is_in_sight, note, on_pole, open_copy_of, thread }
 
 with test_tabs
@@ -234,4 +234,39 @@ test "a refusal that a tower's link brought along doesn't come Back to the works
   expect heading(tab) == "2. Two Orders of Toast" and note(tab) == advice_refused
   tab.back()
   expect heading(tab) == "The workshop" and note(tab) == ""
+}
+
+// The moves that begin with no key or press in this page, and the tower that each ends on.
+table Outside           | heading: Str {
+  back                  | "6. Overslept"
+  forward               | "2. Two Orders of Toast"
+  change_in_another_tab | "The workshop"
+}
+
+test "however the field was left, a move from outside the page leaves no refusal anywhere" {
+  set_time_limit(240s)
+  move = each(Outside.all)
+  way = each("enter", "tab", "twice", "Name", "Cat's height", "Hint", "Share", "How to play")
+  tab = open_copy_of(6)
+  tab.resize(1280, 800)
+  tab.set_frame_rate(4)
+  tab.click("Tower 2")
+  tab.back()
+  tab.type("Advice", long_advice)
+  match way {
+    "enter" | "tab" => tab.press(way)
+    "twice" => tab.double_click("Name")
+    else => tab.click(way)
+  }
+
+  wait(1s)
+  expect tab.has_text(css("body"), "That change wasn't made")
+  match move {
+    :back => tab.back()
+    :forward => tab.forward()
+    :change_in_another_tab => open_tab("/?workshop").click("Add a cloud")
+  }
+
+  expect tab.texts(css(".brief h2")) == [move.heading]
+  expect not tab.has_text(css("body"), "That change wasn't made")
 }
