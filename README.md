@@ -96,7 +96,9 @@ The Puzzle tab has the fields that change the draft, and the Stair tab has the u
   a change, a hint, a climb, a skip or another tower. The click, double click or tap that leaves a
   field isn't another move. It does its job, and the refusal shows when it's let go. If that job is
   refused too, the note gives both reasons, and a dialog that it opens repeats the reason. The page
-  scrolls if the note would cover the field that's being typed in.
+  scrolls if the note would cover the field that's being typed in. Back, Forward and another tab's
+  change to what's open are always another move, however the field was left. They clear a dialog's
+  copy of the reason too.
 - **Advice** is a nudge or a greeting for whoever opens the address. Share shows it under the name,
   and the workshop's own line stays as it is. A copy of a shared tower brings its advice along, and
   a copy of a numbered one has none. It never changes the count, or what a verdict or a hint says.
@@ -228,6 +230,9 @@ refuses anything outside the workshop's limits, whether it comes from a field, a
   a hint and a verdict, in 25 wide sizes and with the widest names and advice.
 - That a press that leaves refused text does what it would have done anyway, behind the refusal.
   It's tried on 18 controls, by a click, a double click and a tap.
+- That Back, Forward and a change in another tab clear a refusal, after eight ways of leaving the
+  field. The tests' browser doesn't keep a page that it has left, so coming Back to one that was
+  kept has only been tried by hand.
 - That a double click or tap on a row's Remove, Take off or Thread does just what one press does.
 - That a move that's given up leaves a finished climb as it stood, by keys, mouse and finger.
 - The workshop's fields, its Undo, its two tabs and the Share dialog. That it fits, with the focus

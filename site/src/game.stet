@@ -141,7 +141,10 @@ task follow_address {
 task follow_other_tabs {
   restart on @saved_setup
 
-  if @saved_setup is some(saved) and saved != @setup { open(saved.venue) }
+  if @saved_setup is some(saved) and saved != @setup {
+    refusals.end_press()
+    open(saved.venue)
+  }
 }
 
 fn mark_played() {

@@ -39,6 +39,15 @@ pub fn close() { @standing.clear() }
 // Whatever comes next is another move.
 pub fn end_press() { @spares_next_move = false }
 
+// Back and Forward are always another move, though the page hears no key or press before them. A
+// page that's left for another can be kept by the browser, and come Back just as it was.
+task follow_history {
+  loop {
+    await Window.wait_for(["popstate", "pagehide"])
+    close()
+  }
+}
+
 // This goes by the mouse's events, which a tap sends too, since it's they that move the focus.
 // An on.pointerdown round the fields would have Stet leave them before the press is heard of.
 pub action follow_press(click_count: Int) {
@@ -64,9 +73,9 @@ pub action follow_press(click_count: Int) {
 
 // A dialog covers the note, so it repeats a refusal that came with the press that opened it.
 pub view InDialog() {
-  var repeated: Report? = if @spares_next_move { @whole } else { none }
+  var repeats = @spares_next_move
 
-  if @repeated is some(report) {
+  if @repeats and @whole is some(report) {
     <p class="reason" role="alert"><b>"{report.title}."</b> " {report.detail}"</p>
   }
 }
