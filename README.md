@@ -50,7 +50,7 @@ In the round picture, each balcony has a tag with its guest's face, its height a
 
 A verdict or a hint stays until the stair changes, its note is closed, or you ask for another. Close
 puts away only the note: the stair, Undo, the clock and the marks stay, and the next climb or hint
-shows a note again.
+shows a note again. A verdict that arrives while a dialog is open waits behind it.
 
 In any window of at least 360 by 640 or 844 by 390, a note is wholly in sight when it appears,
 however the page is scrolled, and a tower opens with "Hint" and "Send Pip up" in sight. In a wide
@@ -69,6 +69,7 @@ Two tabs that have the same tower open show the same stair. A change in one clea
 While a step is held away from its place, no verdict shows, and the keys for a climb and a hint do
 nothing. If the move is cancelled, or the step is dropped where it was, a finished climb is back as
 it stood, and a note that was closed stays closed. A climb that was still under way is called off.
+Confetti may play again when a winning verdict comes back.
 
 ## The workshop
 

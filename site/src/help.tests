@@ -1,4 +1,4 @@
-import test_tabs { css, open_tab, role }
+import test_tabs { css, open_tab, role, wait }
 import ./helpers { note, on_pole, thread }
 
 with test_tabs
@@ -13,6 +13,19 @@ test "the rules open and close, and the game's keys wait meanwhile" {
   expect not tab.is_visible(role(:dialog, "How to play")) and note(tab) == ""
   tab.press("?")
   expect tab.is_visible(role(:dialog, "How to play"))
+}
+
+test "a verdict that arrives while the rules are open waits behind them" {
+  tab = open_tab("/")
+  tab.set_frame_rate(4)
+  tab.click("Send Pip up")
+  tab.click("How to play")
+  expect note(tab) == ""
+  wait(30s)
+  expect tab.is_visible(role(:dialog, "How to play"))
+    and note(tab).starts_with("The stair runs out")
+  tab.click("Back to the tower")
+  expect note(tab).starts_with("The stair runs out")
 }
 
 test "the keys climb, hint, undo and redo" {
