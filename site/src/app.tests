@@ -1,5 +1,5 @@
 import test_tabs { BrowserTab, css, open_blank_tab, open_tab }
-import ./helpers { advise, is_in_sight, note, thread }
+import ./helpers { advise, climb_at_once, is_in_sight, note, thread }
 import ./made/design { Advice, Design }
 import ./made/samples { address_of, nudge, tallest }
 
@@ -345,4 +345,20 @@ test "no run of clicks and keys breaks the workshop" {
     tab.visit("/?workshop")
     tab.run_random_steps(20)
   }
+}
+
+// README.md shows a newcomer this game.
+test "the first tower is missed with Sky below Violet, and won with them the other way round" {
+  tab = open_tab("/?tower=1")
+  thread(tab, "Sky Violet")
+  climb_at_once(tab)
+  expect note(tab)
+    == "Rabbit's balcony is missed / "
+      + "Violet is level with it at height 7, but doesn't pass south-east."
+  expect tab.texts(css(".culprit b")) == ["Violet"]
+  for _ in 0..2 { tab.click("Undo") }
+  thread(tab, "Violet Sky")
+  climb_at_once(tab)
+  expect note(tab)
+    == "Breakfast is served! / The last plate arrived at 11:54, 6 minutes before noon."
 }

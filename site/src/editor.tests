@@ -322,3 +322,30 @@ test "a double press on anything that takes a row away does just what a single o
     expect tab.stored(:local, "spiral-stair-draft") == before
   }
 }
+
+test "a double click on Add adds one cloud, or one balcony" {
+  tab = open_copy_of(1)
+  for control in ["Add a cloud", "Add a balcony"] { tab.double_click(control) }
+  expect tab.count(css(".recipe")) == 6 and balconies(tab).size == 3 and note(tab) == ""
+}
+
+test "a double click on Undo takes back two changes" {
+  tab = open_copy_of(1)
+  for control in ["Remove Rose", "Remove Apricot"] { tab.click(control) }
+  expect clouds(tab) == "Butter Sky Violet"
+  tab.double_click("Undo")
+  expect clouds(tab) == "Rose Apricot Butter Sky Violet"
+}
+
+test "a name and the click that leaves its field are two changes, which are undone in turn" {
+  tab = open_copy_of(1)
+  tab.type("Name", "Mine")
+  tab.click("Remove Rose")
+  expect tab.value("Name") == "Mine" and clouds(tab) == "Apricot Butter Sky Violet"
+  tab.click("Hint")
+  expect note(tab) == "Hint / There's no way up this tower, however the clouds are threaded."
+  for name in ["Mine", "First Light"] {
+    tab.click("Undo")
+    expect tab.value("Name") == name and clouds(tab) == "Rose Apricot Butter Sky Violet"
+  }
+}

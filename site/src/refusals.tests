@@ -1,5 +1,7 @@
 import test_tabs { BrowserTab, css, open_blank_tab, open_tab, wait }
-import ./helpers { advise, heading, is_in_sight, note, on_pole, open_copy_of, thread }
+import ./helpers {
+  advise, climb_at_once, heading, is_in_sight, note, on_pole, open_copy_of, thread,
+}
 
 with test_tabs
 
@@ -269,4 +271,35 @@ test "however the field was left, a move from outside the page leaves no refusal
 
   expect tab.texts(css(".brief h2")) == [move.heading]
   expect not tab.has_text(css("body"), "That change wasn't made")
+}
+
+test "a double click on Close puts away a refusal, and not the verdict behind it" {
+  tab = open_copy_of(12)
+  climb_at_once(tab)
+  tab.click("Add a cloud")
+  expect note(tab) == "That change wasn't made / A tower has at most 10 clouds."
+  tab.double_click("Close")
+  expect note(tab)
+    == "The stair runs out / It ends at height 0, south. "
+      + "Cat is still waiting at height 8, south-east."
+  tab.click("Close")
+  expect note(tab) == ""
+}
+
+test "a later refusal takes an earlier one's place, and a change clears it" {
+  tab = open_copy_of(12)
+  tab.click("Add a cloud")
+  tab.click("Add a balcony")
+  expect note(tab) == "That change wasn't made / A tower has at most 4 balconies."
+  tab.click("Remove Rose")
+  expect note(tab) == ""
+}
+
+test "a press has only one move, so a second choice in its list clears the refusal" {
+  tab = typing_too_much(6)
+  click_and_wait(tab, "Pip's gap")
+  tab.type("Pip's gap", "3")
+  expect note(tab) == advice_refused
+  tab.type("Pip's gap", "4")
+  expect note(tab) == ""
 }

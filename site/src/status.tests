@@ -149,3 +149,17 @@ test "a verdict is back after a move that's called off, and a closed note stays 
   expect on_pole(tab) == "Apricot Sky Rose"
   expect tab.count(css(".note, .culprit, .trouble, .pointer")) == 0
 }
+
+test "a hint that's behind a verdict shows while a step is held" {
+  tab = open_tab("/?tower=1")
+  tab.click("Hint")
+  climb_at_once(tab)
+  verdict = "The stair runs out / It ends at height 4, west. "
+    + "Rabbit is still waiting at height 7, south-east."
+  expect note(tab) == verdict
+  tab.press_in("Move Rose", "space")
+  tab.press("up")
+  expect note(tab) == "Hint / Thread Violet next."
+  tab.press("escape")
+  expect note(tab) == verdict
+}
