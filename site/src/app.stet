@@ -4,7 +4,7 @@ import ./chart
 import ./chimes { SoundSwitch }
 import ./game
 import ./help { Help }
-import ./refusals
+import ./notice
 import ./scene/scene
 import ./scene/viewpoint
 import ./sky { Sky }
@@ -16,10 +16,10 @@ view Page() {
   <div
     class="game light"
     on.keydown={
-      refusals.end_press()
+      notice.tell(:input(:key))
       help.press(event)
     }
-    on.mousedown={refusals.follow_press(event.click_count)}
+    on.mousedown={notice.follow_press(event.click_count)}
   >
     <Sky/>
     <header class="masthead">
@@ -36,7 +36,7 @@ view Page() {
       <div class="pictures" style.--advice-height="{status.advice_height}px">
         <div class="stage"><scene.Scene/></div>
         <viewpoint.TurnButtons/>
-        <status.Notice/>
+        <notice.Notice/>
         <div class="panel plan"><chart.Chart/></div>
       </div>
       <div class="panel workbench">

@@ -2,8 +2,8 @@
 import ./chimes
 import ./game
 import ./motion
+import ./notice
 import ./progress
-import ./refusals
 import ./rules/climb { Outcome }
 import ./rules/tower { Balcony, Cloud, Direction }
 
@@ -20,9 +20,6 @@ pub live phase: Phase = if @is_set_aside { :building } else { @stage }
 
 // Pip only ever climbs the stair that's on the pole, and never one that a drop would make.
 tested claim @phase == :building or game.shown == game.stair
-
-// The player has put the verdict's note away. Its marks stay.
-pub var is_note_closed = false
 
 // How long it is since Pip set out, by the tower's clock.
 var elapsed = 0.0
@@ -91,14 +88,11 @@ pub fn reset() {
   walk.stop()
   @stage = :building
   @elapsed = 0.0
-  @is_note_closed = false
 }
-
-pub fn close_note() { @is_note_closed = true }
 
 pub fn start_or_skip() {
   if game.is_mid_move { return }
-  refusals.make_way()
+  notice.tell(:move(:climb))
   if @phase == :climbing { skip() } else { start() }
 }
 

@@ -7,15 +7,15 @@ import ./game
 import ./guests { Face }
 import ./made/changes
 import ./made/design { Design, Recipe }
-import ./refusals
+import ./notice
 import ./rules/tower { Balcony, Direction, Tint }
 import ./words
 
 pub view Editor(made: Design) {
   // In a narrow window the note lies over the fields, and their scroll margins leave room for it.
   task keep_typing_in_sight {
-    run while refusals.shown is not none
-    restart on refusals.times_given
+    run while notice.shows_refusal
+    restart on notice.times_refused
 
     await next_draw()
     if document.query_selector(".settings input:focus") is some(field) {

@@ -5,8 +5,8 @@ import ./ascent
 import ./made/changes { Change }
 import ./made/code
 import ./made/design { Design }
+import ./notice
 import ./progress
-import ./refusals
 import ./rules/path { Span }
 import ./rules/solver { Hint }
 import ./rules/stair { Stair, Step }
@@ -44,11 +44,6 @@ live saved_setup = read_saved_setup()
 tested claim if @saved_setup is some(saved) { saved == @setup }
 
 pub var history = undo.History<Setup>.new()
-
-// Only a draft can have no way up.
-pub type Answer = given(Hint) | no_way_up
-
-pub var hint: Answer? = none
 
 // The loose cloud that the player is pointing at.
 var considered: Cloud? = none
@@ -130,7 +125,7 @@ task follow_address {
     }
     :bad_code => {
       open(last_played())
-      refusals.give(words.bad_address)
+      notice.tell(:move(:refused(words.bad_address)))
       write_address()
     }
     :nothing => write_address()
@@ -142,7 +137,7 @@ task follow_other_tabs {
   restart on @saved_setup
 
   if @saved_setup is some(saved) and saved != @setup {
-    refusals.end_press()
+    notice.tell(:from_outside)
     open(saved.venue)
   }
 }
@@ -177,7 +172,7 @@ pub fn rebuild(take changed: Stair) { move_on(Setup { venue: @playing, stair: ch
 pub fn redesign(asked: Change) -> ignorable Bool {
   before = @draft else panic("only the draft can be changed")
   made = changes.apply(asked, before) catch reason {
-    refusals.give(words.refusal(reason, @tower))
+    notice.tell(:move(:refused(words.refusal(reason, @tower))))
     return false
   }
 
@@ -211,10 +206,9 @@ fn save() {
 
 // Drops whatever was only true of the stair as it stood.
 fn start_afresh() {
-  @hint = none
   @proposal = none
   @considered = none
-  refusals.make_way()
+  notice.tell(:move(:change))
   ascent.reset()
 }
 
@@ -246,19 +240,9 @@ pub fn redo() {
 pub fn ask_for_hint() {
   if @is_mid_move { return }
   ascent.reset()
-  refusals.make_way()
   found = solver.hint(@tower, @stair)
   if found is none and @draft is none { panic("the tower can't be solved") }
-  @hint = if found is some(given) { :given(given) } else { :no_way_up }
+  notice.tell(:move(:hint(if found is some(given) { :given(given) } else { :no_way_up })))
 }
 
-// A hint that's behind a verdict goes too, or holding a step would bring it back.
-pub fn close_note() {
-  @hint = none
-  ascent.close_note()
-}
-
-pub fn follow_hint() {
-  some(:given(given)) = @hint else return
-  change(it => given.follow(edit it))
-}
+pub fn follow_hint(given: Hint) { change(it => given.follow(edit it)) }

@@ -3,7 +3,7 @@ import widgets/dialog
 import widgets/shortcuts { Command }
 import ./ascent
 import ./game
-import ./refusals
+import ./notice
 
 type Action = climb | hint | undo | redo | help
 
@@ -34,7 +34,7 @@ pub view Help() {
   if @is_open {
     <dialog.Dialog class="help" aria-label="How to play" on.close={@is_open = false}>
       <h2 tabindex="-1" autofocus>"How to play"</h2>
-      <refusals.InDialog/>
+      <notice.InDialog/>
       <p>
         "Pip has to take breakfast to every balcony before noon. Thread clouds on to the pole to "
         "make her a stair. Each one rises by its thickness, and turns by its width, in slices. "

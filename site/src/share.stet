@@ -3,7 +3,7 @@ import browser
 import widgets/dialog
 import ./made/code
 import ./made/design { Advice, Design }
-import ./refusals
+import ./notice
 
 pub view ShareButton(made: Design, has_way_up: Bool) {
   // It's a copy, so the address that's showing stays put if another tab changes the draft.
@@ -46,7 +46,7 @@ view ShareDialog(offer: Offer, on.close) {
       "whatever you do to the draft."
     </p>
     <textarea aria-label="Address" readonly value={offer.address}></textarea>
-    <refusals.InDialog/>
+    <notice.InDialog/>
     <p role="status">{@outcome}</p>
     <footer>
       <button on.click={on.close()}>"Done"</button>
