@@ -2,7 +2,7 @@ import widgets/tooltips
 import ./bench
 import ./chart
 import ./chimes { SoundSwitch }
-import ./game
+import ./game/game
 import ./help { Help }
 import ./notice
 import ./scene/scene

@@ -1,6 +1,6 @@
 // Plays a climb out in time. The rules have already decided how it ends.
 import ./chimes
-import ./game
+import ./game/game
 import ./motion
 import ./notice
 import ./progress

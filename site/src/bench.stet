@@ -2,7 +2,7 @@
 import icons { Icon }
 import extra/sortable
 import ./ascent
-import ./game
+import ./game/game
 import ./rules/stair { Stair, Step }
 import ./rules/tower { Cloud, Direction, Tint }
 import ./words

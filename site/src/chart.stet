@@ -1,6 +1,6 @@
 // The tower unrolled, with a column for each direction. It's the picture to count squares on.
 import ./ascent
-import ./game
+import ./game/game
 import ./guests { Face }
 import ./pip { Pip }
 import ./rules/climb

@@ -3,7 +3,7 @@ import browser
 import icons { Icon }
 import ./ascent
 import ./bench { Shape }
-import ./game
+import ./game/game
 import ./guests { Face }
 import ./made/changes
 import ./made/design { Design, Recipe }

@@ -2,7 +2,7 @@
 import widgets/dialog
 import widgets/shortcuts { Command }
 import ./ascent
-import ./game
+import ./game/game
 import ./notice
 
 type Action = climb | hint | undo | redo | help

@@ -1,6 +1,6 @@
 // Keeps the page's notes, and draws the one that shows. Their rules are all in notes.stet.
 import ./ascent
-import ./game
+import ./game/game
 import ./notes { Answer, Event, Note, Notes }
 import ./towers/catalog { Number }
 import ./words { Report }

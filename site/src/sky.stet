@@ -1,6 +1,6 @@
 // The sky behind everything. Its sun climbs with the clock, and is at its highest at noon.
 import ./ascent
-import ./game
+import ./game/game
 
 const far_clouds = 4
 

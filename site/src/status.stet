@@ -2,7 +2,7 @@
 import browser
 import icons { Icon }
 import ./ascent
-import ./game
+import ./game/game
 import ./progress
 import ./words
 

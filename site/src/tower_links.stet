@@ -1,6 +1,6 @@
 // The row of links to the towers, which shows the ones that have been solved.
 import icons { Icon }
-import ./game
+import ./game/game
 import ./progress
 import ./towers/catalog { Number, handmade_count }
 

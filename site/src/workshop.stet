@@ -3,7 +3,7 @@ import icons { Icon }
 import widgets/tabs
 import ./bench { Bench }
 import ./editor { Editor }
-import ./game
+import ./game/game
 import ./made/design { Design }
 import ./made/ways
 import ./share { ShareButton }

@@ -1,6 +1,6 @@
 // Pip on the stair, and the pointer to where her climb went wrong.
 import ../ascent { Place }
-import ../game
+import ../game/game
 import ../pip { Pip }
 import ./camera { Camera }
 import ./scenery

@@ -1,6 +1,6 @@
 // The tower in the round. SVG has no depth, so its pieces are sorted from the back to the front.
 import ../ascent
-import ../game
+import ../game/game
 import ../guests
 import ../motion
 import ../rules/tower { Balcony, slices }

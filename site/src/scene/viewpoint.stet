@@ -1,7 +1,7 @@
 // Where the tower is seen from. The player can turn it, and it follows Pip while she climbs.
 import icons { Icon }
 import ../ascent
-import ../game
+import ../game/game
 import ../motion
 import ./camera { Camera }
 

@@ -1,10 +1,11 @@
 // Plays at random, and after each move reads the page back and compares it with a plain model.
 import random { Rng }
 import test_tabs { BrowserTab, css, open_tab }
-import ./helpers { loose, note, translation }
-import ./rules/climb
-import ./rules/tower { Tower }
-import ./words
+import ../helpers { loose, note, translation }
+import ../rules/climb
+import ../rules/tower { Tower }
+import ../words
+import ../towers/catalog
 
 with test_tabs
 

@@ -1,32 +1,22 @@
 // The tower that's open, and the stair that the player is building round it.
-import router
 import extra/undo
-import ./ascent
-import ./made/changes { Change }
-import ./made/code
-import ./made/design { Design }
-import ./notice
-import ./progress
-import ./rules/path { Span }
-import ./rules/solver { Hint }
-import ./rules/stair { Stair, Step }
-import ./rules/tower { Cloud }
-import ./towers/catalog { Number }
-import ./venue { Venue }
-import ./words
-
-type Request = tower(Venue) | workshop | bad_code | nothing
+import ../ascent
+import ../made/changes { Change }
+import ../made/design { Design }
+import ../notice
+import ../rules/path { Span }
+import ../rules/solver { Hint }
+import ../rules/stair { Stair, Step }
+import ../rules/tower { Cloud }
+import ../venue { Venue }
+import ../words
+import ./address
+import ./saves
 
 // What Undo brings back, and what two tabs share. Only in the workshop can the puzzle change.
-data Setup { venue: Venue, stair: Stair }
+pub data Setup { venue: Venue, stair: Stair }
 
-live in_address = read_address()
-
-pub var playing: Venue = match @in_address {
-  :tower(wanted) => wanted
-  :workshop => kept_draft()
-  :bad_code | :nothing => last_played()
-}
+pub var playing: Venue = address.first_venue()
 
 pub live id = @playing.id()
 pub live draft: Design? = if @playing is :workshop(made) { made } else { none }
@@ -37,11 +27,7 @@ pub var stair = opening_stair()
 // The rules take the stair on trust, so it has to be built from the open tower's clouds.
 tested claim @stair.clouds == @tower.clouds
 
-live setup = Setup { venue: @playing, stair: @stair }
-live saved_setup = read_saved_setup()
-
-// Each change saves the whole stair, so a tab that had fallen behind would wipe out newer work.
-tested claim if @saved_setup is some(saved) { saved == @setup }
+pub live setup = Setup { venue: @playing, stair: @stair }
 
 pub var history = undo.History<Setup>.new()
 
@@ -71,82 +57,8 @@ pub live sky_height = max(
   (@tower.balconies.map(balcony => balcony.height).max() else 0) + @tower.headroom,
 )
 
-fn read_address() -> Request {
-  if router.query("made") is some(text) {
-    made = code.open(text) else return :bad_code
-    return :tower(:shared(made))
-  }
-
-  if router.query("workshop") is not none { return :workshop }
-  number = router.query("tower")?.to_int() else return :nothing
-  :tower(:numbered(Number.of(number) else return :nothing))
-}
-
-fn write_address() {
-  match @id {
-    some(:numbered(number)) => router.replace("?tower={number}")
-    some(:shared(text)) => router.replace("?made={text}")
-    none => router.replace("?workshop")
-  }
-}
-
-fn last_played() -> Venue {
-  if progress.last_shared() is some(text) and code.open(text) is some(made) { return :shared(made) }
-  :numbered(progress.last_number())
-}
-
-fn kept_draft() -> Venue {
-  :workshop(if progress.draft() is some((made, _)) { made } else { last_played().design() })
-}
-
-fn read_saved_setup() -> Setup? {
-  if @id is some(known) {
-    return Setup { venue: @playing, stair: try progress.stair(known, @tower.clouds) }
-  }
-
-  (made, built) = try progress.draft()
-  Setup { venue: :workshop(made), stair: built }
-}
-
-// The address always names the open tower, so that it can be shared and Back works.
-task follow_address {
-  restart on @in_address
-
-  match @in_address {
-    :tower(wanted) => {
-      if wanted != @playing { open(wanted) }
-      mark_played()
-    }
-    :workshop => {
-      // The tower that's being left is the one to copy, whatever another tab has opened since.
-      mark_played()
-      open(kept_draft())
-      if progress.draft() is none { save() }
-    }
-    :bad_code => {
-      open(last_played())
-      notice.tell(:move(:refused(words.bad_address)))
-      write_address()
-    }
-    :nothing => write_address()
-  }
-}
-
-// Opening the tower again clears Undo, which would otherwise take back the other tab's work.
-task follow_other_tabs {
-  restart on @saved_setup
-
-  if @saved_setup is some(saved) and saved != @setup {
-    notice.tell(:from_outside)
-    open(saved.venue)
-  }
-}
-
-fn mark_played() {
-  if @id is some(known) { progress.mark_opened(known) }
-}
-
-fn open(wanted: Venue) {
+// Goes to a tower with the stair that's saved for it. Undo can't go back past this.
+pub fn open_as_saved(wanted: Venue) {
   @playing = wanted
   @stair = opening_stair()
   @history.clear()
@@ -154,7 +66,7 @@ fn open(wanted: Venue) {
 }
 
 fn opening_stair() -> Stair {
-  if read_saved_setup() is some(saved) { return saved.stair }
+  if saves.read_setup() is some(saved) { return saved.stair }
   var begun = Stair(@tower.clouds)
   for cloud in @tower.clouds[..@level.head_start] { begun.thread(Step { cloud }) }
   begun
@@ -182,7 +94,7 @@ pub fn redesign(asked: Change) -> ignorable Bool {
 }
 
 pub fn copy_last_played() {
-  made = last_played().design()
+  made = saves.last_played().design()
   move_on(Setup { venue: :workshop(made), stair: Stair(made.tower().clouds) })
 }
 
@@ -195,13 +107,8 @@ fn move_on(take changed: Setup) {
 fn adopt(take changed: Setup) {
   if changed.venue != @playing { @playing = changed.venue }
   @stair = changed.stair
-  save()
+  saves.save()
   start_afresh()
-}
-
-fn save() {
-  if @id is some(known) { progress.save_stair(known, @stair.steps) }
-  if @draft is some(made) { progress.save_draft(made, @stair.steps) }
 }
 
 // Drops whatever was only true of the stair as it stood.
