@@ -1,6 +1,7 @@
 // Plays a climb out in time. The rules have already decided how it ends.
 import ./chimes
 import ./game/game
+import ./game/preview
 import ./motion
 import ./notice
 import ./progress
@@ -15,17 +16,17 @@ pub type Phase = building | climbing | finished
 pub var stage = Phase.building
 
 // While a step is held elsewhere, a finished climb is set aside, and the page shows none of it.
-pub live is_set_aside = @stage == :finished and game.is_mid_move
+pub live is_set_aside = @stage == :finished and preview.is_mid_move
 pub live phase: Phase = if @is_set_aside { :building } else { @stage }
 
 // Pip only ever climbs the stair that's on the pole, and never one that a drop would make.
-tested claim @phase == :building or game.shown == game.stair
+tested claim @phase == :building or preview.shown == game.stair
 
 // How long it is since Pip set out, by the tower's clock.
 var elapsed = 0.0
 pub live minutes = if @is_set_aside { 0.0 } else { @elapsed }
 
-live outcome = climb.judge(game.tower, game.spots)
+live outcome = climb.judge(game.tower, preview.spots)
 pub live verdict: Outcome? = if @phase == :finished { @outcome } else { none }
 pub live minute = @minutes.floor().to_int_clamped()
 
@@ -47,7 +48,7 @@ pub data Position { bearing: F64, height: F64 }
 
 // Pip hops from one spot to the next, and higher if it's a step up.
 pub live position = {
-  (from, to) = (game.spots[@reached], game.spots[min(@reached + 1, @furthest)])
+  (from, to) = (preview.spots[@reached], preview.spots[min(@reached + 1, @furthest)])
   share = if from == to { 0.0 } else { @minutes - F64(@reached) }
   rise = F64(to.height - from.height)
   Position {
@@ -65,8 +66,8 @@ pub live trouble: Place? = match @verdict {
     direction: balcony.direction,
   }
   some(:stopped(stop, _)) => Place {
-    height: game.spots[stop].height,
-    direction: game.spots[stop].direction(),
+    height: preview.spots[stop].height,
+    direction: preview.spots[stop].direction(),
   }
   else => none
 }
@@ -74,12 +75,12 @@ pub live trouble: Place? = match @verdict {
 // The step that the verdict blames. A stair that runs out has none.
 pub live culprit: Cloud? = match @verdict {
   some(:stopped(_, :missed(_, blamed) | :low_ceiling(blamed))) => blamed.cloud
-  some(:stopped(stop, :melted | :late)) => game.spots[stop].cloud
+  some(:stopped(stop, :melted | :late)) => preview.spots[stop].cloud
   some(:stopped(_, :too_short(_))) | some(:delivered(_)) | none => none
 }
 
 pub fn is_served(balcony: Balcony) -> Bool {
-  climb.meeting(balcony, game.spots) is some(met) and met <= @reached
+  climb.meeting(balcony, preview.spots) is some(met) and met <= @reached
 }
 
 pub fn is_gone(cloud: Cloud) -> Bool { cloud.lasts_until < @minute }
@@ -91,7 +92,7 @@ pub fn reset() {
 }
 
 pub fn start_or_skip() {
-  if game.is_mid_move { return }
+  if preview.is_mid_move { return }
   notice.tell(:move(:climb))
   if @phase == :climbing { skip() } else { start() }
 }
@@ -124,8 +125,8 @@ action walk() {
   for next in 1..=@final_minute {
     await walk_to(F64(next))
     if next > @furthest { break }
-    chimes.footstep(game.spots[next].height)
-    if game.tower.balconies.any(balcony => climb.meeting(balcony, game.spots) == next) {
+    chimes.footstep(preview.spots[next].height)
+    if game.tower.balconies.any(balcony => climb.meeting(balcony, preview.spots) == next) {
       chimes.served()
       await sleep(serving_time)
     }

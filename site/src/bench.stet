@@ -2,7 +2,10 @@
 import icons { Icon }
 import extra/sortable
 import ./ascent
+import ./game/edits
 import ./game/game
+import ./game/hints
+import ./game/preview
 import ./rules/stair { Stair, Step }
 import ./rules/tower { Cloud, Direction, Tint }
 import ./words
@@ -30,18 +33,18 @@ pub view Bench() {
     @lists,
     step => step.cloud.tint,
     step => step.cloud.tint.label,
-    on.move: game.rebuild(stair_after(value)),
+    on.move: edits.edit_stair(it => it = stair_after(value)),
   )
 
   live planned_stair = @board.planned.map(stair_after)
 
   // The pictures and the figures are always those of the stair that the lists show.
-  tested claim game.shown == (@planned_stair else game.stair)
+  tested claim preview.shown == (@planned_stair else game.stair)
 
   task preview_move {
     restart on @planned_stair, game.stair, game.playing
 
-    game.propose(@planned_stair)
+    preview.propose(@planned_stair)
   }
 
   <div class="bench">
@@ -66,11 +69,11 @@ pub view Bench() {
 view LooseCloud(cloud: Cloud) {
   <div
     class="cloud tint-{cloud.tint.name}"
-    on.click={game.thread(cloud)}
-    on.pointerenter={if not event.touch { game.consider(cloud) }}
-    on.pointerleave={game.consider(none)}
-    on.focusin={game.consider(cloud)}
-    on.focusout={game.consider(none)}
+    on.click={edits.thread(cloud)}
+    on.pointerenter={if not event.touch { preview.consider(cloud) }}
+    on.pointerleave={preview.consider(none)}
+    on.focusin={preview.consider(cloud)}
+    on.focusout={preview.consider(none)}
   >
     <Shape cloud={cloud}/>
     <Facts cloud={cloud}>
@@ -79,7 +82,7 @@ view LooseCloud(cloud: Cloud) {
     <button
       class="icon small thread"
       aria-label="Thread {cloud.tint.label}"
-      on.click={game.thread(cloud)}
+      on.click={edits.thread(cloud)}
     >
       <Icon name={icons.plus}/>
     </button>
@@ -88,7 +91,7 @@ view LooseCloud(cloud: Cloud) {
 
 view ThreadedStep(step: Step) {
   live name = step.cloud.tint.label
-  live span = game.spans.first_where(it => it.cloud == step.cloud)
+  live span = preview.spans.first_where(it => it.cloud == step.cloud)
 
   <div class="cloud tint-{step.cloud.tint.name}" class.culprit={ascent.culprit == step.cloud}>
     <Shape cloud={step.cloud}/>
@@ -104,7 +107,7 @@ view ThreadedStep(step: Step) {
         aria-label="Flip {@name}"
         aria-pressed={step.is_flipped}
         data-tip="Flip"
-        on.click={game.flip(step.cloud)}
+        on.click={edits.flip(step.cloud)}
       >
         <Icon name={icons.arrow_left_right}/>
       </button>
@@ -113,7 +116,7 @@ view ThreadedStep(step: Step) {
       class="icon small ghost"
       aria-label="Take off {@name}"
       data-tip="Take off"
-      on.click={game.take_off(step.cloud)}
+      on.click={edits.take_off(step.cloud)}
     >
       <Icon name={icons.x}/>
     </button>
@@ -158,8 +161,8 @@ pub view Tools(above: view(), children: view()) {
       class="icon ghost"
       aria-label="Undo"
       data-tip="Undo"
-      disabled={not game.history.can_undo()}
-      on.click={game.undo()}
+      disabled={not edits.history.can_undo()}
+      on.click={edits.undo()}
     >
       <Icon name={icons.undo_2}/>
     </button>
@@ -167,15 +170,15 @@ pub view Tools(above: view(), children: view()) {
       class="icon ghost"
       aria-label="Redo"
       data-tip="Redo"
-      disabled={not game.history.can_redo()}
-      on.click={game.redo()}
+      disabled={not edits.history.can_redo()}
+      on.click={edits.redo()}
     >
       <Icon name={icons.redo_2}/>
     </button>
-    <button class="ghost" disabled={game.stair.steps.is_empty()} on.click={game.clear()}>
+    <button class="ghost" disabled={game.stair.steps.is_empty()} on.click={edits.clear_pole()}>
       "Clear"
     </button>
-    <button class="ghost" on.click={game.ask_for_hint()}>"Hint"</button>
+    <button class="ghost" on.click={hints.ask()}>"Hint"</button>
     children()
   </div>
 }

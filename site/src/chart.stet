@@ -1,6 +1,7 @@
 // The tower unrolled, with a column for each direction. It's the picture to count squares on.
 import ./ascent
 import ./game/game
+import ./game/preview
 import ./guests { Face }
 import ./pip { Pip }
 import ./rules/climb
@@ -33,8 +34,8 @@ pub view Chart() {
     aria-label="The stair and the balconies, by height and direction"
   >
     <Grid/>
-    for span in game.spans key span.cloud.tint { <Block span={span}/> }
-    if game.ghost is some(span) { <g class="ghost-step"><Block span={span}/></g> }
+    for span in preview.spans key span.cloud.tint { <Block span={span}/> }
+    if preview.ghost is some(span) { <g class="ghost-step"><Block span={span}/></g> }
     for balcony in game.tower.balconies key balcony.height { <Marker balcony={balcony}/> }
     <Climber/>
     if ascent.trouble is some(place) { <Trouble place={place}/> }
@@ -94,7 +95,7 @@ view Block(span: Span) {
 
 // The pale box round Pip is the headroom that she needs.
 view Climber() {
-  live spot = game.spots[ascent.reached]
+  live spot = preview.spots[ascent.reached]
   live room = F64(game.tower.headroom) * @row_height
 
   <g class="climber" style.translate="{left_of(@spot.direction())}px {y_of(@spot.height)}px">
@@ -119,8 +120,8 @@ view Trouble(place: ascent.Place) {
 }
 
 view Marker(balcony: Balcony) {
-  live is_met = climb.meeting(balcony, game.spots) is not none
-  live has_visitor = climb.meeting(balcony, game.spots) == ascent.reached
+  live is_met = climb.meeting(balcony, preview.spots) is not none
+  live has_visitor = climb.meeting(balcony, preview.spots) == ascent.reached
 
   <g
     class="marker"
@@ -136,7 +137,7 @@ view Marker(balcony: Balcony) {
 
 view Order(balcony: Balcony) {
   live guest = guests.living_on(game.tower, balcony)
-  live is_met = climb.meeting(balcony, game.spots) is not none
+  live is_met = climb.meeting(balcony, preview.spots) is not none
 
   <li class.met={@is_met}>
     <svg viewBox="-13 -17 26 27" aria-hidden="true"><Face guest={@guest} is_happy={@is_met}/></svg>

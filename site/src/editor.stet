@@ -3,6 +3,7 @@ import browser
 import icons { Icon }
 import ./ascent
 import ./bench { Shape }
+import ./game/drafting
 import ./game/game
 import ./guests { Face }
 import ./made/changes
@@ -30,7 +31,7 @@ pub view Editor(made: Design) {
         <input
           autocomplete="off"
           value={Text(made.name)}
-          on.change={game.redesign(:rename(value))}
+          on.change={drafting.redesign(:rename(value))}
         />
       </label>
       <label class="wide">
@@ -38,18 +39,18 @@ pub view Editor(made: Design) {
         <input
           autocomplete="off"
           value={Text(made.advice else "")}
-          on.change={game.redesign(:set_advice(value))}
+          on.change={drafting.redesign(:set_advice(value))}
         />
       </label>
       <label>
         "Pip's gap"
-        <select value={made.gap} on.change={game.redesign(:set_gap(value))}>
+        <select value={made.gap} on.change={drafting.redesign(:set_gap(value))}>
           for gap in design.least_gap..=design.most_gap { <option value={gap}>"{gap}"</option> }
         </select>
       </label>
       <label>
         "Pip's start"
-        <select value={made.start} on.change={game.redesign(:set_start(value))}>
+        <select value={made.start} on.change={drafting.redesign(:set_start(value))}>
           for start in design.earliest_time..=design.latest_start {
             <option value={start}>{words.past_eleven(start)}</option>
           }
@@ -62,7 +63,9 @@ pub view Editor(made: Design) {
       <ul aria-label="Clouds">
         for at, recipe in made.clouds key at { <CloudRow made={made} recipe={recipe}/> }
       </ul>
-      <button on.click={game.redesign(:add_cloud)}><Icon name={icons.plus}/>"Add a cloud"</button>
+      <button on.click={drafting.redesign(:add_cloud)}>
+        <Icon name={icons.plus}/>"Add a cloud"
+      </button>
     </section>
   </div>
 }
@@ -72,7 +75,7 @@ view Balconies(made: Design) {
   var row_keys = List.filled_by(design.most_balconies, at => at)
 
   fn move(at: Size, to: Balcony) {
-    if not game.redesign(:move_balcony(made.balconies[at], to)) { return }
+    if not drafting.redesign(:move_balcony(made.balconies[at], to)) { return }
     now_at = game.tower.balconies.find(to) else return
     @row_keys.insert(now_at, @row_keys.remove(at))
   }
@@ -85,7 +88,7 @@ view Balconies(made: Design) {
       }
     </ul>
     <button
-      on.click={game.redesign(:add_balcony(changes.place_for_balcony(made, game.stair.steps)))}
+      on.click={drafting.redesign(:add_balcony(changes.place_for_balcony(made, game.stair.steps)))}
     >
       <Icon name={icons.plus}/>
       "Add a balcony"
@@ -114,7 +117,7 @@ view BalconyRow(balcony: Balcony, guest: guests.Guest, on.move: Balcony) {
         <option value={direction.name}>{direction.letters}</option>
       }
     </select>
-    <RemoveButton name={guest.label} on.remove={game.redesign(:remove_balcony(balcony))}/>
+    <RemoveButton name={guest.label} on.remove={drafting.redesign(:remove_balcony(balcony))}/>
   </li>
 }
 
@@ -122,7 +125,7 @@ view CloudRow(made: Design, recipe: Recipe) {
   live name = recipe.tint.label
   live tints = Tint.all.filter(tint => tint == recipe.tint or changes.free_tints(made).has(tint))
 
-  fn set(to: Recipe) { game.redesign(:set_cloud(recipe.tint, to)) }
+  fn set(to: Recipe) { drafting.redesign(:set_cloud(recipe.tint, to)) }
 
   <li class="recipe tint-{recipe.tint.name}" class.blamed={ascent.culprit?.tint == recipe.tint}>
     <div>
@@ -143,7 +146,7 @@ view CloudRow(made: Design, recipe: Recipe) {
         />
         "lopsided"
       </label>
-      <RemoveButton name={@name} on.remove={game.redesign(:remove_cloud(recipe.tint))}/>
+      <RemoveButton name={@name} on.remove={drafting.redesign(:remove_cloud(recipe.tint))}/>
     </div>
     <div>
       <select

@@ -2,7 +2,8 @@
 import widgets/dialog
 import widgets/shortcuts { Command }
 import ./ascent
-import ./game/game
+import ./game/edits
+import ./game/hints
 import ./notice
 
 type Action = climb | hint | undo | redo | help
@@ -22,9 +23,9 @@ pub fn press(key: KeyEvent) {
   chosen = @listener.press(key, @commands) else return
   match chosen {
     :climb => if not key.repeat { ascent.start_or_skip() }
-    :hint => game.ask_for_hint()
-    :undo => game.undo()
-    :redo => game.redo()
+    :hint => hints.ask()
+    :undo => edits.undo()
+    :redo => edits.redo()
     :help => @is_open = true
   }
 }

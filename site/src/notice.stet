@@ -1,6 +1,8 @@
 // Keeps the page's notes, and draws the one that shows. Their rules are all in notes.stet.
 import ./ascent
 import ./game/game
+import ./game/hints
+import ./game/preview
 import ./notes { Answer, Event, Note, Notes }
 import ./towers/catalog { Number }
 import ./words { Report }
@@ -60,7 +62,7 @@ view Drawing(note: Note) {
     :verdict(outcome) => <Card
       class={if outcome is :delivered(_) { "won" } else { "lost" }}
       note={note}
-      report={words.report(game.tower, game.spots, outcome)}
+      report={words.report(game.tower, preview.spots, outcome)}
     >
       if outcome is :delivered(_) and next_number() is some(next) {
         <a class="button primary" href="?tower={next}">"Next tower"</a>
@@ -68,7 +70,7 @@ view Drawing(note: Note) {
     </Card>
     :hint(answer) => <Card class="hinted" note={note} report={hint_report(answer)}>
       if answer is :given(hint) and hint != :ready {
-        <button on.click={game.follow_hint(hint)}>"Do it for me"</button>
+        <button on.click={hints.follow(hint)}>"Do it for me"</button>
       }
     </Card>
   }

@@ -3,7 +3,9 @@ import icons { Icon }
 import widgets/tabs
 import ./bench { Bench }
 import ./editor { Editor }
+import ./game/drafting
 import ./game/game
+import ./game/preview
 import ./made/design { Design }
 import ./made/ways
 import ./share { ShareButton }
@@ -26,7 +28,7 @@ pub view Desk(made: Design) {
 
   // A step that's being held goes back when its list does.
   fn turn_to(chosen: Side) {
-    if chosen != @side { game.propose(none) }
+    if chosen != @side { preview.propose(none) }
     @side = chosen
   }
 
@@ -40,7 +42,9 @@ pub view Desk(made: Design) {
     >
       view label(tab) { {tab.label} }
     </tabs.Tabs>
-    <button class="small" on.click={game.copy_last_played()}>"Copy the tower last played"</button>
+    <button class="small" on.click={drafting.copy_last_played()}>
+      "Copy the tower last played"
+    </button>
   </div>
   <tabs.Panel id="desk" class="desk">
     match @side {

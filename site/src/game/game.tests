@@ -3,9 +3,10 @@ import random { Rng }
 import test_tabs { BrowserTab, css, open_tab }
 import ../helpers { loose, note, translation }
 import ../rules/climb
-import ../rules/tower { Tower }
+import ../rules/tower { Cloud, Tower }
 import ../words
 import ../towers/catalog
+import ../rules/path
 
 with test_tabs
 

@@ -1,6 +1,7 @@
 // Pip on the stair, and the pointer to where her climb went wrong.
 import ../ascent { Place }
 import ../game/game
+import ../game/preview
 import ../pip { Pip }
 import ./camera { Camera }
 import ./scenery
@@ -9,7 +10,7 @@ const walking_radius = 112.0
 
 pub view Climber(camera: Camera) {
   live feet = camera.point(ascent.position.bearing, walking_radius, ascent.position.height)
-  live underfoot = game.spots[ascent.reached].cloud
+  live underfoot = preview.spots[ascent.reached].cloud
 
   <g class="climber" transform="translate({@feet.pair()})">
     <Pip

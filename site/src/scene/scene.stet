@@ -1,6 +1,7 @@
 // The tower in the round. SVG has no depth, so its pieces are sorted from the back to the front.
 import ../ascent
 import ../game/game
+import ../game/preview
 import ../guests
 import ../motion
 import ../rules/tower { Balcony, slices }
@@ -20,14 +21,14 @@ const outside = 1.5
 type Thing = pole | kitchen | climber | slice(Pose, index: Int) | terrace(Balcony)
 data Piece { key name: Text, thing: Thing, nearness: F64, height: F64 = 0.0 }
 
-var shown_poses = game.spans.map(poses.at_rest)
+var shown_poses = preview.spans.map(poses.at_rest)
 
 live pole_height = F64(game.sky_height) + 0.7
 
 task settle {
-  restart on game.spans
+  restart on preview.spans
 
-  (before, after) = (@shown_poses, game.spans.map(poses.at_rest))
+  (before, after) = (@shown_poses, preview.spans.map(poses.at_rest))
   if before != after and not motion.is_reduced() {
     start = await Window.next_frame()
     var share = 0.0
