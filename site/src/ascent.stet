@@ -13,21 +13,21 @@ const serving_time = 600ms
 
 pub type Phase = building | climbing | finished
 
-pub var stage = Phase.building
+pub var actual_phase = Phase.building
 
 // While a step is held elsewhere, a finished climb is set aside, and the page shows none of it.
-pub live is_set_aside = @stage == :finished and preview.is_mid_move
-pub live phase: Phase = if @is_set_aside { :building } else { @stage }
+pub live is_set_aside = @actual_phase == :finished and preview.is_mid_move
+pub live shown_phase: Phase = if @is_set_aside { :building } else { @actual_phase }
 
 // Pip only ever climbs the stair that's on the pole, and never one that a drop would make.
-tested claim @phase == :building or preview.shown == game.stair
+tested claim @shown_phase == :building or preview.shown == game.stair
 
 // How long it is since Pip set out, by the tower's clock.
 var elapsed = 0.0
 pub live minutes = if @is_set_aside { 0.0 } else { @elapsed }
 
 live outcome = climb.judge(game.tower, preview.spots)
-pub live verdict: Outcome? = if @phase == :finished { @outcome } else { none }
+pub live verdict: Outcome? = if @shown_phase == :finished { @outcome } else { none }
 pub live minute = @minutes.floor().to_int_clamped()
 
 // The last spot that Pip gets to stand on.
@@ -83,18 +83,18 @@ pub fn is_served(balcony: Balcony) -> Bool {
   climb.meeting(balcony, preview.spots) is some(met) and met <= @reached
 }
 
-pub fn is_gone(cloud: Cloud) -> Bool { cloud.lasts_until < @minute }
+pub fn is_gone(cloud: Cloud) -> Bool { cloud.lasts_past_start < @minute }
 
 pub fn reset() {
   walk.stop()
-  @stage = :building
+  @actual_phase = :building
   @elapsed = 0.0
 }
 
 pub fn start_or_skip() {
   if preview.is_mid_move { return }
   notice.tell(:move(:climb))
-  if @phase == :climbing { skip() } else { start() }
+  if @shown_phase == :climbing { skip() } else { start() }
 }
 
 fn start() {
@@ -109,7 +109,7 @@ fn skip() {
 
 fn finish() {
   @elapsed = F64(@final_minute)
-  @stage = :finished
+  @actual_phase = :finished
   if @outcome is :delivered(_) {
     if game.id is some(id) { progress.mark_solved(id) }
     chimes.won()
@@ -121,7 +121,7 @@ fn finish() {
 action walk() {
   restart if running
 
-  @stage = :climbing
+  @actual_phase = :climbing
   for next in 1..=@final_minute {
     await walk_to(F64(next))
     if next > @furthest { break }

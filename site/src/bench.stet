@@ -131,10 +131,10 @@ view Facts(cloud: Cloud, children: view()) {
     </p>
     <p class="detail">
       <span class="place">children()</span>
-      if cloud.lasts_until < game.tower.noon {
+      if cloud.lasts_past_start < game.tower.noon {
         <span class="melts" data-tip="It melts after this minute">
           <Icon name={icons.droplet}/>
-          "till {words.clock(game.tower, cloud.lasts_until)}"
+          "till {words.clock(game.tower, cloud.lasts_past_start)}"
         </span>
       }
     </p>

@@ -165,8 +165,8 @@ view CloudRow(made: Design, recipe: Recipe) {
       </select>
       <select
         aria-label="{@name}'s melting time"
-        value={recipe.lasts_till}
-        on.change={set(Recipe { ..recipe, lasts_till: value })}
+        value={recipe.lasts_past_eleven}
+        on.change={set(Recipe { ..recipe, lasts_past_eleven: value })}
       >
         <option value="">"never melts"</option>
         for time in design.earliest_time..=design.latest_melting {

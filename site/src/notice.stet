@@ -9,7 +9,7 @@ import ./words { Report }
 
 var kept = Notes()
 
-live shown = @kept.shown(ascent.verdict, ascent.phase == :climbing)
+live shown = @kept.shown(ascent.verdict, ascent.shown_phase == :climbing)
 
 pub live shows_refusal = @shown is some(:refusal(_))
 pub live times_refused = @kept.times_refused

@@ -53,6 +53,6 @@ pub view Conditions() {
 // one that it skipped.
 pub view SendButton() {
   <button class="primary send" on.click={if event.click_count != 2 { ascent.start_or_skip() }}>
-    if ascent.phase == :climbing { "Skip ahead" } else { "Send Pip up" }
+    if ascent.shown_phase == :climbing { "Skip ahead" } else { "Send Pip up" }
   </button>
 }

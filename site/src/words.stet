@@ -104,7 +104,8 @@ fn why_missed(balcony: Balcony, blamed: Spot) -> Text {
 
 fn why_melted(tower: Tower, spot: Spot, minute: Int) -> Text {
   cloud = spot.cloud else panic("the doorstep doesn't melt")
-  "It lasts till {clock(tower, cloud.lasts_until)}, but Pip needs it at {clock(tower, minute)}."
+  "It lasts till {clock(tower, cloud.lasts_past_start)}, "
+    + "but Pip needs it at {clock(tower, minute)}."
 }
 
 fn why_too_low(tower: Tower, spot: Spot, overhead: Spot) -> Text {

@@ -97,6 +97,15 @@ test "a draft from before there was advice opens with none" {
   expect on_pole(tab) == "Sky"
 }
 
+test "a draft's melting time is read and saved under the word that it always has been" {
+  tab = open_blank_tab()
+  tab.store(:local, "spiral-stair-draft", old_draft)
+  tab.visit("/?workshop")
+  expect tab.value("Sky's melting time") == "50"
+  tab.type("Sky's melting time", "till 11:48")
+  expect tab.stored(:local, "spiral-stair-draft") == old_draft.replace(":50", ":48")
+}
+
 test "a damaged draft starts afresh, and takes no progress with it" {
   tab = open_tab("/?tower=6")
   thread(tab, "Mint")

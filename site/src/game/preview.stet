@@ -27,7 +27,7 @@ pub live ghost: Span? = if @proposal is none and @considered is some(cloud) {
 
 pub fn propose(proposed: Stair?) {
   @proposal = if proposed == game.stair { none } else { proposed }
-  if @proposal is not none and ascent.stage == :climbing { ascent.reset() }
+  if @proposal is not none and ascent.actual_phase == :climbing { ascent.reset() }
 }
 
 pub fn consider(cloud: Cloud?) { @considered = cloud }

@@ -68,7 +68,7 @@ spec fn holds_cloud(bytes: [u8], at: Int, recipe: Recipe) -> Bool {
     and bytes[at + 1] == recipe.thickness
     and bytes[at + 2] == recipe.width
     and (bytes[at + 3] == 1) == recipe.is_lopsided
-    and bytes[at + 4] == (recipe.lasts_till else 0)
+    and bytes[at + 4] == (recipe.lasts_past_eleven else 0)
 }
 
 spec fn holds_balcony(bytes: [u8], at: Int, balcony: Balcony) -> Bool {
@@ -124,7 +124,7 @@ fn contents(made: Design) -> List<u8> {
       u8(recipe.thickness),
       u8(recipe.width),
       if recipe.is_lopsided { 1 } else { 0 },
-      if recipe.lasts_till is some(time) { u8(time) } else { 0 },
+      if recipe.lasts_past_eleven is some(time) { u8(time) } else { 0 },
     ])
   }
 
@@ -230,7 +230,7 @@ fn read_cloud(bytes: [u8], at: Size) -> Recipe? {
     thickness: try Thickness.of(thickness),
     width: try Width.of(width),
     is_lopsided: lopsided == 1,
-    lasts_till: if time == 0 { none } else { some(try MeltingTime.of(time)) },
+    lasts_past_eleven: if time == 0 { none } else { some(try MeltingTime.of(time)) },
   }
 }
 

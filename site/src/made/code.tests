@@ -15,7 +15,7 @@ test "so does one with every tint, and each limit at both ends" {
     thickness: at % 4 + 1,
     width: at / 2 % 4 + 1,
     is_lopsided: at % 2 == 1,
-    lasts_till: times[at % 3],
+    lasts_past_eleven: times[at % 3],
   })
 
   balconies = [

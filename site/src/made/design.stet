@@ -27,14 +27,17 @@ pub type Gap = Int where least_gap <= it <= most_gap
 pub type Start = Int where earliest_time <= it <= latest_start
 pub type MeltingTime = Int where earliest_time <= it <= latest_melting
 
-// A cloud with no `lasts_till` never melts.
+// `lasts_past_eleven` is 48 for a cloud that lasts till 11:48, and none for one that never melts.
 pub data Recipe {
   tint: Tint,
   thickness: Thickness,
   width: Width,
   is_lopsided: Bool = false,
-  lasts_till: MeltingTime? = none,
+  lasts_past_eleven: MeltingTime? = none,
 }
+
+// Saved drafts have the field under this word.
+pub Recipe is Json { lasts_past_eleven as "lasts_till" }
 
 pub type Recipes = List<Recipe> where 1 <= it.size <= most_clouds and differ_in_tint(it)
 
@@ -69,7 +72,7 @@ pub fn Recipe.cloud(self, start: Start) -> Cloud {
     tint: @tint,
     thickness: @thickness,
     width: @width,
-    lasts_until: (@lasts_till else noon) - start,
+    lasts_past_start: (@lasts_past_eleven else noon) - start,
     is_lopsided: @is_lopsided,
   }
 }
@@ -81,7 +84,7 @@ pub fn Design.tower(self) -> Tower {
     cloud = result.clouds[at]
     (cloud.tint, cloud.thickness, cloud.width, cloud.is_lopsided)
         == (recipe.tint, recipe.thickness, recipe.width, recipe.is_lopsided)
-      and @start + cloud.lasts_until == (recipe.lasts_till else 60)
+      and @start + cloud.lasts_past_start == (recipe.lasts_past_eleven else 60)
   }
 
   clouds = @clouds.map(recipe => recipe.cloud(@start))
@@ -91,7 +94,7 @@ pub fn Design.tower(self) -> Tower {
 // Every numbered tower is within the limits. A cloud that lasts till noon is one that never melts.
 // Its advice is left behind, since that stops being true as the puzzle is changed.
 pub fn Design.copy_of(name: Name, original: Tower) -> Design {
-  claim if every cloud in original.clouds { cloud.lasts_until <= original.noon } {
+  claim if every cloud in original.clouds { cloud.lasts_past_start <= original.noon } {
     result.tower() == original
   }
 
@@ -103,7 +106,11 @@ pub fn Design.copy_of(name: Name, original: Tower) -> Design {
     thickness: cloud.thickness,
     width: cloud.width,
     is_lopsided: cloud.is_lopsided,
-    lasts_till: if cloud.lasts_until < original.noon { start + cloud.lasts_until } else { none },
+    lasts_past_eleven: if cloud.lasts_past_start < original.noon {
+      start + cloud.lasts_past_start
+    } else {
+      none
+    },
   })
 
   Design { name, clouds, balconies: original.balconies, gap: original.headroom, start }

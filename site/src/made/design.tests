@@ -20,17 +20,18 @@ test "a wider gap leaves fewer ways up the first tower" {
 
 test "an earlier start gives more ways up, and doesn't make a cloud melt at the old noon" {
   sixth = copy_of_tower(6)
-  expect sixth.start == 52 and sixth.clouds.all(recipe => recipe.lasts_till is none)
+  expect sixth.start == 52 and sixth.clouds.all(recipe => recipe.lasts_past_eleven is none)
   expect [53, 52, 50, 15].map(start => ways_up(Design { ..sixth, start })) == [0, 1, 8, 8]
 }
 
 test "melting times stay as they read on the clock" {
   third = copy_of_tower(3)
-  expect third.start == 42 and third.clouds.filter_map(recipe => recipe.lasts_till) == [54, 48]
+  expect third.start == 42
+    and third.clouds.filter_map(recipe => recipe.lasts_past_eleven) == [54, 48]
   expect [40, 38, 35].map(start => ways_up(Design { ..third, start })) == [6, 18, 21]
 
   // Apricot is gone before Pip sets out.
-  expect Design { ..third, start: 50 }.tower().clouds[1].lasts_until == -2
+  expect Design { ..third, start: 50 }.tower().clouds[1].lasts_past_start == -2
 }
 
 test "ten clouds are counted, whether or not they have a way up" {

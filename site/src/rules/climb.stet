@@ -33,7 +33,7 @@ spec fn hangs_too_low(over: Spot, spot: Spot, headroom: Int) -> Bool {
 }
 
 pub spec fn is_gone(spot: Spot, minute: Int) -> Bool {
-  spot.cloud is some(cloud) and minute > cloud.lasts_until
+  spot.cloud is some(cloud) and minute > cloud.lasts_past_start
 }
 
 spec fn has_missed_none(tower: Tower, spot: Spot, walked: [Spot]) -> Bool {
@@ -207,7 +207,7 @@ fn fault_at(tower: Tower, spots: [Spot], minute: Size) -> Fault? {
     balcony => balcony.height < spot.height and meeting(balcony, spots[..minute]) is none
   )
   if passed is some(balcony) { return missed(balcony, spots) }
-  if spot.cloud is some(cloud) and cloud.lasts_until < minute { return :melted }
+  if spot.cloud is some(cloud) and cloud.lasts_past_start < minute { return :melted }
   if low_ceiling(spot, spots, tower.headroom) is some(overhead) { return :low_ceiling(overhead) }
   if minute >= tower.noon { return :late }
   none

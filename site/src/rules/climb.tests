@@ -5,10 +5,10 @@ import ./tower { Cloud, Direction, Thickness, Width }
 fn step(
   thickness: Thickness,
   width: Width,
-  lasts_until: Int = 99,
+  lasts_past_start: Int = 99,
   is_flipped: Bool = false,
 ) -> Step {
-  Step { cloud: Cloud { tint: :rose, thickness, width, lasts_until }, is_flipped }
+  Step { cloud: Cloud { tint: :rose, thickness, width, lasts_past_start }, is_flipped }
 }
 
 fn at(height: Int, direction: Direction) -> Balcony { Balcony { height, direction } }
@@ -48,7 +48,7 @@ test "a top step that's level with a balcony misses it, just as if there were a 
 
 test "a fault on the top step's own slices comes before the balcony that it misses" {
   waiting = [at(2, :west)]
-  expect walk([step(2, 2, lasts_until: 1)], waiting) == :stopped(2, :melted)
+  expect walk([step(2, 2, lasts_past_start: 1)], waiting) == :stopped(2, :melted)
   expect walk([step(2, 2)], waiting, noon: 2) == :stopped(2, :late)
 }
 
@@ -60,8 +60,9 @@ test "of several balconies that go without, the lowest is named" {
 }
 
 test "a cloud has to last until its last slice has been crossed, and no longer" {
-  expect walk([step(1, 3, lasts_until: 3), step(1, 1)], [at(2, :north)]) == :delivered(4)
-  expect walk([step(1, 3, lasts_until: 2), step(1, 1)], [at(2, :north)]) == :stopped(3, :melted)
+  expect walk([step(1, 3, lasts_past_start: 3), step(1, 1)], [at(2, :north)]) == :delivered(4)
+  expect walk([step(1, 3, lasts_past_start: 2), step(1, 1)], [at(2, :north)])
+    == :stopped(3, :melted)
 }
 
 test "noon itself is too late" {
@@ -92,15 +93,15 @@ test "a stair can only turn back on a step that's narrow and tall" {
 }
 
 test "of two faults the earlier is reported, whatever its kind" {
-  melts_first = [step(1, 2, lasts_until: 1), step(3, 1)]
+  melts_first = [step(1, 2, lasts_past_start: 1), step(3, 1)]
   expect walk(melts_first, [at(2, :north)]) == :stopped(2, :melted)
-  misses_first = [step(3, 1), step(1, 2, lasts_until: 1)]
+  misses_first = [step(3, 1), step(1, 2, lasts_past_start: 1)]
   expect miss(walk(misses_first, [at(2, :north)])) == (1, at(2, :north), 1)
 }
 
 test "on one slice, a missed balcony comes before melting, then a ceiling, then noon" {
   rest: List<Step> = [step(1, 4), step(1, 2), step(1, 3)]
-  (melting, lasting) = ([step(2, 1, lasts_until: 0)] + rest, [step(2, 1)] + rest)
+  (melting, lasting) = ([step(2, 1, lasts_past_start: 0)] + rest, [step(2, 1)] + rest)
   (low, high) = ([at(1, :east)], [at(9, :east)])
   expect walk(melting, low, headroom: 3, noon: 1) is :stopped(1, :missed(_, _))
   expect walk(melting, high, headroom: 3, noon: 1) == :stopped(1, :melted)

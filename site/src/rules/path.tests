@@ -1,7 +1,7 @@
 import ./tower { Thickness, Width }
 
 fn step(thickness: Thickness, width: Width, is_flipped: Bool = false) -> Step {
-  Step { cloud: Cloud { tint: :rose, thickness, width, lasts_until: 9 }, is_flipped }
+  Step { cloud: Cloud { tint: :rose, thickness, width, lasts_past_start: 9 }, is_flipped }
 }
 
 fn places(steps: [Step]) -> Text {

@@ -87,7 +87,7 @@ fn Top.can_take(self, tower: Tower, step: Step) -> Bool {
     and (@tints & bit(step.cloud.tint)) == 0
     and not @is_cramped_by(step)
     and not @misses_a_balcony(tower, step)
-    and @last_minute(tower, step) <= step.cloud.lasts_until
+    and @last_minute(tower, step) <= step.cloud.lasts_past_start
     and @last_minute(tower, step) < tower.noon
 }
 

@@ -12,7 +12,7 @@ fn random_tower(edit rng: Rng) -> Tower {
     tint: Tint.all[index],
     thickness: if rng.chance(0.3) { 1 } else { rng.between(1, 4) },
     width: if rng.chance(0.3) { 1 } else { rng.between(1, 4) },
-    lasts_until: if rng.chance(0.3) { rng.between(-1, 12) } else { 20 },
+    lasts_past_start: if rng.chance(0.3) { rng.between(-1, 12) } else { 20 },
     is_lopsided: rng.chance(0.5),
   })
 
@@ -59,7 +59,7 @@ test "the scout rules out just the stairs that trying everything does" {
   expect 60 <= solvable <= 240
 }
 
-test "the hardest tower that's known has some thousands of ends to try, and not billions of stairs" {
+test "the hardest tower that's known has 140,395 dead ends to try, and not billions of stairs" {
   tower = samples.hardest().tower()
   var lookout = Scout(tower)
   expect lookout.rules_out(tower, Stair(tower.clouds))
@@ -67,8 +67,14 @@ test "the hardest tower that's known has some thousands of ends to try, and not 
 }
 
 test "ten clouds that could go in any order and be flipped anywhere still get an answer" {
-  clouds =
-    Tint.all.map(tint => Cloud { tint, thickness: 4, width: 1, lasts_until: 45, is_lopsided: true })
+  clouds = Tint.all.map(tint => Cloud {
+    tint,
+    thickness: 4,
+    width: 1,
+    lasts_past_start: 45,
+    is_lopsided: true,
+  })
+
   for (direction, ways) in [(Direction.east, 21), (Direction.south_east, 0)] {
     tower = Tower { clouds, balconies: [Balcony { height: 40, direction }], headroom: 2, noon: 45 }
     var stair = Stair(tower.clouds)

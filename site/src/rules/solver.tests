@@ -1,9 +1,9 @@
 import random { Rng }
 import ./tower { Balcony, Direction, Thickness, Tint, Width }
 
-const rose = Cloud { tint: :rose, thickness: 1, width: 2, lasts_until: 9, is_lopsided: true }
-const lime = Cloud { tint: :lime, thickness: 2, width: 1, lasts_until: 9 }
-const iris = Cloud { tint: :iris, thickness: 4, width: 1, lasts_until: 9 }
+const rose = Cloud { tint: :rose, thickness: 1, width: 2, lasts_past_start: 9, is_lopsided: true }
+const lime = Cloud { tint: :lime, thickness: 2, width: 1, lasts_past_start: 9 }
+const iris = Cloud { tint: :iris, thickness: 4, width: 1, lasts_past_start: 9 }
 
 // The only way up is Rose, flipped, and then Lime.
 const westward = Tower {
@@ -50,7 +50,7 @@ fn can_win(tower: Tower, steps: List<Step>) -> Bool {
 }
 
 type Small = Int where 1 <= it <= 9
-data Shape { thickness: Thickness, width: Width, lasts_until: Small, is_lopsided: Bool }
+data Shape { thickness: Thickness, width: Width, lasts_past_start: Small, is_lopsided: Bool }
 
 test "the search finds a stair whenever trying everything does" (
   shapes: (Shape, Shape, Shape, Shape),
@@ -60,8 +60,8 @@ test "the search finds a stair whenever trying everything does" (
 ) {
   var clouds = List<Cloud>()
   for index, shape in [shapes.0, shapes.1, shapes.2, shapes.3] {
-    Shape { thickness, width, lasts_until, is_lopsided } = shape
-    clouds.push(Cloud { tint: Tint.all[index], thickness, width, lasts_until, is_lopsided })
+    Shape { thickness, width, lasts_past_start, is_lopsided } = shape
+    clouds.push(Cloud { tint: Tint.all[index], thickness, width, lasts_past_start, is_lopsided })
   }
 
   tower = Tower { clouds, balconies: [Balcony { height, direction }], headroom, noon: 9 }
@@ -93,7 +93,7 @@ fn tower_round_a_stair(edit rng: Rng) -> Tower {
     tint: Tint.all[index],
     thickness: rng.between(1, 3),
     width: rng.between(1, 3),
-    lasts_until: rng.between(4, 20),
+    lasts_past_start: rng.between(4, 20),
     is_lopsided: index < 2,
   })
 

@@ -1,6 +1,6 @@
-const rose = Cloud { tint: :rose, thickness: 1, width: 2, lasts_until: 9 }
-const lime = Cloud { tint: :lime, thickness: 2, width: 1, lasts_until: 9, is_lopsided: true }
-const iris = Cloud { tint: :iris, thickness: 3, width: 3, lasts_until: 9 }
+const rose = Cloud { tint: :rose, thickness: 1, width: 2, lasts_past_start: 9 }
+const lime = Cloud { tint: :lime, thickness: 2, width: 1, lasts_past_start: 9, is_lopsided: true }
+const iris = Cloud { tint: :iris, thickness: 3, width: 3, lasts_past_start: 9 }
 
 fn full_stair() -> Stair {
   var stair = Stair([rose, lime, iris])

@@ -39,13 +39,13 @@ pub table Tint | label: Str {
 pub type Thickness = Int where 1 <= it <= 4
 pub type Width = Int where 1 <= it <= 4
 
-// `width` is in slices. `lasts_until` is the last minute at which the cloud can be stood on,
-// counted from when the climber sets out.
+// `width` is in slices. `lasts_past_start` is the last minute at which the cloud can be stood on,
+// counted from when the climber sets out. It's negative if the cloud is gone by then.
 pub data Cloud {
   key tint: Tint,
   thickness: Thickness,
   width: Width,
-  lasts_until: Int,
+  lasts_past_start: Int,
   is_lopsided: Bool = false,
 }
 

@@ -1,6 +1,8 @@
 fn at(height: Int, direction: Direction) -> Balcony { Balcony { height, direction } }
 
-fn cloud(tint: Tint, width: Width) -> Cloud { Cloud { tint, thickness: 1, width, lasts_until: 9 } }
+fn cloud(tint: Tint, width: Width) -> Cloud {
+  Cloud { tint, thickness: 1, width, lasts_past_start: 9 }
+}
 
 test "a tower's balconies go up, with no two at one height" {
   expect Balconies.of([]) is not none

@@ -17,7 +17,7 @@ pub view Climber(camera: Camera) {
       headroom={game.tower.headroom}
       is_worried={ascent.trouble is not none}
       has_balloon={
-        ascent.phase == :finished and @underfoot is some(cloud) and ascent.is_gone(cloud)
+        ascent.shown_phase == :finished and @underfoot is some(cloud) and ascent.is_gone(cloud)
       }
     />
   </g>

@@ -25,8 +25,8 @@ task return_to_the_door {
 
 // After the climb, the camera turns to whatever stopped Pip. Turning it by hand takes it back.
 task follow {
-  run while ascent.stage != :building
-  restart on ascent.stage
+  run while ascent.actual_phase != :building
+  restart on ascent.actual_phase
 
   var last_frame = await Window.next_frame()
   loop {
@@ -35,7 +35,7 @@ task follow {
     away = @lens.turn_toward(subject)
     turn = away - away.clamp(-slack, slack)
     if @is_dragging or turn_by.running { return }
-    if ascent.phase == :finished and turn.abs() < 0.01 { return }
+    if ascent.shown_phase == :finished and turn.abs() < 0.01 { return }
     now = await Window.next_frame()
     share = if motion.is_reduced() { 1.0 } else { min((now - last_frame) / catching_up_ms, 1.0) }
     @lens.facing += turn * share

@@ -14,7 +14,7 @@ fn written(number: Number) -> List<Text> {
   tower = level(number).tower
   clouds = tower.clouds.map(cloud => {
     mark = if cloud.is_lopsided { "~" } else { "" }
-    "{cloud.tint.name}{mark} {cloud.thickness}x{cloud.width} till {cloud.lasts_until}"
+    "{cloud.tint.name}{mark} {cloud.thickness}x{cloud.width} till {cloud.lasts_past_start}"
   })
 
   balconies = tower.balconies.map(balcony => "{balcony.height} {balcony.direction.letters}")

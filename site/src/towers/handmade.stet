@@ -4,12 +4,12 @@ import ../rules/tower { Balcony, Cloud, Direction, Thickness, Tint, Tower, Width
 // `head_start` is how many of the tower's clouds are on the pole when it's first opened.
 pub data Level { title: Text, advice: Text, head_start: Size = 0, tower: Tower }
 
-fn even(tint: Tint, thickness: Thickness, width: Width, lasts_until: Int) -> Cloud {
-  Cloud { tint, thickness, width, lasts_until }
+fn even(tint: Tint, thickness: Thickness, width: Width, lasts_past_start: Int) -> Cloud {
+  Cloud { tint, thickness, width, lasts_past_start }
 }
 
-fn lopsided(tint: Tint, thickness: Thickness, width: Width, lasts_until: Int) -> Cloud {
-  Cloud { tint, thickness, width, lasts_until, is_lopsided: true }
+fn lopsided(tint: Tint, thickness: Thickness, width: Width, lasts_past_start: Int) -> Cloud {
+  Cloud { tint, thickness, width, lasts_past_start, is_lopsided: true }
 }
 
 fn at(height: Int, direction: Direction) -> Balcony { Balcony { height, direction } }

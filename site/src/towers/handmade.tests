@@ -27,12 +27,12 @@ test "no two balconies of a tower share a guest" {
 
 test "the rule that a tower brings in rules out stairs that would otherwise work" {
   warm = numbered(3)
-  cool = Tower { ..warm, clouds: warm.clouds.map(cloud => Cloud { ..cloud, lasts_until: 99 }) }
+  cool = Tower { ..warm, clouds: warm.clouds.map(cloud => Cloud { ..cloud, lasts_past_start: 99 }) }
   expect solutions(cool).size > solutions(warm).size
   expect solutions(Tower { ..numbered(5), headroom: 2 }).size > solutions(numbered(5)).size
 
   late = numbered(6)
-  lasting = late.clouds.map(cloud => Cloud { ..cloud, lasts_until: 99 })
+  lasting = late.clouds.map(cloud => Cloud { ..cloud, lasts_past_start: 99 })
   expect solutions(Tower { ..late, clouds: lasting, noon: 99 }).size > solutions(late).size
 }
 

@@ -12,7 +12,10 @@ part lemmas/weather
 const step_count = 7
 const tries = 12
 const most_solutions_counted = 12
+
+// Both are in minutes from the start, and later than any stair here can be crossed.
 const never_melts = 99
+const distant_noon = 99
 
 // Of a few towers, this picks the one with the fewest solutions.
 pub fn tower(seed: Int) -> Tower {
@@ -29,11 +32,11 @@ pub fn tower(seed: Int) -> Tower {
   claim never uses Rng.weighted
 
   var rng = random.new(seed)
-  var best = draft(edit rng)
+  var best = random_tower(edit rng)
   var fewest = count_solutions(best, most_solutions_counted)
   for _ in 1..tries {
     if fewest <= 2 { break }
-    other = draft(edit rng)
+    other = random_tower(edit rng)
     count = count_solutions(other, fewest)
     if count < fewest { (best, fewest) = (other, count) }
   }
@@ -45,7 +48,7 @@ fn count_solutions(tower: Tower, limit: Size) -> Size {
   solver.solutions(tower, Stair(tower.clouds), limit).size
 }
 
-fn draft(edit rng: Rng) -> Tower {
+fn random_tower(edit rng: Rng) -> Tower {
   claim never panics
   claim solver.can_be_solved(result) and result.balconies.size == 3
 
@@ -53,7 +56,7 @@ fn draft(edit rng: Rng) -> Tower {
   tints = random_tints(edit rng)
   shaped = roomy_steps(edit rng, tints[..step_count], headroom)
   noon = path.along(shaped).size + rng.below(2)
-  spare = Cloud { ..random_cloud(edit rng, tints[step_count]), lasts_until: noon }
+  spare = Cloud { ..random_cloud(edit rng, tints[step_count]), lasts_past_start: noon }
   steps = with_melting_times(edit rng, shaped, noon)
   clouds = loose_clouds(steps, spare)
   made = Tower { clouds, balconies: random_balconies(edit rng, steps), headroom, noon }
@@ -102,15 +105,15 @@ fn roomy_steps(edit rng: Rng, tints: [Tint], headroom: Int) -> List<Step> {
   }
 }
 
-fn lasting_until(step: Step, minute: Int) -> Step {
-  Step { ..step, cloud: Cloud { ..step.cloud, lasts_until: minute } }
+fn lasting_past_start(step: Step, minute: Int) -> Step {
+  Step { ..step, cloud: Cloud { ..step.cloud, lasts_past_start: minute } }
 }
 
 // These are the lowest of the steps, changed only so that each lasts until it has been crossed.
 spec fn are_timed(timed: [Step], steps: [Step]) -> Bool {
   timed.size <= steps.size and every at, step in timed {
-    step == lasting_until(steps[at], step.cloud.lasts_until)
-      and step.cloud.lasts_until >= steps[..at + 1].sum(path.width)
+    step == lasting_past_start(steps[at], step.cloud.lasts_past_start)
+      and step.cloud.lasts_past_start >= steps[..at + 1].sum(path.width)
   }
 }
 
@@ -125,8 +128,13 @@ fn with_melting_times(edit rng: Rng, steps: [Step], noon: Int) -> List<Step> {
     invariant timed.size == below and are_timed(timed, steps)
 
     passed_at += step.cloud.width
-    lasts_until = if chance(edit rng, 0.4) { min(passed_at + rng.below(3), noon) } else { noon }
-    timed.push(lasting_until(step, lasts_until))
+    lasts_past_start = if chance(edit rng, 0.4) {
+      min(passed_at + rng.below(3), noon)
+    } else {
+      noon
+    }
+
+    timed.push(lasting_past_start(step, lasts_past_start))
   }
 
   timed
@@ -151,7 +159,7 @@ fn random_cloud(edit rng: Rng, tint: Tint) -> Cloud {
     tint,
     thickness: between(edit rng, 1, 3),
     width: between(edit rng, 1, 4),
-    lasts_until: never_melts,
+    lasts_past_start: never_melts,
     is_lopsided: chance(edit rng, 0.2),
   }
 }
@@ -184,7 +192,7 @@ fn has_headroom(steps: [Step], headroom: Int) -> Bool {
   claim if result { climb.is_roomy(path.along(steps), headroom) }
 
   out_of_reach = Balcony { height: 999, direction: :north }
-  trial = Tower { clouds: [], balconies: [out_of_reach], headroom, noon: never_melts }
+  trial = Tower { clouds: [], balconies: [out_of_reach], headroom, noon: distant_noon }
   climb.judge(trial, path.along(steps)) is :stopped(_, :too_short(_))
 }
 

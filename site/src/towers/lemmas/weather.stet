@@ -11,6 +11,9 @@ proof fn stays_roomy(shaped: [Step], steps: [Step], headroom: Int) {
 
 // A cloud that's there for its last slice is there for all of them.
 proof fn lasts_long_enough(steps: [Step]) {
-  require every at, step in steps { step.cloud.lasts_until >= steps[..at + 1].sum(path.width) }
+  require every at, step in steps {
+    step.cloud.lasts_past_start >= steps[..at + 1].sum(path.width)
+  }
+
   claim every minute, spot in path.along(steps) { not climb.is_gone(spot, minute) }
 }
