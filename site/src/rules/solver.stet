@@ -89,11 +89,7 @@ pub proof fn only_a_short_stair_can_be_mended(tower: Tower, steps: [Step], talle
 
 // Up to `limit` stairs that go on from this one, and end on the step that serves the last balcony.
 pub fn solutions(tower: Tower, stair: Stair, limit: Size) -> List<Stair> {
-  claim result.size <= limit and every solution in result { solves(tower, solution, stair) }
-  claim if result.is_empty() and limit > 0 {
-    every other: Stair { not solves(tower, other, stair) }
-  }
-
+  claim result.size <= limit
   claim if limit > 0 and works(tower, stair.steps) { result == [stair] }
 
   // It finds every way up that it has room for, and each of them once.
@@ -103,6 +99,12 @@ pub fn solutions(tower: Tower, stair: Stair, limit: Size) -> List<Stair> {
     every other: Stair {
       if is_way(tower, other, stair) { result.has(other) }
     }
+  }
+
+  // The claims above leave out stairs with steps to spare. This one covers those too, which
+  // made/ways needs to prove that a tower with no way up can't be solved at all.
+  claim if result.is_empty() and limit > 0 {
+    every other: Stair { not solves(tower, other, stair) }
   }
 
   var found = List<Stair>(), lookout = Scout(tower)
@@ -130,11 +132,6 @@ fn search(tower: Tower, stair: Stair, limit: Size, edit found: List<Stair>, edit
   decreases stair.clouds.size - stair.steps.size
   claim (old found).size <= found.size <= max(limit, (old found).size)
   claim found[..(old found).size] == old found
-  claim every at in (old found).size..found.size { solves(tower, found[at], stair) }
-  claim if found.size == (old found).size < limit {
-    every other: Stair { not solves(tower, other, stair) }
-  }
-
   claim if (old found).size < limit and works(tower, stair.steps) { found == old found + [stair] }
   claim every at in (old found).size..found.size { is_way(tower, found[at], stair) }
   claim if stair.clouds.all_distinct(cloud => cloud) { differ_from(found, (old found).size) }
@@ -142,6 +139,12 @@ fn search(tower: Tower, stair: Stair, limit: Size, edit found: List<Stair>, edit
     every other: Stair {
       if is_way(tower, other, stair) { found.has(other) }
     }
+  }
+
+  // Unlike the claim above, this covers stairs with steps to spare. `solutions` and the hints are
+  // proved from it.
+  claim if found.size == (old found).size < limit {
+    every other: Stair { not solves(tower, other, stair) }
   }
 
   if found.size >= limit or lookout.rules_out(tower, stair) { return }
