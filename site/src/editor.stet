@@ -154,14 +154,16 @@ view CloudRow(made: Design, recipe: Recipe) {
         value={recipe.thickness}
         on.change={set(Recipe { ..recipe, thickness: value })}
       >
-        for thickness in 1..=4 { <option value={thickness}>"{thickness} thick"</option> }
+        for thickness in 1..=tower.thickest {
+          <option value={thickness}>"{thickness} thick"</option>
+        }
       </select>
       <select
         aria-label="{@name}'s width"
         value={recipe.width}
         on.change={set(Recipe { ..recipe, width: value })}
       >
-        for width in 1..=4 { <option value={width}>"{width} wide"</option> }
+        for width in 1..=tower.widest { <option value={width}>"{width} wide"</option> }
       </select>
       <select
         aria-label="{@name}'s melting time"

@@ -1,7 +1,7 @@
 // A tower as its maker sets it. Its times are minutes past eleven, as they read on the clock, so
 // that moving the start moves nothing else.
 import json { Json }
-import ../rules/tower { Balcony, Cloud, Thickness, Tint, Tower, Width, go_up }
+import ../rules/tower { Balcony, Cloud, Thickness, Tint, Tower, Width, go_up, have_own_tints }
 
 pub const longest_name = 30
 pub const longest_advice = 80
@@ -39,7 +39,8 @@ pub data Recipe {
 // Saved drafts have the field under this word.
 pub Recipe is Json { lasts_past_eleven as "lasts_till" }
 
-pub type Recipes = List<Recipe> where 1 <= it.size <= most_clouds and differ_in_tint(it)
+pub type Recipes = List<Recipe>
+  where 1 <= it.size <= most_clouds and have_own_tints(it, recipe => recipe.tint)
 
 pub type Hung = List<Balcony>
   where 1 <= it.size <= most_balconies
@@ -56,16 +57,6 @@ pub data Design {
 }
 
 Design is Json
-
-fn differ_in_tint(recipes: [Recipe]) -> Bool {
-  claim result == recipes.all_distinct(recipe => recipe.tint)
-
-  for later, recipe in recipes {
-    if recipes[..later].any(earlier => earlier.tint == recipe.tint) { return false }
-  }
-
-  true
-}
 
 pub fn Recipe.cloud(self, start: Start) -> Cloud {
   Cloud {

@@ -36,8 +36,11 @@ pub table Tint | label: Str {
   pearl        | "Pearl"
 }
 
-pub type Thickness = Int where 1 <= it <= 4
-pub type Width = Int where 1 <= it <= 4
+pub const thickest = 4
+pub const widest = 4
+
+pub type Thickness = Int where 1 <= it <= thickest
+pub type Width = Int where 1 <= it <= widest
 
 // `width` is in slices. `lasts_past_start` is the last minute at which the cloud can be stood on,
 // counted from when the climber sets out. It's negative if the cloud is gone by then.
@@ -56,7 +59,7 @@ pub data Balcony { height: Int where it >= 1, direction: Direction }
 pub type Balconies = List<Balcony> where go_up(it)
 
 // The page and the saved stairs tell clouds apart by their tints.
-pub type Clouds = List<Cloud> where have_own_tints(it)
+pub type Clouds = List<Cloud> where have_own_tints(it, cloud => cloud.tint)
 
 // `headroom` is the climber's height, with her tray. `noon` is in minutes from when she sets out.
 pub data Tower { clouds: Clouds, balconies: Balconies, headroom: Int, noon: Int }
@@ -73,13 +76,13 @@ pub fn go_up(balconies: [Balcony]) -> Bool {
   true
 }
 
-pub fn have_own_tints(clouds: [Cloud]) -> Bool {
+pub fn have_own_tints<T>(clouds: [T], tint_of: pure fn(T) -> Tint) -> Bool {
   claim result == every later in 0..clouds.size {
-    every earlier in 0..later { clouds[earlier].tint != clouds[later].tint }
+    every earlier in 0..later { tint_of(clouds[earlier]) != tint_of(clouds[later]) }
   }
 
   for later, cloud in clouds {
-    if clouds[..later].any(earlier => earlier.tint == cloud.tint) { return false }
+    if clouds[..later].any(earlier => tint_of(earlier) == tint_of(cloud)) { return false }
   }
 
   true

@@ -15,12 +15,6 @@ test "every tower can be solved, and after the first in one or two ways" {
   expect counts[0] > 0 and counts[1..] == [2, 1, 1, 1, 1, 1, 1, 1, 1, 1, 1]
 }
 
-test "no two clouds of a tower share a name" {
-  for level in levels {
-    expect Set.of(level.tower.clouds.map(cloud => cloud.tint)).size == level.tower.clouds.size
-  }
-}
-
 test "no two balconies of a tower share a guest" {
   expect levels.all(level => level.tower.balconies.size <= Guest.all.size)
 }
