@@ -1,5 +1,18 @@
 @import "stet/look";
 
+/* The media blocks, here and in the views' own sheets, add up to these layouts. A media query can't
+   use a variable, so each writes its sizes out, just as they're written here. A rem is 16 pixels.
+
+   Wide, (width > 66rem). The tower, the chart and the lists are three columns that fill the window.
+     Short, (height < 40rem). The pictures get more of the room, and the chart loses its heading.
+     Shorter, (height < 30rem). The list under the chart is left to screen readers too.
+
+   Narrow, (width <= 66rem). The page scrolls between the pictures above and the tools below.
+     A phone, (width < 36rem). It's packed tighter, and the pictures give up room to long advice.
+     On its side, (36rem <= width <= 66rem) and (height <= 36rem). It's packed as tightly, and the
+       pictures are beside the lists.
+     The towers' links have their own row up to (width <= 44rem), unless it's on its side. */
+
 @palette { color: #d9542b; gray: cool }
 
 :root {
@@ -92,6 +105,12 @@
 
 .panel h3 small { color: var(--soft-ink); font: 0.75rem var(--font-sans) }
 
+/* The red row is the step that a verdict blames, on the pole or among the draft's clouds. */
+.workbench :is(.sortable-row:has(.culprit), .recipe.culprit) {
+  background: #fff1f2;
+  box-shadow: 0 0 0 2px var(--bad);
+}
+
 .pictures { display: contents }
 .stage { grid-area: scene; position: relative }
 .plan { grid-area: chart }
@@ -123,7 +142,7 @@
 }
 
 /* On a narrow screen the page scrolls, and the two pictures stay in view above the lists. */
-@media (max-width: 66rem) {
+@media (width <= 66rem) {
   .game { display: block; height: auto; min-height: 100dvh }
   .masthead { flex-wrap: wrap; gap: 0 0.25rem; padding: 0.4rem 0.75rem }
   .masthead h1 { font-size: 1.15rem }
@@ -138,7 +157,7 @@
     top: 0;
     z-index: 2;
     display: grid;
-    grid-template: "scene chart" 43svh / minmax(0, 1fr) minmax(0, 23svh);
+    grid-template: "scene chart" var(--pictures-height) / minmax(0, 1fr) minmax(0, 23svh);
     padding: 0.25rem;
     background: #b3d3f5;
   }
@@ -147,10 +166,15 @@
   .plan h3 { display: none }
   .workbench { padding: 0.75rem 0.75rem 0; border-radius: 20px 20px 0 0 }
 
-  /* The focus is scrolled clear of the pictures above it, and of the note and the tools below. */
+  /* The note floats just above the tools, where notice.css puts it by these sizes. The focus is
+     scrolled clear of both, and of the pictures above it. */
   .game {
+    --pictures-height: 43svh;
     --note-height: 7.75rem;
-    --room-above: calc(43svh + 1rem);
+    --note-margin: 0.6rem;
+    --note-bottom: calc(4.4rem + var(--room-for-ways));
+    --room-above: calc(var(--pictures-height) + 1rem);
+    --room-below: calc(var(--note-bottom) + var(--room-for-note) + 0.1rem);
     --room-for-ways: 0rem;
     --room-for-note: 0rem;
   }
@@ -164,9 +188,7 @@
   /* Leaving a field can bring a note or clear one, and nothing may move under the press. */
   .game .editor { margin-bottom: var(--note-height) }
 
-  :is(.bench, .editor, .sides) * {
-    scroll-margin-block: var(--room-above) calc(4.5rem + var(--room-for-ways) + var(--room-for-note));
-  }
+  :is(.bench, .editor, .sides) * { scroll-margin-block: var(--room-above) var(--room-below) }
 }
 
 /* The links have a row of their own, unless the window is short. */
@@ -175,7 +197,7 @@
 }
 
 /* On a phone, either way up, this leaves room for a loose cloud on the first screen. */
-@media (width < 36rem), (width <= 66rem) and (max-height: 36rem) {
+@media (width < 36rem), (width <= 66rem) and (height <= 36rem) {
   .masthead { padding-block: 0.1rem }
   .game > main { gap: 0.25rem }
   .brief h2 { font-size: 1.2rem; line-height: 1.2 }
@@ -186,19 +208,23 @@
 /* The rest of a phone's first screen needs 20.25rem, with a name of two lines and a loose cloud. */
 @media (width < 36rem) {
   .game:has(.advice) .pictures {
-    grid-template-rows: clamp(30svh, 100svh - 20.25rem - var(--advice-height), 43svh);
+    grid-template-rows:
+      clamp(30svh, 100svh - 20.25rem - var(--advice-height), var(--pictures-height));
   }
 }
 
 /* A short screen has no room for the pictures above the lists, so they stay in view beside them. */
-@media (36rem <= width <= 66rem) and (max-height: 36rem) {
-  .game { --masthead-height: 3rem }
+@media (36rem <= width <= 66rem) and (height <= 36rem) {
+  .game { --masthead-height: 3rem; --lists-width: 22.5rem; --room-above: 0.5rem }
   .masthead { flex-wrap: nowrap; height: var(--masthead-height) }
   .masthead h1 { flex: none; padding-right: 0.5rem }
 
   .game > main {
     display: grid;
-    grid-template: "pictures brief" auto "pictures workbench" 1fr / minmax(0, 1fr) 22.5rem;
+    grid-template:
+      "pictures brief" auto
+      "pictures workbench" 1fr
+      / minmax(0, 1fr) var(--lists-width);
   }
 
   .pictures {
@@ -208,6 +234,4 @@
       "scene chart" calc(100svh - var(--masthead-height) - 0.5rem)
       / minmax(0, 1fr) min(45svh, 65%);
   }
-
-  .game { --room-above: 0.5rem }
 }

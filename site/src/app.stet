@@ -9,8 +9,8 @@ import ./scene/scene
 import ./scene/viewpoint
 import ./sky { Sky }
 import ./status
-import ./tower_links { TowerLinks }
-import ./workshop { WorkshopLink }
+import ./tower_links { TowerLinks, WorkshopLink }
+import ./workshop
 
 view Page() {
   <div

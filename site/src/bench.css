@@ -40,8 +40,6 @@ section { position: relative; outline: none }
 .loose .cloud { cursor: pointer }
 .loose :global(.sortable-row:hover) { background: #fff8ec }
 
-.bench :global(.sortable-row):has(.culprit) { background: #fff1f2; box-shadow: 0 0 0 2px var(--bad) }
-
 .shape { flex: none; width: 2.3rem; height: 2.3rem }
 .shape rect { fill: var(--tint); stroke: var(--tint-edge); stroke-width: 0.09 }
 
@@ -73,7 +71,7 @@ section { position: relative; outline: none }
 .tools { display: flex; flex-wrap: wrap }
 .tools .ghost:not(.icon) { padding-inline: 0.6rem }
 
-@media (max-width: 66rem) {
+@media (width <= 66rem) {
   .bench { flex: none; overflow: visible }
 
   .tools {

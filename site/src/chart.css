@@ -38,13 +38,13 @@ text { text-anchor: middle }
 }
 
 /* The chart is small here, so its lettering is larger. */
-@media (max-width: 66rem), (height < 40rem) {
+@media (width <= 66rem), (height < 40rem) {
   .axis { font-size: 15px }
   .axis.wanted { font-size: 17px }
   .slice text { font-size: 15px }
 }
 
 /* Where there's least room, the list is left to screen readers. */
-@media (max-width: 66rem), (height < 30rem) {
+@media (width <= 66rem), (height < 30rem) {
   .orders { position: absolute; clip-path: inset(50%); width: 1px; height: 1px; overflow: hidden }
 }

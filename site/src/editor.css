@@ -26,8 +26,6 @@ li {
   box-shadow: 0 1px 2px rgb(60 70 140 / 0.15);
 }
 
-.blamed { background: #fff1f2; box-shadow: 0 0 0 2px var(--bad) }
-
 .balcony, .recipe > div { display: flex; align-items: center; gap: 0.3rem }
 .recipe { display: grid; grid-template-columns: minmax(0, 1fr); gap: 0.2rem }
 .recipe label { flex: none; margin: 0 0 0 0.3rem; font-weight: 400 }
@@ -38,6 +36,6 @@ li select { flex: 1 1 auto; width: auto; min-width: 0; padding-inline: 0.5rem 1.
 .balcony small { color: var(--soft-ink) }
 .remove { flex: none }
 
-@media (max-width: 66rem) {
+@media (width <= 66rem) {
   .editor { flex: none; overflow: visible }
 }

@@ -127,7 +127,7 @@ view CloudRow(made: Design, recipe: Recipe) {
 
   fn set(to: Recipe) { drafting.redesign(:set_cloud(recipe.tint, to)) }
 
-  <li class="recipe tint-{recipe.tint.name}" class.blamed={ascent.culprit?.tint == recipe.tint}>
+  <li class="recipe tint-{recipe.tint.name}" class.culprit={ascent.culprit?.tint == recipe.tint}>
     <div>
       <Shape cloud={recipe.cloud(made.start)}/>
       <select

@@ -86,7 +86,7 @@ test "a cloud that stops being lopsided loses its flip, and one Undo brings both
   expect note(tab) == "" and ways_up(tab) == "No way up"
   climb_at_once(tab)
   expect note(tab).starts_with("Cat's balcony is missed")
-  expect tab.value(css(".blamed [aria-label$=tint]")) == "violet"
+  expect tab.value(css(".culprit [aria-label$=tint]")) == "violet"
   tab.click("Stair")
   expect on_pole(tab) == "Rose Sky Violet Butter" and tab.texts(css(".culprit b")) == ["Violet"]
   expect tab.texts(css(".threaded .tint-butter .place")) == ["10 W at 11:55"]

@@ -47,11 +47,12 @@
   .note { padding-block: 0.4rem }
 }
 
-@media (max-width: 66rem) {
-  .notice { position: fixed; inset: auto 0.6rem calc(4.4rem + var(--room-for-ways)) }
+@media (width <= 66rem) {
+  .notice { position: fixed; inset: auto var(--note-margin) var(--note-bottom) }
   .note { grid-template: "title close" "detail action" / minmax(0, 1fr) auto; padding-block: 0.3rem 0.6rem }
 }
 
-@media (36rem <= width <= 66rem) and (max-height: 36rem) {
-  .notice { left: auto; width: 21.3rem }
+/* On its side, the note lies over the lists alone. */
+@media (36rem <= width <= 66rem) and (height <= 36rem) {
+  .notice { left: auto; width: calc(var(--lists-width) - 2 * var(--note-margin)) }
 }

@@ -33,7 +33,7 @@ svg:nth-of-type(4) { top: 86vh; left: 32vw; width: 26rem; opacity: 0.55; animati
 }
 
 /* A narrow screen has no room beside the tower for a sun. */
-@media (max-width: 66rem) {
+@media (width <= 66rem) {
   .sky { background: #b3d3f5 }
   .sky > * { display: none }
 }

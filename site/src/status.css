@@ -17,7 +17,7 @@
 
 .send { min-width: 8rem; margin-left: auto; font-weight: 700 }
 
-@media (max-width: 66rem) {
+@media (width <= 66rem) {
   .conditions { gap: 0.25rem; margin-top: 0.3rem }
   .conditions li { gap: 0.25rem; padding: 0.15rem 0.55rem 0.15rem 0.4rem; font-size: 0.78rem }
 }

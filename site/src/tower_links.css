@@ -8,16 +8,12 @@
   scrollbar-width: none;
 }
 
+/* Every link is the same pill. */
 a {
-  position: relative;
   display: flex;
   flex: none;
   align-items: center;
-  justify-content: center;
-  gap: 0.2rem;
-  min-width: 2rem;
   height: 2rem;
-  padding: 0 0.4rem;
   border-radius: 1rem;
   background: rgb(255 255 255 / 0.55);
   color: var(--ink);
@@ -29,3 +25,6 @@ a {
 a:hover { background: white }
 a.solved { background: var(--gold) }
 a[aria-current] { box-shadow: 0 0 0 2.5px var(--ink) }
+
+.towers a { position: relative; justify-content: center; gap: 0.2rem; min-width: 2rem; padding: 0 0.4rem }
+.make-link { gap: 0.3rem; padding: 0 0.7rem 0 0.6rem }

@@ -1,4 +1,4 @@
-// The row of links to the towers, which shows the ones that have been solved.
+// The row of links to the towers, which shows the ones that have been solved, and the workshop's.
 import icons { Icon }
 import ./game/game
 import ./progress
@@ -49,5 +49,12 @@ view Link(number: Int) {
   >
     if number > handmade_count { <Icon name={icons.infinity}/> }
     "{number}"
+  </a>
+}
+
+pub view WorkshopLink() {
+  <a class="make-link" href="?workshop" aria-current={if game.draft is not none { "page" }}>
+    <Icon name={icons.hammer}/>
+    "Make a tower"
   </a>
 }

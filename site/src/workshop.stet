@@ -1,5 +1,4 @@
 // What the page adds to a tower while it's the maker's draft.
-import icons { Icon }
 import widgets/tabs
 import ./bench { Bench }
 import ./editor { Editor }
@@ -10,13 +9,6 @@ import ./made/design { Design }
 import ./made/ways
 import ./share { ShareButton }
 import ./words
-
-pub view WorkshopLink() {
-  <a class="make-link" href="?workshop" aria-current={if game.draft is not none { "page" }}>
-    <Icon name={icons.hammer}/>
-    "Make a tower"
-  </a>
-}
 
 table Side | label: Str {
   puzzle   | "Puzzle"

@@ -2,7 +2,7 @@
 .turners { grid-area: brief; place-self: start end; display: flex; gap: 0.3rem }
 .turners button { background: rgb(255 255 255 / 0.62) }
 
-@media (max-width: 66rem) {
+@media (width <= 66rem) {
   .turners {
     position: relative;
     grid-area: scene;
