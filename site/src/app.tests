@@ -1,7 +1,11 @@
-import test_tabs { BrowserTab, css, open_blank_tab, open_tab }
-import ./helpers { advise, climb_at_once, is_in_sight, note, thread }
+import test_tabs { BrowserTab, css, open_tab }
+import ./helpers { advise, climb_at_once, note, thread }
 import ./made/design { Advice, Design }
 import ./made/samples { address_of, nudge, tallest }
+import ./windows {
+  WindowSize, are_apart, devices, is_in_sight, narrow_edges, open_in, other_devices, phones,
+  wide_edges,
+}
 
 with test_tabs
 
@@ -14,8 +18,7 @@ test "the fullest tower fits a phone, a tablet and a laptop" {
     tab.resize(width, height)
     expect not tab.overflows_horizontally(css("html"))
     expect not tab.overflows_horizontally(css(".threaded .tint-pearl .detail"))
-    send = tab.bounding_box("Send Pip up")
-    expect send.x + send.width <= F64(width) and send.y + send.height <= F64(height)
+    expect is_in_sight(tab, ".send", (width, height))
   }
 }
 
@@ -24,19 +27,10 @@ test "tabbing back up the lists doesn't put the focus behind the pictures" {
   tab.resize(1024, 700)
   tab.focus("Move Pearl")
   for _ in 0..18 { tab.press("shift+tab") }
-  expect tab.is_focused("Move Rose")
-  expect not tab.bounding_box("Move Rose").overlaps(tab.bounding_box(css(".pictures")))
+  expect tab.is_focused("Move Rose") and are_apart(tab, ":focus", ".pictures")
 }
 
-// A phone both ways up, a tablet both ways up, a laptop and a short laptop.
-const windows: List<(Int, Int)> = [
-  (360, 740), (740, 360), (820, 1100), (1024, 700), (1100, 700), (1280, 551),
-]
-
-// A short phone, and a wide one on its side.
-const phones: List<(Int, Int)> = [(360, 640), (844, 390)]
-
-fn fullest_tower_in(window: (Int, Int)) -> BrowserTab {
+fn fullest_tower_in(window: WindowSize) -> BrowserTab {
   tab = open_tab("/?tower=12")
   tab.set_reduced_motion(true)
   thread(tab, "Violet Cocoa Iris")
@@ -44,15 +38,15 @@ fn fullest_tower_in(window: (Int, Int)) -> BrowserTab {
   tab
 }
 
-fn expect_focus_in_sight(tab: BrowserTab, window: (Int, Int)) {
-  focused = tab.bounding_box(css(":is(.bench, .editor) :focus"))
-  expect 0.0 <= focused.y and focused.y + focused.height <= F64(window.1)
-  expect not tab.bounding_boxes(css(".stage, .plan, .note, .tools")).any(it => it.overlaps(focused))
+fn expect_focus_in_sight(tab: BrowserTab, window: WindowSize) {
+  focused = ":is(.bench, .editor) :focus"
+  expect is_in_sight(tab, focused, window)
+  expect are_apart(tab, focused, ".stage, .plan, .note, .tools")
 }
 
 test "in any window, the focus stays in sight all through the lists" {
   set_time_limit(240s)
-  window = each(phones + windows)
+  window = each(devices)
   tab = fullest_tower_in(window)
   tab.focus("Move Rose")
   for has_note in [false, true] {
@@ -76,12 +70,8 @@ test "in any window, the focus stays in sight all through the lists" {
 
 test "in any window, the workshop fits, and the focus stays in sight all through its fields" {
   set_time_limit(240s)
-  window = each(phones + windows)
-  tab = open_blank_tab()
-  tab.add_touch_screen()
-  tab.resize(window.0, window.1)
-  tab.set_reduced_motion(true)
-  tab.visit("/?workshop")
+  window = each(devices)
+  tab = open_in(window, "/?workshop", has_touch: true)
   expect not tab.overflows_horizontally(css("html"))
     and not tab.overflows_horizontally(css(".editor"))
   for has_note in [false, true] {
@@ -95,15 +85,14 @@ test "in any window, the workshop fits, and the focus stays in sight all through
     }
   }
 
-  expect not tab.bounding_box(css(".note")).overlaps(tab.bounding_box(css(".tools")))
+  expect are_apart(tab, ".note", ".tools")
 }
 
 test "in any window, the chart can be read, and the verdict doesn't hide the place that it names" {
   set_time_limit(120s)
-  tab = fullest_tower_in(each(windows))
+  tab = fullest_tower_in(each(other_devices))
   tab.press("c")
-  verdict = tab.bounding_box(css(".note"))
-  expect not tab.bounding_boxes(css(".pointer, .trouble")).any(mark => mark.overlaps(verdict))
+  expect are_apart(tab, ".pointer, .trouble", ".note")
   expect tab.bounding_boxes(css(".chart .column")).all(column => column.width >= 16.0)
 }
 
@@ -115,12 +104,7 @@ fn game_shown(tab: BrowserTab) -> List<Text> {
 
 test "in any window, a finger or a key can close any note, and nothing else changes" {
   set_time_limit(240s)
-  (width, height) = each(phones + windows)
-  tab = open_blank_tab()
-  tab.add_touch_screen()
-  tab.resize(width, height)
-  tab.set_reduced_motion(true)
-  tab.visit("/")
+  tab = open_in(each(devices), "/", has_touch: true)
 
   // The first stair fails and has a hint to follow. The second wins.
   for stair in ["Apricot Sky Rose", "Rose Apricot Butter Violet Sky"] {
@@ -138,27 +122,13 @@ test "in any window, a finger or a key can close any note, and nothing else chan
   }
 }
 
-// From the smallest windows up, with sizes on each side of where the layout changes.
-fn all_windows() -> List<(Int, Int)> {
-  var sizes: List<(Int, Int)> = [(844, 390)]
-  for width in [360, 575, 576, 1056, 1057, 1920] {
-    for height in [390, 481, 576, 577, 640, 1100] {
-      if height >= 640 or width >= 844 { sizes.push((width, height)) }
-    }
-  }
-
-  sizes
-}
-
 type Occasion = bad_address | hint | verdict | refusal
 
 // The tallest tower, with the widest name and advice, leaves the least room.
 test "in every window, any note and the tools are wholly in sight, however it's scrolled" {
   set_time_limit(240s)
-  tab = open_blank_tab()
-  tab.add_touch_screen()
-  tab.set_reduced_motion(true)
-  tab.visit(address_of(Design { ..tallest(), advice: "W".repeat(80) }))
+  address = address_of(Design { ..tallest(), advice: "W".repeat(80) })
+  tab = open_in((1280, 800), address, has_touch: true)
   match each(Occasion.all) {
     :bad_address => tab.visit("/?made=01")
     :hint => {
@@ -172,28 +142,20 @@ test "in every window, any note and the tools are wholly in sight, however it's 
     }
   }
 
-  for window in all_windows() {
+  for window in phones + narrow_edges + wide_edges {
     tab.resize(window.0, window.1)
     for distance in [5000.0, -5000.0] {
       tab.scroll_by(css(".tower"), 0.0, distance)
       expect is_in_sight(tab, ".note, .note *, .tools button", window)
-      expect not tab.bounding_box(css(".note")).overlaps(tab.bounding_box(css(".tools")))
+      expect are_apart(tab, ".note", ".tools")
     }
   }
 }
 
 // A run of vowel signs counts as one letter, so it can't be wrapped.
 test "a name or advice that can't be wrapped doesn't push a note or the tools off a phone" {
-  tab = open_blank_tab()
-  tab.add_touch_screen()
-  tab.resize(360, 640)
-  tab.set_reduced_motion(true)
-  tab.visit(address_of(Design {
-    ..tallest(),
-    name: "\u{0bcc}".repeat(30),
-    advice: "\u{0bcc}".repeat(80),
-  }))
-
+  made = Design { ..tallest(), name: "\u{0bcc}".repeat(30), advice: "\u{0bcc}".repeat(80) }
+  tab = open_in((360, 640), address_of(made), has_touch: true)
   tab.press("h")
   expect not tab.overflows_horizontally(css("html"))
   expect is_in_sight(tab, ".note, .tools button", (360, 640))
@@ -203,7 +165,7 @@ test "no window leaves out a button or a link" {
   set_time_limit(120s)
   tab = fullest_tower_in((1280, 800))
   controls = tab.bounding_boxes(css("button, a")).size
-  for (width, height) in windows {
+  for (width, height) in devices {
     tab.resize(width, height)
     expect tab.bounding_boxes(css("button, a")).size == controls
     expect not tab.overflows_horizontally(css("html"))
@@ -220,26 +182,18 @@ test "a small phone's first screen has a cloud on it, and on its side the foot o
   expect (is_cloud_shown, south.y + south.height <= 390.0) == (true, true)
 }
 
-fn expect_room_to_play(tab: BrowserTab, window: (Int, Int)) {
-  tools = tab.bounding_box(css(".tools"))
-  first_cloud = tab.bounding_boxes(css(".loose .sortable-row"))[0]
-  expect not first_cloud.overlaps(tab.bounding_box(css(".plan")))
-  for part in tab.bounding_boxes(css(".chart .axis, .brief p, .conditions li")) + [first_cloud] {
-    expect 0.0 <= part.x and part.x + part.width <= F64(window.0)
-    expect 0.0 <= part.y and part.y + part.height <= F64(window.1)
-    expect not part.overlaps(tools)
-  }
+fn expect_room_to_play(tab: BrowserTab, window: WindowSize) {
+  first_cloud = ".loose .sortable-row:first-child"
+  needed = ".chart .axis, .brief p, .conditions li, {first_cloud}"
+  expect is_in_sight(tab, needed, window)
+  expect are_apart(tab, needed, ".tools") and are_apart(tab, first_cloud, ".plan")
 }
 
 // A touch screen has taller buttons. Every endless tower has the same advice.
 test "in any window, any tower opens with its advice, its whole chart and a cloud in sight" {
   set_time_limit(240s)
-  (window, has_touch) = (each(phones + windows), each(false, true))
-  tab = open_blank_tab()
-  if has_touch { tab.add_touch_screen() }
-  tab.resize(window.0, window.1)
-  tab.set_reduced_motion(true)
-  tab.visit("/?tower=13")
+  (window, has_touch) = (each(devices), each(false, true))
+  tab = open_in(window, "/?tower=13", has_touch: has_touch)
   expect_room_to_play(tab, window)
   for number in 1..=12 {
     tab.click("Tower {number}")
@@ -258,10 +212,8 @@ test "in any window, any tower opens with its advice, its whole chart and a clou
 
 test "so does the tallest shared tower, with the widest name and advice" {
   set_time_limit(240s)
-  window = each(phones + windows)
-  tab = open_blank_tab()
-  tab.add_touch_screen()
-  tab.resize(window.0, window.1)
+  window = each(devices)
+  tab = open_in(window, "/", has_touch: true)
   long_words = "{"W".repeat(15)} ".repeat(5)
   all_advice: List<Advice?> = [none, "W".repeat(80), "☕".repeat(80), long_words]
   for advice in all_advice {
@@ -318,11 +270,7 @@ test "the whole game can be played through, and on into the endless towers" {
 }
 
 test "a finger can thread, flip and climb" {
-  tab = open_blank_tab()
-  tab.add_touch_screen()
-  tab.resize(390, 800)
-  tab.set_reduced_motion(true)
-  tab.visit("/?tower=4")
+  tab = open_in((390, 800), "/?tower=4", has_touch: true)
   for control in ["Thread Rose", "Flip Rose", "Send Pip up"] { tab.tap(control) }
   expect note(tab)
     == "The stair runs out / It ends at height 3, south-west. "

@@ -5,6 +5,7 @@ import ./rules/path
 import ./rules/stair { Step }
 import ./rules/tower { Tint }
 import ./towers/catalog { Number }
+import ./windows { open_in }
 import ./words
 
 with test_tabs
@@ -404,9 +405,7 @@ test "however a move is tried and given up, the page is left just as the climb l
     (1, "Rose Apricot Butter Sky Violet"),
     (3, "Butter Apricot Sky Rose"),
   )
-  tab = open_tab("/?tower={number}")
-  tab.resize(each(1280, 390), 800)
-  tab.set_reduced_motion(true)
+  tab = open_in((each(1280, 390), 800), "/?tower={number}")
   tab.set_frame_rate(4)
   climb_only(tab, stair)
   wait(1s)

@@ -52,16 +52,6 @@ pub fn ways_up(tab: BrowserTab) -> Text { tab.texts(css(".ways > p")).join("") }
 // The title and the sentence of the note under the tower.
 pub fn note(tab: BrowserTab) -> Text { tab.texts(css(".note h3, .note p")).join(" / ") }
 
-// Every match is wholly inside a window of this size.
-pub fn is_in_sight(tab: BrowserTab, selector: Str, window: (Int, Int)) -> Bool {
-  tab.bounding_boxes(css(selector)).all(part => {
-    0.0 <= part.x
-      and part.x + part.width <= F64(window.0)
-      and 0.0 <= part.y
-      and part.y + part.height <= F64(window.1)
-  })
-}
-
 // How far an element's style moves it, across and down. A browser leaves out a second 0.
 pub fn translation(tab: BrowserTab, target: Str) -> (F64, F64) {
   style = tab.attribute(target, "style") else panic("the element has no style")

@@ -1,7 +1,6 @@
 import test_tabs { BrowserTab, css, open_blank_tab, open_tab, wait }
-import ./helpers {
-  advise, climb_at_once, heading, is_in_sight, note, on_pole, open_copy_of, thread,
-}
+import ./helpers { advise, climb_at_once, heading, note, on_pole, open_copy_of, thread }
+import ./windows { WindowSize, are_apart, is_in_sight, open_in, phones }
 
 with test_tabs
 
@@ -63,11 +62,10 @@ test "on a small phone, a refusal doesn't cover the field that's being typed in"
   wait(1s)
   expect note(tab) == advice_refused and tab.is_focused("Advice")
   expect is_in_sight(tab, ".note, :focus", (360, 640))
-  field = tab.bounding_box("Advice")
-  expect not tab.bounding_boxes(css(".note, .pictures, .tools")).any(it => it.overlaps(field))
+  expect are_apart(tab, ":focus", ".note, .pictures, .tools")
 }
 
-table Press    | window: (Int, Int) {
+table Press    | window: WindowSize {
   double_click | (1280, 551)
   click        | (820, 1400)
   tap          | (360, 640)
@@ -82,12 +80,8 @@ const controls: List<Text> = [
 
 // Types in Advice, in a browser of its own, and leaves it by pressing the control.
 fn leave_by(press: Press, control: Str, typed: Str) -> BrowserTab {
-  tab = open_blank_tab(browser: "typed {typed.size}")
-  if press == :tap { tab.add_touch_screen() }
-  tab.resize(press.window.0, press.window.1)
-  tab.set_reduced_motion(true)
+  tab = open_in(press.window, "/?workshop", has_touch: press == :tap, browser: "typed {typed.size}")
   tab.set_frame_rate(4)
-  tab.visit("/?workshop")
 
   // This gives Undo, Redo and Clear something to do.
   tab.click("Stair")
@@ -184,7 +178,7 @@ test "the end of a climb doesn't take away a refusal that came during it" {
 
 test "a dialog that the press opens in front of a refusal gives it too" {
   set_time_limit(120s)
-  (control, window) = (each("Share", "How to play"), each((360, 640), (844, 390)))
+  (control, window) = (each("Share", "How to play"), each(phones))
   tab = typing_too_much(6)
   tab.resize(window.0, window.1)
   click_and_wait(tab, control)
@@ -197,7 +191,7 @@ test "a dialog that the press opens in front of a refusal gives it too" {
 
 test "on a phone, a refusal never covers the field that the typing goes on in" {
   set_time_limit(120s)
-  window = each((360, 640), (844, 390))
+  window = each(phones)
   tab = open_copy_of(6)
   tab.resize(window.0, window.1)
   for (field, key) in [("Name", "enter"), ("Name", "tab"), ("Advice", "enter"), ("Advice", "tab")] {
@@ -206,8 +200,7 @@ test "on a phone, a refusal never covers the field that the typing goes on in" {
     tab.press(key)
     wait(1s)
     expect is_in_sight(tab, ".note, :focus", window)
-    focused = tab.bounding_box(css(":focus"))
-    expect not tab.bounding_boxes(css(".note, .pictures, .tools")).any(it => it.overlaps(focused))
+    expect are_apart(tab, ":focus", ".note, .pictures, .tools")
     tab.click("Close")
   }
 }

@@ -7,6 +7,7 @@ import ./made/samples {
   address_of, copy_of_tower, nudge, overslept, tallest, tea, tea_name, ten_clouds,
 }
 import ./rules/tower { Balcony }
+import ./windows { is_in_sight, open_in }
 
 with test_tabs
 
@@ -175,11 +176,7 @@ fn tap(tab: BrowserTab, control: Str) {
 // A page test picks from a list with `type`, where a phone would show its own picker.
 test "a finger can make and share the tallest tower on a small phone" {
   set_time_limit(240s)
-  tab = open_blank_tab()
-  tab.add_touch_screen()
-  tab.resize(360, 640)
-  tab.set_reduced_motion(true)
-  tab.visit("/")
+  tab = open_in((360, 640), "/", has_touch: true)
   tab.tap("Make a tower")
   tab.tap("Name")
   tab.type("Name", "W".repeat(30))
@@ -196,11 +193,7 @@ test "a finger can make and share the tallest tower on a small phone" {
   expect ways_up(tab) == "More than 20 ways up" and not tab.overflows_horizontally(css("html"))
   tab.tap("Share")
   expect shown_address(tab) == address_of(tallest())
-  for part in tab.bounding_boxes(css(".share, .share :is(h2, textarea, button)")) {
-    expect 0.0 <= part.x and part.x + part.width <= 360.0
-    expect 0.0 <= part.y and part.y + part.height <= 640.0
-  }
-
+  expect is_in_sight(tab, ".share, .share :is(h2, textarea, button)", (360, 640))
   tab.tap("Copy the address")
   expect tab.copied() == tab.value("Address")
 }
@@ -212,8 +205,5 @@ test "Share fits a small phone with the longest address and the widest advice" {
   tab.click("Make a tower")
   tab.click("Share")
   expect shown_address(tab) == address_of(made) and not tab.overflows_horizontally(css(".share"))
-  for part in tab.bounding_boxes(css(".share, .share :is(h2, p, textarea, button)")) {
-    expect 0.0 <= part.x and part.x + part.width <= 360.0
-    expect 0.0 <= part.y and part.y + part.height <= 640.0
-  }
+  expect is_in_sight(tab, ".share, .share :is(h2, p, textarea, button)", (360, 640))
 }

@@ -1,6 +1,7 @@
 import test_tabs { BrowserTab, css, open_tab }
-import ./helpers { climb_at_once, heading, is_in_sight, note, on_pole, thread }
+import ./helpers { climb_at_once, heading, note, on_pole, thread }
 import ./made/samples { address_of, tea }
+import ./windows { is_in_sight, open_in }
 
 with test_tabs
 
@@ -96,9 +97,7 @@ test "closing a verdict leaves its marks and the clock, and the next climb bring
 test "on a laptop, the buttons, a hint and a verdict are in sight without scrolling" {
   set_time_limit(120s)
   window = each((1280, 551), (1093, 525), (1280, 585), (1920, 500))
-  tab = open_tab("/?tower=1")
-  tab.resize(window.0, window.1)
-  tab.set_reduced_motion(true)
+  tab = open_in(window, "/?tower=1")
   expect is_in_sight(tab, ".tools button", window)
   tab.press("h")
   expect note(tab) == "Hint / Thread Violet next."

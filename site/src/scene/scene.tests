@@ -2,6 +2,7 @@ import test_tabs { BoundingBox, BrowserTab, css, open_tab, wait }
 import ../helpers { climb_at_once, thread }
 import ../made/design { Design }
 import ../made/samples { address_of, tallest }
+import ../windows { are_apart }
 
 with test_tabs
 
@@ -107,23 +108,25 @@ test "the pointer goes round the balcony that's still waiting" {
   expect (x - guest_x).abs() < 5.0 and (y - guest_y).abs() < 30.0
 }
 
+const cat_tag = ".tag:has(.face.cat)"
+const rabbit_tag = ".tag:has(.face.rabbit)"
+
 test "the tags of a near balcony and a far one don't overlap" {
   tab = open_tab("/?tower=6")
   tab.resize(1366, 768)
   thread(tab, "Rose Butter Mint Apricot")
   climb_at_once(tab)
   wait(3s)
-  far = tab.bounding_box(css(".tag", text: "6 N"))
-  expect not far.overlaps(tab.bounding_box(css(".tag", text: "9 SE")))
+  expect tab.texts(css(cat_tag)) == ["6 N"] and tab.texts(css(rabbit_tag)) == ["9 SE"]
+  expect are_apart(tab, cat_tag, rabbit_tag)
 }
 
 test "two tags that hang one above the other show whose they are" {
   tab = open_tab("/?tower=6")
   for (width, height) in [(1366, 768), (360, 640), (844, 390)] {
     tab.resize(width, height)
-    (cat, rabbit) = (css(".tag:has(.face.cat)"), css(".tag:has(.face.rabbit)"))
-    expect tab.texts(cat) == ["6 N"] and tab.texts(rabbit) == ["9 SE"]
-    expect not tab.bounding_box(cat).overlaps(tab.bounding_box(rabbit))
+    expect tab.texts(css(cat_tag)) == ["6 N"] and tab.texts(css(rabbit_tag)) == ["9 SE"]
+    expect are_apart(tab, cat_tag, rabbit_tag)
   }
 }
 
@@ -191,9 +194,6 @@ test "in the opening view, neither the kitchen nor Pip covers any of the island'
   tab = open_tab("/")
   for (width, height) in [(1366, 768), (360, 640), (844, 390)] {
     tab.resize(width, height)
-    standing = tab.bounding_boxes(css(".tower :is(.roof, .wall, .shadow, .pip)"))
-    for letters in tab.bounding_boxes(css(".compass")) {
-      expect not standing.any(part => part.overlaps(letters))
-    }
+    expect are_apart(tab, ".compass", ".tower :is(.roof, .wall, .shadow, .pip)")
   }
 }

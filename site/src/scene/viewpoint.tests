@@ -1,28 +1,15 @@
-import test_tabs { BrowserTab, css, open_blank_tab, wait }
-import ../helpers { heading, is_in_sight, note, thread }
+import test_tabs { BrowserTab, css, wait }
+import ../helpers { heading, note, thread }
 import ../made/design { Design }
 import ../made/samples { address_of, copy_of_tower, tallest }
+import ../windows { WindowSize, are_apart, is_in_sight, open_in, wide_edges }
 
 with test_tabs
 
 const brief = ".brief h2, .brief p, .conditions li"
 const turners = ".turners button"
 
-fn open_in(window: (Int, Int), address: Str, has_touch: Bool = false) -> BrowserTab {
-  tab = open_blank_tab()
-  if has_touch { tab.add_touch_screen() }
-  tab.resize(window.0, window.1)
-  tab.set_reduced_motion(true)
-  tab.visit(address)
-  tab
-}
-
-fn are_apart(tab: BrowserTab, these: Str, those: Str) -> Bool {
-  others = tab.bounding_boxes(css(those))
-  tab.bounding_boxes(css(these)).all(part => not others.any(other => other.overlaps(part)))
-}
-
-fn expect_brief_uncovered(tab: BrowserTab, window: (Int, Int)) {
+fn expect_brief_uncovered(tab: BrowserTab, window: WindowSize) {
   expect is_in_sight(tab, "{brief}, {turners}", window)
   expect are_apart(tab, turners, brief)
 }
@@ -69,16 +56,6 @@ test "on a short laptop, a verdict is in sight and clear of the turn buttons" {
   expect are_apart(tab, turners, ".note")
 }
 
-// From the smallest up, with heights on each side of where the layout changes.
-fn wide_windows() -> List<(Int, Int)> {
-  var sizes = List<(Int, Int)>()
-  for width in [1057, 1100, 1140, 1280, 1920] {
-    for height in [390, 480, 639, 640, 1100] { sizes.push((width, height)) }
-  }
-
-  sizes
-}
-
 // The page's own longest advice and title, and a maker's that leave the least room below them.
 fn crowded_address() -> Text {
   match each(0..5) {
@@ -96,7 +73,7 @@ test "in every wide window, no control covers the brief, and nothing covers a tu
   has_touch = each(false, true)
   tab = open_in((1057, 390), crowded_address(), has_touch: has_touch)
   side = if has_touch { 44.0 } else { 32.0 }
-  for window in wide_windows() {
+  for window in wide_edges {
     tab.resize(window.0, window.1)
     expect_brief_uncovered(tab, window)
     expect are_apart(tab, "a, button", brief) and are_apart(tab, turners, ".masthead, .panel")
@@ -112,7 +89,7 @@ test "in every wide window, the tallest notes are in sight and clear of the turn
   thread(tab, "Apricot Rose Sky")
   for key in ["h", "c"] {
     tab.press(key)
-    for window in wide_windows() {
+    for window in wide_edges {
       tab.resize(window.0, window.1)
       expect is_in_sight(tab, ".note, .note *, {turners}", window)
       expect are_apart(tab, turners, ".note")
