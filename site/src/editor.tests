@@ -1,12 +1,11 @@
 import test_tabs { BrowserTab, css, open_tab, role, wait }
 import ./helpers {
-  advise, climb_at_once, note, on_pole, open_copy_of, rename, thread, under_heading, ways_up,
+  advise, balconies, climb_at_once, note, on_pole, open_copy_of, rename, thread, under_heading,
+  ways_up,
 }
 import ./made/samples { nudge }
 
 with test_tabs
-
-fn balconies(tab: BrowserTab) -> List<Text> { tab.texts(css(".orders li")).reversed() }
 
 fn ways_with(tab: BrowserTab, field: Str, choice: Str) -> Text {
   tab.type(field, choice)

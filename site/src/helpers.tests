@@ -11,6 +11,9 @@ pub fn on_pole(tab: BrowserTab) -> Text { tab.texts(css(".threaded b")).reversed
 
 pub fn loose(tab: BrowserTab) -> Text { tab.texts(css(".loose b")).join(" ") }
 
+// The rows under the chart, from the lowest balcony up.
+pub fn balconies(tab: BrowserTab) -> List<Text> { tab.texts(css(".orders li")).reversed() }
+
 pub fn thread(tab: BrowserTab, names: Str) {
   for name in names.split(' ') { tab.click("Thread {name}") }
 }
@@ -21,14 +24,25 @@ pub fn climb_at_once(tab: BrowserTab) {
   if tab.is_visible("Skip ahead") { tab.click("Skip ahead") }
 }
 
-pub fn follow_hints(tab: BrowserTab) {
+// Follows hints until the stair will do, and returns how many that took.
+pub fn follow_hints(tab: BrowserTab) -> ignorable Int {
+  var followed = 0
   tab.click("Hint")
   while tab.is_visible("Do it for me") {
     tab.click("Do it for me")
+    followed += 1
     tab.click("Hint")
   }
 
   expect note(tab) == "Hint / This stair will do. Send Pip up!"
+  followed
+}
+
+pub fn win_by_hints(tab: BrowserTab) -> ignorable Int {
+  followed = follow_hints(tab)
+  climb_at_once(tab)
+  expect note(tab).starts_with("Breakfast is served!")
+  followed
 }
 
 pub fn open_copy_of(number: Int) -> BrowserTab {

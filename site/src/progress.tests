@@ -1,5 +1,5 @@
 import test_tabs { BrowserTab, css, open_blank_tab, open_tab, wait }
-import ./helpers { climb_at_once, heading, loose, note, on_pole, thread }
+import ./helpers { climb_at_once, heading, loose, note, on_pole, thread, win_by_hints }
 
 with test_tabs
 
@@ -118,20 +118,12 @@ test "the towers go on after the handmade ones" {
 }
 
 // An endless tower has eight clouds, so it takes no more hints than that.
-fn solve_by_hints(tab: BrowserTab) {
-  for _ in 0..8 {
-    tab.click("Hint")
-    if tab.is_visible("Do it for me") { tab.click("Do it for me") }
-  }
-
-  climb_at_once(tab)
-  expect note(tab).starts_with("Breakfast is served!")
-}
+const most_hints = 8
 
 test "an endless tower is marked when it's solved, and the link moves on to the next" {
   set_time_limit(120s)
   tab = open_tab("/?tower=13")
-  solve_by_hints(tab)
+  expect win_by_hints(tab) <= most_hints
   expect tab.texts(css("a.solved")) == ["13"] and tab.is_visible("Next tower")
   tab.click("Tower 1")
   expect tab.texts(css(".towers a")).last() == "14"
@@ -140,7 +132,7 @@ test "an endless tower is marked when it's solved, and the link moves on to the 
 test "the last tower has no next one" {
   set_time_limit(120s)
   tab = open_tab("/?tower=999999")
-  solve_by_hints(tab)
+  expect win_by_hints(tab) <= most_hints
   expect not tab.is_visible("Next tower")
   tab.visit("/?tower=1000000")
   expect tab.address() == "/?tower=999999"

@@ -1,7 +1,7 @@
 import test_tabs { BrowserTab, css, open_blank_tab, open_tab, role, wait }
 import ./helpers {
-  advise, climb_at_once, follow_hints, heading, no_advice, note, on_pole, open_copy_of, rename,
-  thread, under_heading, ways_up,
+  advise, climb_at_once, heading, no_advice, note, on_pole, open_copy_of, rename, thread,
+  under_heading, ways_up, win_by_hints,
 }
 import ./made/samples {
   address_of, copy_of_tower, nudge, overslept, tallest, tea, tea_name, ten_clouds,
@@ -162,9 +162,7 @@ test "ten lopsided clouds are counted and shared, and their hints lead to a win"
   expect ways_up(tab) == "No way up"
 
   tab.visit(address)
-  follow_hints(tab)
-  climb_at_once(tab)
-  expect note(tab).starts_with("Breakfast is served!")
+  win_by_hints(tab)
 }
 
 // With no time between them, two taps in one place would be taken for a double tap.

@@ -1,13 +1,13 @@
 import json
 import test_tabs { BrowserTab, css, open_blank_tab, open_tab }
-import ./helpers { climb_at_once, follow_hints, heading, loose, note, on_pole, thread, ways_up }
+import ./helpers {
+  balconies, climb_at_once, heading, loose, note, on_pole, thread, ways_up, win_by_hints,
+}
 import ./made/samples { address_of, hardest, nudge, overslept, tea }
 
 with test_tabs
 
 const copy_button = "Copy the tower last played"
-
-fn balconies(tab: BrowserTab) -> Text { tab.texts(css(".orders b")).reversed().join(" ") }
 
 test "the draft begins as a copy of the tower last played, and then stays until it's replaced" {
   tab = open_tab("/")
@@ -44,7 +44,8 @@ test "an endless or a shared tower can be copied too" {
   tab.visit("/?tower=354")
   tab.visit("/?workshop")
   tab.click(copy_button)
-  expect ways_up(tab) == "More than 20 ways up" and balconies(tab) == "Cat Rabbit Bear"
+  expect ways_up(tab) == "More than 20 ways up"
+  expect balconies(tab).map(row => Text(row.cut(' ').0)) == ["Cat", "Rabbit", "Bear"]
 }
 
 test "a copy of a shared tower brings its advice along, and a numbered one's has none" {
@@ -130,7 +131,5 @@ test "the hardest tower that's known gets its count and its hints" {
   expect note(tab).starts_with("Hint / There's no way up")
   tab.type("Cat's height", "21")
   expect ways_up(tab) == "More than 20 ways up"
-  follow_hints(tab)
-  climb_at_once(tab)
-  expect note(tab).starts_with("Breakfast is served!")
+  win_by_hints(tab)
 }

@@ -1,6 +1,5 @@
+import ../rules/shorthand { at }
 import ./samples { copy_of_tower, overslept, tallest }
-
-fn at(height: Int, direction: Direction) -> Balcony { Balcony { height, direction } }
 
 test "a change that's outside the limits is refused, with its reason" {
   (first, full) = (copy_of_tower(1), tallest())

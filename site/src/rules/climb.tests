@@ -1,4 +1,5 @@
 import ./path
+import ./shorthand { at }
 import ./stair { Step }
 import ./tower { Cloud, Direction, Thickness, Width }
 
@@ -10,8 +11,6 @@ fn step(
 ) -> Step {
   Step { cloud: Cloud { tint: :rose, thickness, width, lasts_past_start }, is_flipped }
 }
-
-fn at(height: Int, direction: Direction) -> Balcony { Balcony { height, direction } }
 
 fn walk(steps: [Step], balconies: [Balcony], headroom: Int = 2, noon: Int = 99) -> Outcome {
   judge(Tower { clouds: [], balconies, headroom, noon }, path.along(steps))

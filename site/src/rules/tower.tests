@@ -1,4 +1,4 @@
-fn at(height: Int, direction: Direction) -> Balcony { Balcony { height, direction } }
+import ./shorthand { at }
 
 fn cloud(tint: Tint, width: Width) -> Cloud {
   Cloud { tint, thickness: 1, width, lasts_past_start: 9 }

@@ -1,5 +1,5 @@
 import test_tabs { BoundingBox, BrowserTab, css, open_tab, wait }
-import ../helpers { climb_at_once, thread }
+import ../helpers { balconies, climb_at_once, thread }
 import ../made/design { Design }
 import ../made/samples { address_of, tallest }
 import ../windows { are_apart }
@@ -144,7 +144,7 @@ test "wherever the view is left, no two tags overlap, and each stays by its balc
   for _ in 0..24 {
     tags = tab.bounding_boxes(css(".tag"))
     for at, tag in tags { expect not tags[..at].any(other => other.overlaps(tag)) }
-    for guest, label in tab.texts(css(".orders li")).reversed() {
+    for guest, label in balconies(tab) {
       place = (label.cut_text("height ").1 else panic("{label} has no height")).replace(",", "")
       tag = tab.bounding_box(css(".tag", text: place))
       deck = tab.bounding_box(css(".{guests.Guest.all[guest].name} .deck"))
