@@ -119,12 +119,6 @@ test "changing the stair calls Pip back" {
   expect note(tab).starts_with("The stair runs out")
 }
 
-test "a double click doesn't skip the climb" {
-  tab = open_tab("/")
-  tab.double_click("Send Pip up")
-  expect note(tab) == "" and tab.is_visible("Skip ahead")
-}
-
 test "a double click on Skip ahead doesn't start the climb again" {
   tab = open_tab("/")
   tab.click("Send Pip up")
@@ -157,7 +151,7 @@ test "any one gesture sends Pip up or skips ahead, and never both" {
     }
 
     wait(1s)
-    expect tab.texts(css(".send")) == [label]
+    expect tab.texts(css(".send")) == [label] and (note(tab) == "") == (label == "Skip ahead")
   }
 }
 

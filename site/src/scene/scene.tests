@@ -130,12 +130,6 @@ test "two tags that hang one above the other show whose they are" {
   }
 }
 
-test "the kitchen doesn't cover SW in the opening view" {
-  tab = open_tab("/")
-  letters = tab.bounding_box(css(".compass", text: "SW"))
-  expect not tab.bounding_boxes(css(".roof, .wall")).any(part => part.overlaps(letters))
-}
-
 // A drag can leave the view at any angle. One of 28 pixels turns it by a third of a slice, and
 // a tag is 94 of the picture's units wide.
 test "wherever the view is left, no two tags overlap, and each stays by its balcony" {
@@ -192,7 +186,8 @@ test "from any side, each tag has the face of the guest who's listed there, besi
 
 test "in the opening view, neither the kitchen nor Pip covers any of the island's letters" {
   tab = open_tab("/")
-  for (width, height) in [(1366, 768), (360, 640), (844, 390)] {
+  expect tab.is_visible(css(".compass", text: "SW"))
+  for (width, height) in [(1280, 800), (1366, 768), (360, 640), (844, 390)] {
     tab.resize(width, height)
     expect are_apart(tab, ".compass", ".tower :is(.roof, .wall, .shadow, .pip)")
   }
