@@ -43,11 +43,11 @@ Here is a first game, in a browser that hasn't played before.
 
 The puzzle's rules are proved, for every tower and every stair. A climb succeeds just when it keeps
 them, and one that fails names the first fault. A step that a hint says to thread leads on to a win,
-the workshop's count of ways up is right, and every endless or shared tower can be solved.
+ways up are counted correctly as far as 20, and every endless or shared tower can be solved.
 
-The page round those rules is only tested. That takes in reading your moves and the address, all
-that's shown, which note is in front, saving, and the layout. So is the fact that the twelve
-handmade towers can be solved. [What's proved](#whats-proved) and [What's only
+The page round those rules is only tested. That takes in reading your moves and the address, giving
+the rules the right tower and stair, all that's shown, saving, and the layout. It's also only tested
+that the twelve handmade towers can be solved. [What's proved](#whats-proved) and [What's only
 tested](#whats-only-tested) have the full lists, and the rest of this file is for looking things up.
 
 ## The rules
@@ -86,9 +86,9 @@ verdict, and a verdict is in front of a hint.
 
 - **A verdict or a hint** stays until the stair or the puzzle changes, its note is closed, or you
   ask for another. A verdict that arrives while a dialog is open waits behind it.
-- **Close** puts away only the note, and any hint behind a verdict. The stair, Undo, the clock and
-  the marks stay, and the next climb or hint shows a note again. A double click on Close puts away
-  a refusal, and not the note behind it.
+- **Close** puts away only the note, though a verdict and a hint go together. The stair, Undo, the
+  clock and the marks stay, and the next climb or hint shows a note again. A double click on a
+  refusal's Close leaves the note that was behind it.
 - **While a step is held** away from its place, no verdict shows, though a hint that was behind it
   does. The keys for a climb and a hint do nothing, and a climb that's under way is called off. If
   the move is cancelled, or the step is dropped where it was, a finished climb is back as it stood.
@@ -201,7 +201,7 @@ the fields that change the draft, and the Stair tab has the usual lists.
 ## What's proved
 
 These hold for every tower and every stair. The claims are in site/src/rules, made, progress,
-towers/weather and scene/tags. Giving those rules the right tower and stair is only tested.
+towers/weather and scene/tags.
 
 - **The stair** uses only its own clouds, none of them twice, and only lopsided ones are flipped.
   Threading, taking off, moving or flipping a step leaves the others as they were, and in order. A
